@@ -1,0 +1,36 @@
+// The saved plans, one for each building.
+import server/saved_state
+import server/store
+import ./edits { Edit }
+import ./plan { Plan }
+import ./refusal { Refusal }
+import ./units { Name }
+
+const max_plans = 10_000
+
+// A plan's version counts its edits, and `editor` is the member who made the last of them.
+pub data Survey { plan: Plan = Plan.new(), version: Int = 0, editor: Text = "" }
+
+pub type State { surveys: store.Table<Name, Survey> = store.Table(max_rows: max_plans) }
+
+pub State is store.Tables
+
+pub const database = saved_state.Database<State>.new()
+
+pub State is saved_state.Stored {
+  fn rules(_before: State, _after: State, edit _tx: saved_state.Tx) {}
+}
+
+// A plan that nobody has edited is empty.
+pub fn State.survey(self, name: Name) -> Survey { @surveys.get(name) else Survey {} }
+
+// Returns the plan's new version. An edit that's refused changes nothing.
+pub fn State.apply(edit self, name: Name, editor: Str, change: Edit) -> Int {
+  if @surveys.size() >= max_plans and not @surveys.has(name) { fail Refusal.full }
+
+  var survey = @survey(name)
+  edits.apply(edit survey.plan, change)
+  version = survey.version + 1
+  @surveys.put(name, Survey { plan: take survey.plan, version, editor })
+  version
+}

@@ -1,0 +1,17 @@
+// Names and measurements. Each one's range is part of its type, so it's checked where it's read.
+import unicode
+
+// A name is one word in any script. The colon is kept for joining names into a row's key.
+pub type Name = Text where 1 <= it.size <= 64 and is_word(it)
+
+fn is_word(text: Str) -> Bool {
+  text.chars.all(c => c != ':' and not c.is_space() and not c.is_unsafe_to_print())
+}
+
+// A phone's keyboard often adds a capital, so "Sink" and "sink" are the same name.
+pub fn parse_name(word: Str) -> Name? { Name.of(unicode.name_key(word)) }
+
+pub type Metres = Decimal(3)
+
+// Heights are measured from any level that the whole plan shares, such as the street or the sea.
+pub type Height = Metres where -10_000 <= it <= 10_000
