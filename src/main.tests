@@ -1,6 +1,9 @@
 // These tests run the real main on a simulated network, disk and clock.
 import tasks
-import server/scenarios { checkpoint, power_loss, send_sigterm, set_disk_fault, start, write_bytes }
+import server/scenarios {
+  checkpoint, power_loss, send_sigterm, set_disk_fault, start, wait, write_bytes,
+}
+import ./helpers { apply_lines }
 
 with scenarios
 
@@ -25,14 +28,52 @@ fn join(connection: Str, member: Str, plan: Str = "house") -> Text {
   send(connection, "join {plan} {member}-0123456789abcdef\n")
 }
 
-test "members share a plan, and each building has its own" {
+// Returns the last line that arrives, which is the reply if there's nothing to push after it.
+fn ask(connection: Str, line: Str) -> Text { last_line(send(connection, "{line}\n")) }
+
+fn last_line(text: Str) -> Text { text.lines().last() else "" }
+
+test "a phone is sent the plan when it joins, and then each change" {
   with_server(() => {
-    expect join("roof", "rana") == "ok 0\n"
-    expect send("roof", "tank east 12\n") == "ok 1\n"
-    expect join("indoors", "huda", "House") == "ok 1\n"
+    expect join("roof", "rana").ends_with("version 0\nok 0\n")
+    expect send("roof", "tank east 12\n") == "set tank:east height=12\nversion 1 rana\nok 1\n"
+    expect join("indoors", "huda", "House") == "set tank:east height=12\nversion 1 rana\nok 1\n"
+
+    wait(2h)
+    expect ask("indoors", "tank خزان 11.50") == "ok 2"
+    expect send("roof", "") == "set tank:خزان height=11.5\nversion 2 huda\n"
+
     expect send("indoors", "tank East 9\n") == "refused exists a part already has that name\n"
-    expect join("next door", "huda", "school") == "ok 0\n"
-    expect send("next door", "tank east 9\n") == "ok 1\n"
+    expect send("roof", "") == ""
+  })
+}
+
+test "each building has its own plan" {
+  with_server(() => {
+    _ = join("roof", "rana")
+    expect ask("roof", "tank east 12") == "ok 1"
+    expect not join("next door", "huda", "school").contains("east")
+    expect ask("next door", "tank east 9") == "ok 1"
+    expect send("roof", "") == ""
+  })
+}
+
+test "phones that edit at once all end up with what a newcomer is sent" {
+  with_server(() => {
+    joined = List.filled_by(3, i => join("phone {i}", "rana"))
+    edited = simulate(only: [], () => {
+      tasks.map_index(3, i => send("phone {i}", "tank a{i} 1\ntank b {i}\ntank c{i} 3\n"))
+    })
+
+    var expected = Map<Text, Text>()
+    snapshot = join("newcomer", "huda")
+    apply_lines(edit expected, snapshot)
+    expect last_line(snapshot) == "ok 7"
+    for i in 0..3 {
+      var rows = Map<Text, Text>()
+      apply_lines(edit rows, joined[i] + edited[i] + send("phone {i}", ""))
+      expect rows == expected
+    }
   })
 }
 
@@ -48,7 +89,7 @@ test "a stranger is turned away, and her later lines aren't run" {
       expect reply.is_closed()
     }
 
-    expect join("roof", "rana") == "ok 0\n"
+    expect last_line(join("roof", "rana")) == "ok 0"
   })
 }
 

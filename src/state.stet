@@ -24,6 +24,10 @@ pub State is saved_state.Stored {
 // A plan that nobody has edited is empty.
 pub fn State.survey(self, name: Name) -> Survey { @surveys.get(name) else Survey {} }
 
+pub fn State.version(self, name: Name) -> Int {
+  @surveys.read(name, survey => survey.version) else 0
+}
+
 // Returns the plan's new version. An edit that's refused changes nothing.
 pub fn State.apply(edit self, name: Name, editor: Str, change: Edit) -> Int {
   if @surveys.size() >= max_plans and not @surveys.has(name) { fail Refusal.full }

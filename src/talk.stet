@@ -1,14 +1,17 @@
-// Handles one phone's connection. An edit is confirmed only once it's safely on disk.
+// Handles one phone's connection. An edit is confirmed, and shown on any phone, only once it's
+// safely on disk.
 import error
 import net
 import server/auth_throttle
 import server/config
 import server/listener
 import server/rules
+import ./mirror { Mirror }
 import ./protocol
 import ./refusal { Refusal }
 import ./state { database }
 import ./units { Name }
+import ./view
 
 const max_line_size = 1_024
 
@@ -23,11 +26,16 @@ pub fn handle_connection(edit connection: listener.Connection, tokens: config.To
     return connection.send(refusal_line(reason))
   }
 
-  connection.send("ok {database.state().survey(session.plan).version}\n")
+  connection.idle_timeout = forever  // A member may only watch. TCP keepalive drops a dead phone.
+  var mirror = Mirror.new()
+  var reply: Text = "ok {database.state().version(session.plan)}\n"
   loop {
-    connection.mark_idle()
-    line = connection.read_line(max_line_size)
-    reply: Text = "ok {save_edit(session, line)}\n" catch e {
+    // The update goes first, so that a phone already shows an edit when it's confirmed.
+    catch_up(edit connection, edit mirror, session.plan)
+    connection.send(replace(edit reply, ""))
+
+    line = wait_for_line(edit connection, session.plan, mirror.version) else continue
+    reply = "ok {save_edit(session, line)}\n" catch e {
       match e {
         // The client may be speaking another protocol, so its later lines mustn't run as commands.
         Refusal(:unknown) => return connection.send(refusal_line(:unknown))
@@ -38,8 +46,6 @@ pub fn handle_connection(edit connection: listener.Connection, tokens: config.To
         }
       }
     }
-
-    connection.send(reply)
   }
 }
 
@@ -50,6 +56,24 @@ fn sign_in(socket: net.Conn, line: [u8], tokens: config.Tokens) -> Session {
     :invalid => fail Refusal.token
     :try_later => fail Refusal.busy
   }
+}
+
+fn catch_up(edit connection: listener.Connection, edit mirror: Mirror, plan: Name) {
+  if mirror.version == database.state().version(plan) { return }
+
+  survey = database.state().survey(plan)
+  connection.send(mirror.update(view.rows_of(survey.plan), survey.version, survey.editor))
+}
+
+// Returns the phone's next line, or none if the plan changes from the version that it shows first.
+fn wait_for_line(edit connection: listener.Connection, plan: Name, shown: Int?) -> List<u8>? {
+  news = database.watch(state => shown != state.version(plan)) catch failure {
+    Log.line("can't watch a plan: {failure}")
+    fail listener.EndReason.aborted
+  }
+
+  connection.mark_idle()
+  connection.read_line_or(max_line_size, news.key, () => news.is_due())
 }
 
 // Returns the plan's new version.

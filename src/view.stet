@@ -1,0 +1,19 @@
+// What every phone shows of a plan, as rows that each have a key. README.md lists them.
+import ./plan { Plan }
+import ./units { show }
+
+pub type Rows = Map<Text, Text>
+
+pub fn rows_of(plan: Plan) -> Rows {
+  var rows = Rows()
+  add_plan(edit rows, plan)
+  rows
+}
+
+fn add_plan(edit rows: Rows, plan: Plan) {
+  for name, part in plan.parts {
+    match part {
+      :tank(height) => rows["tank:{name}"] = "height={show(height)}"
+    }
+  }
+}
