@@ -3,7 +3,7 @@ import tasks
 import server/scenarios {
   checkpoint, power_loss, send_sigterm, set_disk_fault, start, wait, write_bytes,
 }
-import ./helpers { apply_lines }
+import ./helpers { apply_lines, table_text }
 
 with scenarios
 
@@ -13,8 +13,11 @@ fn with_server(scenario: fn()) {
     settings: [
       "--listen",
       "127.0.0.1:8090",
+      "--table",
+      "friction.csv",
       "TOKENS=rana:rana-0123456789abcdef,huda:huda-0123456789abcdef",
     ],
+    files: [("friction.csv", table_text)],
     scenario,
   )
 }
@@ -35,9 +38,10 @@ fn last_line(text: Str) -> Text { text.lines().last() else "" }
 
 test "a phone is sent the plan when it joins, and then each change" {
   with_server(() => {
-    expect join("roof", "rana").ends_with("version 0\nok 0\n")
+    expect join("roof", "rana") == "set sizes 20mm 25mm\nversion 0\nok 0\n"
     expect send("roof", "tank east 12\n") == "set tank:east height=12\nversion 1 rana\nok 1\n"
-    expect join("indoors", "huda", "House") == "set tank:east height=12\nversion 1 rana\nok 1\n"
+    expect join("indoors", "huda", "House")
+      == "set sizes 20mm 25mm\nset tank:east height=12\nversion 1 rana\nok 1\n"
 
     wait(2h)
     expect ask("indoors", "tank خزان 11.50") == "ok 2"

@@ -6,6 +6,7 @@ import server/auth_throttle
 import server/config
 import server/listener
 import server/rules
+import ./friction { LossTable }
 import ./mirror { Mirror }
 import ./protocol
 import ./refusal { Refusal }
@@ -19,7 +20,11 @@ pub const options: listener.Options = listener.Options { shutdown_timeout: 4s, r
 
 data Session { plan: Name, member: Text }
 
-pub fn handle_connection(edit connection: listener.Connection, tokens: config.Tokens) {
+pub fn handle_connection(
+  edit connection: listener.Connection,
+  tokens: config.Tokens,
+  losses: LossTable,
+) {
   connection.mark_idle()  // A shutdown doesn't wait for a connection that is between requests.
   first_line = connection.read_line(max_line_size)
   session = sign_in(connection.socket, first_line, tokens) catch reason {
@@ -31,7 +36,7 @@ pub fn handle_connection(edit connection: listener.Connection, tokens: config.To
   var reply: Text = "ok {database.state().version(session.plan)}\n"
   loop {
     // The update goes first, so that a phone already shows an edit when it's confirmed.
-    catch_up(edit connection, edit mirror, session.plan)
+    catch_up(edit connection, edit mirror, session.plan, losses)
     connection.send(replace(edit reply, ""))
 
     line = wait_for_line(edit connection, session.plan, mirror.version) else continue
@@ -58,11 +63,16 @@ fn sign_in(socket: net.Conn, line: [u8], tokens: config.Tokens) -> Session {
   }
 }
 
-fn catch_up(edit connection: listener.Connection, edit mirror: Mirror, plan: Name) {
+fn catch_up(
+  edit connection: listener.Connection,
+  edit mirror: Mirror,
+  plan: Name,
+  losses: LossTable,
+) {
   if mirror.version == database.state().version(plan) { return }
 
   survey = database.state().survey(plan)
-  connection.send(mirror.update(view.rows_of(survey.plan), survey.version, survey.editor))
+  connection.send(mirror.update(view.rows_of(survey.plan, losses), survey.version, survey.editor))
 }
 
 // Returns the phone's next line, or none if the plan changes from the version that it shows first.

@@ -1,11 +1,13 @@
 // What every phone shows of a plan, as rows that each have a key. README.md lists them.
+import ./friction { LossTable }
 import ./plan { Plan }
 import ./units { show }
 
 pub type Rows = Map<Text, Text>
 
-pub fn rows_of(plan: Plan) -> Rows {
+pub fn rows_of(plan: Plan, losses: LossTable) -> Rows {
   var rows = Rows()
+  rows["sizes"] = losses.columns.keys().join(" ")
   add_plan(edit rows, plan)
   rows
 }
