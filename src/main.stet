@@ -46,6 +46,10 @@ fn main() {
   losses = read_table(options.table.path())
   data: Path = options.data?.path() else "data"
   with saved_state.Store = database.open_in(data, saved_state.Options {}) {
+    if database.state().missing_size(losses) is some((plan, size)) {
+      fail config.exit_error(2, "the plan {plan} uses {size}, which the friction table lacks")
+    }
+
     database.upkeep().run(() => run_listener(options.listen, tokens, losses))
   }
 }

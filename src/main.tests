@@ -17,7 +17,7 @@ fn with_server(scenario: fn()) {
       "friction.csv",
       "TOKENS=rana:rana-0123456789abcdef,huda:huda-0123456789abcdef",
     ],
-    files: [("friction.csv", table_text)],
+    files: [("friction.csv", table_text), ("small.csv", "size,20mm\nbend,1\nvalve,1\n6,5")],
     scenario,
   )
 }
@@ -118,6 +118,32 @@ test "when two members add the same name at once, only one succeeds" {
       simulate(only: [], () => tasks.map(["rana", "huda"], name => send(name, "tank t 1\n")))
     expect replies.count(reply => reply.ends_with("ok 1\n")) == 1
     expect replies.count(reply => reply.contains("refused exists")) == 1
+  })
+}
+
+test "when two members join the same pieces at once, one is refused and leaves no pipe behind" {
+  with_server(() => {
+    for member in ["rana", "huda"] { _ = join(member, member) }
+    expect ask("rana", "tank roof 9\njunction floor1 3") == "ok 2"
+    replies = simulate(only: [], () => {
+      tasks.map(["rana", "huda"], name => send(name, "pipe {name} 20mm 6 roof floor1\n"))
+    })
+
+    expect replies.count(reply => reply.ends_with("ok 3\n")) == 1
+    expect replies.count(reply => reply.contains("refused loop")) == 1
+    expect join("newcomer", "rana").count("set pipe:") == 1
+  })
+}
+
+test "the server won't start with a bad table, or one that lacks a size that's in use" {
+  with_server(() => {
+    _ = join("roof", "rana")
+    expect ask("roof", "tank a 9\njunction b 3\npipe p 25mm 6 a b") == "ok 3"
+    send_sigterm()
+
+    since = checkpoint()
+    start(["--listen", "127.0.0.1:8090", "--table", each("small.csv", "absent.csv")])
+    expect since.exit_codes() == [2]
   })
 }
 

@@ -1,22 +1,55 @@
 // One building's pipework. Other modules can't write a plan's fields, and each method makes its own
 // checks.
 import server/store
+import ./links { Link, joined_to }
 import ./refusal { Refusal }
-import ./units { Height, Name }
+import ./units { Distance, Draw, Head, Height, Length, Name }
 
 pub const max_parts = 2_000
 
-// A tank's height is that of the water in it.
-pub type Part = tank(height: Height)
+// An open tap draws `flow`, and is weak if it has less pressure than it needs.
+pub data Tap { height: Height, flow: Draw, need: Head, is_open: Bool = true }
+pub data Pipe { size: Name, length: Length }
 
-pub type Plan { pub readonly parts: Map<Name, Part> = Map() }
+pub type Part =
+  | tank(height: Height)  // The height is that of the water in it.
+  | junction(height: Height)
+  | tap(Tap)
+  | pipe(Pipe)
+
+// Tanks, junctions and taps are *points*, which have a height and can join several pipes.
+pub fn Part.height(self) -> Height? {
+  match self {
+    :tank(height) | :junction(height) => height
+    :tap(tap) => tap.height
+    :pipe(_) => none
+  }
+}
+
+pub type Plan { pub readonly parts: Map<Name, Part> = Map(), pub readonly links: List<Link> = [] }
 
 pub Plan is store.Row
 
 pub fn Plan.new() -> Plan { Plan {} }
 
+pub fn Plan.part(self, name: Name) -> Part { @parts.get(name) else fail Refusal.missing }
+
+pub fn Plan.pipe(self, name: Name) -> Pipe {
+  :pipe(pipe) = @part(name) else fail Refusal.kind
+  pipe
+}
+
+// The new part isn't connected to anything.
 pub fn Plan.add(edit self, name: Name, part: Part) {
   if @parts.has(name) { fail Refusal.exists }
   if @parts.size >= max_parts { fail Refusal.full }
   @parts[name] = part
+}
+
+// Puts a point on a pipe, `at` metres from the pipe's start.
+pub fn Plan.connect(edit self, point: Name, pipe: Name, at: Distance) {
+  if @part(point).height() is none { fail Refusal.kind }
+  if at > @pipe(pipe).length { fail Refusal.beyond }
+  if joined_to(@links, [point]).has(pipe) { fail Refusal.loop }
+  @links.push(Link { part: point, pipe, at })
 }

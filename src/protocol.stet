@@ -1,7 +1,8 @@
 // Parses the lines that a phone sends. README.md lists the commands.
 import ./edits { Edit }
+import ./plan { Pipe, Tap }
 import ./refusal { Refusal }
-import ./units { Height, Metres, Name }
+import ./units { Distance, Draw, Flow, Head, Height, Length, Metres, Name }
 
 pub data Join { plan: Name, token: Text }
 
@@ -20,15 +21,41 @@ pub fn parse_edit(line: [u8]) -> Edit {
   text = line.utf8() else fail Refusal.unknown
   match text.words().list() {
     ["tank", name, height] => :add(parse_name(name), :tank(parse_height(height)))
+    ["junction", name, height] => :add(parse_name(name), :junction(parse_height(height)))
+    ["tap", name, height, flow, need] => {
+      tap = Tap { height: parse_height(height), flow: parse_draw(flow), need: parse_head(need) }
+      :add(parse_name(name), :tap(tap))
+    }
+    ["pipe", name, size, length, from, to] => {
+      pipe = Pipe { size: parse_name(size), length: parse_length(length) }
+      :lay_pipe(parse_name(name), pipe, parse_name(from), parse_name(to))
+    }
+    ["connect", point, pipe, at] =>
+      :connect(parse_name(point), parse_name(pipe), parse_distance(at))
     [word, ..] if is_command(word) => fail Refusal.arguments
     else => fail Refusal.unknown
   }
 }
 
-fn is_command(word: Str) -> Bool { word is "tank" }
+fn is_command(word: Str) -> Bool {
+  word is "join" | "tank" | "junction" | "tap" | "pipe" | "connect"
+}
 
 fn parse_name(word: Str) -> Name { units.parse_name(word) else fail Refusal.name }
 
 fn parse_metres(word: Str) -> Metres { Metres.read(word) else fail Refusal.number }
 
 fn parse_height(word: Str) -> Height { Height.of(parse_metres(word)) else fail Refusal.number }
+
+fn parse_distance(word: Str) -> Distance {
+  Distance.of(parse_metres(word)) else fail Refusal.number
+}
+
+fn parse_length(word: Str) -> Length { Length.of(parse_metres(word)) else fail Refusal.number }
+
+fn parse_head(word: Str) -> Head { Head.of(parse_metres(word)) else fail Refusal.number }
+
+fn parse_draw(word: Str) -> Draw {
+  flow = Flow.read(word) else fail Refusal.number
+  Draw.of(flow) else fail Refusal.number
+}

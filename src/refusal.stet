@@ -7,5 +7,10 @@ pub table Refusal | explanation: Str {
   token           | "that isn't a member's token"
   busy            | "too many wrong tokens, so try again later"
   exists          | "a part already has that name"
+  missing         | "no part has that name"
+  kind            | "that can't be done to a part of that kind"
+  size            | "the friction table doesn't have that size"
+  beyond          | "something would be past the end of the pipe"
+  loop            | "those parts are joined already, so this would make a loop"
   full            | "there is no room for more"
 }

@@ -2,6 +2,7 @@
 import server/saved_state
 import server/store
 import ./edits { Edit }
+import ./friction { LossTable }
 import ./plan { Plan }
 import ./refusal { Refusal }
 import ./units { Name }
@@ -29,12 +30,23 @@ pub fn State.version(self, name: Name) -> Int {
 }
 
 // Returns the plan's new version. An edit that's refused changes nothing.
-pub fn State.apply(edit self, name: Name, editor: Str, change: Edit) -> Int {
+pub fn State.apply(edit self, name: Name, editor: Str, change: Edit, losses: LossTable) -> Int {
   if @surveys.size() >= max_plans and not @surveys.has(name) { fail Refusal.full }
 
   var survey = @survey(name)
-  edits.apply(edit survey.plan, change)
+  edits.apply(edit survey.plan, change, losses)
   version = survey.version + 1
   @surveys.put(name, Survey { plan: take survey.plan, version, editor })
   version
+}
+
+// Returns a plan and a size that it uses, if the table doesn't have that size.
+pub fn State.missing_size(self, losses: LossTable) -> (Name, Name)? {
+  for row in @surveys.all() {
+    for _, part in row.value().plan.parts {
+      if part is :pipe(pipe) and not losses.columns.has(pipe.size) { return (row.key(), pipe.size) }
+    }
+  }
+
+  none
 }

@@ -40,7 +40,7 @@ pub fn handle_connection(
     connection.send(replace(edit reply, ""))
 
     line = wait_for_line(edit connection, session.plan, mirror.version) else continue
-    reply = "ok {save_edit(session, line)}\n" catch e {
+    reply = "ok {save_edit(session, line, losses)}\n" catch e {
       match e {
         // The client may be speaking another protocol, so its later lines mustn't run as commands.
         Refusal(:unknown) => return connection.send(refusal_line(:unknown))
@@ -87,11 +87,11 @@ fn wait_for_line(edit connection: listener.Connection, plan: Name, shown: Int?) 
 }
 
 // Returns the plan's new version.
-fn save_edit(session: Session, line: [u8]) -> Int {
+fn save_edit(session: Session, line: [u8], losses: LossTable) -> Int {
   change = protocol.parse_edit(line)
   database.change(
     rules.no_caller(),
-    (state, _) => state.apply(session.plan, session.member, change),
+    (state, _) => state.apply(session.plan, session.member, change, losses),
   )
 }
 

@@ -16,8 +16,11 @@ pub type Metres = Decimal(3)
 // Heights are measured from any level that the whole plan shares, such as the street or the sea.
 pub type Height = Metres where -10_000 <= it <= 10_000
 pub type Distance = Metres where 0 <= it <= 10_000
+pub type Length = Metres where 0 < it <= 10_000
+pub type Head = Metres where 0 <= it <= 10_000  // A pressure, as a height of water.
 
 pub type Flow = Decimal(3)  // In litres a minute.
+pub type Draw = Flow where 0 < it <= 1_000
 
 // Writes a measurement as a person would: 2.5, and not 2.500.
 pub fn show<D: Decimal>(amount: D) -> Text { amount.text().without_trailing_zeros() }

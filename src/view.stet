@@ -16,6 +16,12 @@ fn add_plan(edit rows: Rows, plan: Plan) {
   for name, part in plan.parts {
     match part {
       :tank(height) => rows["tank:{name}"] = "height={show(height)}"
+      :junction(height) => rows["junction:{name}"] = "height={show(height)}"
+      :tap(tap) =>
+        rows["tap:{name}"] = "height={show(tap.height)} flow={show(tap.flow)} need={show(tap.need)}"
+      :pipe(pipe) => rows["pipe:{name}"] = "size={pipe.size} length={show(pipe.length)}"
     }
   }
+
+  for link in plan.links { rows["on:{link.pipe}:{link.part}"] = "at={show(link.at)}" }
 }

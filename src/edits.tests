@@ -1,0 +1,56 @@
+import ./helpers { plan_of, refusal_of }
+
+const two_pieces = """
+  tank roof 12
+  junction ground 0
+  pipe riser 25mm 12 roof ground
+  junction floor1 3
+  tap sink 4 6 1
+  pipe kitchen 20mm 5 floor1 sink
+  """
+
+test "a refused line is told why" {
+  plan = plan_of(two_pieces)
+  for (line, refusal) in [
+    ("", "unknown"),
+    ("hose h 1", "unknown"),
+    ("tank t", "arguments"),
+    ("join house token", "arguments"),
+    ("tank a:b 1", "name"),
+    ("tank a\u{202e}b 1", "name"),
+    ("tank {"a".repeat(65)} 1", "name"),
+    ("tank t high", "number"),
+    ("tank t 1.0001", "number"),
+    ("tank t 10000.001", "number"),
+    ("tap t 1 0 1", "number"),
+    ("tap t 1 1000.001 1", "number"),
+    ("tap t 1 6 -1", "number"),
+    ("pipe p 20mm 0 ground floor1", "number"),
+    ("connect floor1 riser -1", "number"),
+    ("junction RISER 1", "exists"),
+    ("pipe p 99mm 1 ground floor1", "size"),
+    ("pipe p 20mm 1 ground nowhere", "missing"),
+    ("connect nowhere riser 1", "missing"),
+    ("connect floor1 nowhere 1", "missing"),
+    ("connect kitchen riser 1", "kind"),
+    ("connect floor1 roof 0", "kind"),
+    ("connect floor1 riser 12.001", "beyond"),
+    ("connect floor1 riser 12", "accepted"),
+  ] {
+    expect refusal_of(plan, line) == refusal
+  }
+}
+
+test "pieces can be joined once, and a second way between them is a loop" {
+  joins = ["connect floor1 riser 9", "connect roof kitchen 2", "pipe p 20mm 1 ground sink"]
+  first = joins[each(0..3)]
+  expect refusal_of(plan_of(two_pieces), first) == "accepted"
+
+  second = joins[each(0..3)].replace("pipe p", "pipe q")
+  expect refusal_of(plan_of("{two_pieces}\n{first}"), second) == "loop"
+}
+
+test "a pipe can't come back to its own start, or run beside another between the same points" {
+  line = each("pipe p 20mm 1 sink sink", "pipe p 20mm 1 ground roof", "connect roof riser 5")
+  expect refusal_of(plan_of(two_pieces), line) == "loop"
+}
