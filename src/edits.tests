@@ -36,6 +36,13 @@ test "a refused line is told why" {
     ("connect floor1 roof 0", "kind"),
     ("connect floor1 riser 12.001", "beyond"),
     ("connect floor1 riser 12", "accepted"),
+    ("branch sink 3 riser 1", "exists"),
+    ("branch b 3 riser 12.001", "beyond"),
+    ("bend b roof 0", "kind"),
+    ("valve v nowhere 0", "missing"),
+    ("close riser", "kind"),
+    ("open nowhere", "missing"),
+    ("close sink", "accepted"),
   ] {
     expect refusal_of(plan, line) == refusal
   }
@@ -53,4 +60,15 @@ test "pieces can be joined once, and a second way between them is a loop" {
 test "a pipe can't come back to its own start, or run beside another between the same points" {
   line = each("pipe p 20mm 1 sink sink", "pipe p 20mm 1 ground roof", "connect roof riser 5")
   expect refusal_of(plan_of(two_pieces), line) == "loop"
+}
+
+test "a fitting stays on its one pipe" {
+  plan = plan_of("{two_pieces}\n{each("bend", "valve")} fitting riser 2")
+  expect refusal_of(plan, "connect fitting kitchen 1") == "kind"
+  expect refusal_of(plan, "pipe p 20mm 1 fitting sink") == "kind"
+}
+
+test "two branches of one pipe can't be joined to each other" {
+  plan = plan_of("{two_pieces}\nbranch a 9 riser 3\nbranch b 6 riser 6")
+  expect refusal_of(plan, "pipe p 20mm 3 a b") == "loop"
 }

@@ -135,6 +135,28 @@ test "when two members join the same pieces at once, one is refused and leaves n
   })
 }
 
+test "two members who branch off the same pipe at once both succeed, and it keeps its length" {
+  with_server(() => {
+    spots = ["3", each("3", "7.5", "0", "12")]
+    for i in 0..2 { _ = join("phone {i}", "rana") }
+    expect ask("phone 0", "tank roof 12\njunction ground 0\npipe riser 25mm 12 roof ground")
+      == "ok 3"
+    replies = simulate(only: [], () => tasks.map_index(2, i => {
+      lines = "branch j{i} 5 riser {spots[i]}\ntap t{i} 6 6 1\npipe p{i} 20mm 4 j{i} t{i}\n"
+      send("phone {i}", lines)
+    }))
+
+    for reply in replies {
+      expect reply.lines().count(line => line.starts_with("ok ")) == 3
+    }
+
+    var rows = Map<Text, Text>()
+    apply_lines(edit rows, join("newcomer", "huda"))
+    expect rows["pipe:riser"] == "size=25mm length=12"
+    for i in 0..2 { expect rows["on:riser:j{i}"] == "at={spots[i]}" }
+  })
+}
+
 test "the server won't start with a bad table, or one that lacks a size that's in use" {
   with_server(() => {
     _ = join("roof", "rana")

@@ -16,13 +16,16 @@ pub type Part =
   | junction(height: Height)
   | tap(Tap)
   | pipe(Pipe)
+  | bend
+  | valve(is_open: Bool)
 
-// Tanks, junctions and taps are *points*, which have a height and can join several pipes.
+// Tanks, junctions and taps are *points*, which have a height and can join several pipes. Bends
+// and valves are *fittings*, which sit on one pipe.
 pub fn Part.height(self) -> Height? {
   match self {
     :tank(height) | :junction(height) => height
     :tap(tap) => tap.height
-    :pipe(_) => none
+    :pipe(_) | :bend | :valve(_) => none
   }
 }
 
@@ -46,10 +49,26 @@ pub fn Plan.add(edit self, name: Name, part: Part) {
   @parts[name] = part
 }
 
+// Adds a new part on a pipe, `at` metres from the pipe's start. Distances are always measured along
+// the whole pipe, so what others add to it meanwhile makes no difference.
+pub fn Plan.add_on_pipe(edit self, name: Name, part: Part, pipe: Name, at: Distance) {
+  if at > @pipe(pipe).length { fail Refusal.beyond }
+  @add(name, part)
+  @links.push(Link { part: name, pipe, at })
+}
+
 // Puts a point on a pipe, `at` metres from the pipe's start.
 pub fn Plan.connect(edit self, point: Name, pipe: Name, at: Distance) {
   if @part(point).height() is none { fail Refusal.kind }
   if at > @pipe(pipe).length { fail Refusal.beyond }
   if joined_to(@links, [point]).has(pipe) { fail Refusal.loop }
   @links.push(Link { part: point, pipe, at })
+}
+
+pub fn Plan.set_open(edit self, name: Name, is_open: Bool) {
+  @parts[name] = match @part(name) {
+    :tap(tap) => :tap(Tap { ..tap, is_open })
+    :valve(_) => :valve(is_open)
+    :tank(_) | :junction(_) | :pipe(_) | :bend => fail Refusal.kind
+  }
 }

@@ -1,6 +1,6 @@
 // Parses the lines that a phone sends. README.md lists the commands.
 import ./edits { Edit }
-import ./plan { Pipe, Tap }
+import ./plan { Part, Pipe, Tap }
 import ./refusal { Refusal }
 import ./units { Distance, Draw, Flow, Head, Height, Length, Metres, Name }
 
@@ -30,15 +30,25 @@ pub fn parse_edit(line: [u8]) -> Edit {
       pipe = Pipe { size: parse_name(size), length: parse_length(length) }
       :lay_pipe(parse_name(name), pipe, parse_name(from), parse_name(to))
     }
+    ["branch", name, height, pipe, at] => on_pipe(name, :junction(parse_height(height)), pipe, at)
+    ["bend", name, pipe, at] => on_pipe(name, :bend, pipe, at)
+    ["valve", name, pipe, at] => on_pipe(name, :valve(true), pipe, at)
     ["connect", point, pipe, at] =>
       :connect(parse_name(point), parse_name(pipe), parse_distance(at))
+    ["open", name] => :set_open(parse_name(name), true)
+    ["close", name] => :set_open(parse_name(name), false)
     [word, ..] if is_command(word) => fail Refusal.arguments
     else => fail Refusal.unknown
   }
 }
 
 fn is_command(word: Str) -> Bool {
-  word is "join" | "tank" | "junction" | "tap" | "pipe" | "connect"
+  word is "join" | "tank" | "junction" | "tap" | "pipe" | "branch" | "bend" | "valve" | "connect"
+    | "open" | "close"
+}
+
+fn on_pipe(name: Str, part: Part, pipe: Str, at: Str) -> Edit {
+  :add_on_pipe(parse_name(name), part, parse_name(pipe), parse_distance(at))
 }
 
 fn parse_name(word: Str) -> Name { units.parse_name(word) else fail Refusal.name }
