@@ -43,6 +43,15 @@ test "a refused line is told why" {
     ("close riser", "kind"),
     ("open nowhere", "missing"),
     ("close sink", "accepted"),
+    ("disconnect sink riser", "apart"),
+    ("disconnect kitchen riser", "kind"),
+    ("disconnect sink nowhere", "missing"),
+    ("remove nowhere", "missing"),
+    ("height riser 1", "kind"),
+    ("demand roof 1 1", "kind"),
+    ("size riser 99mm", "size"),
+    ("size sink 20mm", "kind"),
+    ("length riser 0", "number"),
   ] {
     expect refusal_of(plan, line) == refusal
   }
@@ -71,4 +80,16 @@ test "a fitting stays on its one pipe" {
 test "two branches of one pipe can't be joined to each other" {
   plan = plan_of("{two_pieces}\nbranch a 9 riser 3\nbranch b 6 riser 6")
   expect refusal_of(plan, "pipe p 20mm 3 a b") == "loop"
+}
+
+test "once two pieces are parted, they can be joined another way" {
+  parting = each("disconnect floor1 riser", "remove floor1", "remove kitchen", "remove riser")
+  plan = plan_of("{two_pieces}\nconnect floor1 riser 9\n{parting}")
+  expect refusal_of(plan, "pipe p 20mm 9 roof sink") == "accepted"
+}
+
+test "a pipe can't be made too short for what's on it" {
+  plan = plan_of("{two_pieces}\n{each("bend b", "branch b 3")} riser 9")
+  expect refusal_of(plan, "length riser 8.999") == "beyond"
+  expect refusal_of(plan, "length riser 9") == "accepted"
 }

@@ -42,6 +42,8 @@ pub fn Plan.pipe(self, name: Name) -> Pipe {
   pipe
 }
 
+// ## Adding
+
 // The new part isn't connected to anything.
 pub fn Plan.add(edit self, name: Name, part: Part) {
   if @parts.has(name) { fail Refusal.exists }
@@ -65,10 +67,67 @@ pub fn Plan.connect(edit self, point: Name, pipe: Name, at: Distance) {
   @links.push(Link { part: point, pipe, at })
 }
 
+// ## Removing
+
+pub fn Plan.disconnect(edit self, point: Name, pipe: Name) {
+  if @part(point).height() is none { fail Refusal.kind }
+  _ = @pipe(pipe)
+  index =
+    @links.find_where(link => link.part == point and link.pipe == pipe) else fail Refusal.apart
+  _ = @links.remove(index)
+}
+
+// A pipe's fittings go with it. Its points stay, since other people's pipes may be on them.
+pub fn Plan.remove(edit self, name: Name) {
+  if not @parts.has(name) { fail Refusal.missing }
+
+  var removed = Set.of([name])
+  for link in @links {
+    if link.pipe == name and @parts[link.part].height() is none { removed.add(link.part) }
+  }
+
+  @links.retain(link => not removed.has(link.part) and not removed.has(link.pipe))
+  @parts.retain((other, _) => not removed.has(other))
+}
+
+// ## Changing
+
 pub fn Plan.set_open(edit self, name: Name, is_open: Bool) {
   @parts[name] = match @part(name) {
     :tap(tap) => :tap(Tap { ..tap, is_open })
     :valve(_) => :valve(is_open)
     :tank(_) | :junction(_) | :pipe(_) | :bend => fail Refusal.kind
   }
+}
+
+pub fn Plan.set_height(edit self, point: Name, height: Height) {
+  @parts[point] = match @part(point) {
+    :tank(_) => :tank(height)
+    :junction(_) => :junction(height)
+    :tap(tap) => :tap(Tap { ..tap, height })
+    :pipe(_) | :bend | :valve(_) => fail Refusal.kind
+  }
+}
+
+pub fn Plan.set_demand(edit self, name: Name, flow: Draw, need: Head) {
+  :tap(tap) = @part(name) else fail Refusal.kind
+  @parts[name] = :tap(Tap { ..tap, flow, need })
+}
+
+pub fn Plan.set_size(edit self, name: Name, size: Name) {
+  @parts[name] = :pipe(Pipe { ..@pipe(name), size })
+}
+
+// Whatever is at the pipe's far end moves with that end, and the rest stays where it is.
+pub fn Plan.set_length(edit self, name: Name, length: Length) {
+  pipe = @pipe(name)
+  if @links.any(link => link.pipe == name and length < link.at < pipe.length) {
+    fail Refusal.beyond
+  }
+
+  for edit link in @links {
+    if link.pipe == name and link.at == pipe.length { link.at = length }
+  }
+
+  @parts[name] = :pipe(Pipe { ..pipe, length })
 }

@@ -35,8 +35,14 @@ pub fn parse_edit(line: [u8]) -> Edit {
     ["valve", name, pipe, at] => on_pipe(name, :valve(true), pipe, at)
     ["connect", point, pipe, at] =>
       :connect(parse_name(point), parse_name(pipe), parse_distance(at))
+    ["disconnect", point, pipe] => :disconnect(parse_name(point), parse_name(pipe))
+    ["remove", name] => :remove(parse_name(name))
     ["open", name] => :set_open(parse_name(name), true)
     ["close", name] => :set_open(parse_name(name), false)
+    ["height", point, height] => :set_height(parse_name(point), parse_height(height))
+    ["demand", tap, flow, need] => :set_demand(parse_name(tap), parse_draw(flow), parse_head(need))
+    ["size", pipe, size] => :set_size(parse_name(pipe), parse_name(size))
+    ["length", pipe, length] => :set_length(parse_name(pipe), parse_length(length))
     [word, ..] if is_command(word) => fail Refusal.arguments
     else => fail Refusal.unknown
   }
@@ -44,7 +50,7 @@ pub fn parse_edit(line: [u8]) -> Edit {
 
 fn is_command(word: Str) -> Bool {
   word is "join" | "tank" | "junction" | "tap" | "pipe" | "branch" | "bend" | "valve" | "connect"
-    | "open" | "close"
+    | "disconnect" | "remove" | "open" | "close" | "height" | "demand" | "size" | "length"
 }
 
 fn on_pipe(name: Str, part: Part, pipe: Str, at: Str) -> Edit {

@@ -12,5 +12,6 @@ pub table Refusal | explanation: Str {
   size            | "the friction table doesn't have that size"
   beyond          | "something would be past the end of the pipe"
   loop            | "those parts are joined already, so this would make a loop"
+  apart           | "that point isn't on that pipe"
   full            | "there is no room for more"
 }

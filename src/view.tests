@@ -37,3 +37,44 @@ test "each part and each connection has a row" {
     on:drop:main at=0
     """
 }
+
+const drop = """
+  tank roof 12
+  tap sink 1 6 1
+  pipe drop 20mm 15 roof sink
+  branch spare 3 drop 9
+  bend elbow drop 1
+  """
+
+test "a measurement can be corrected, and the end of a pipe takes its tap along" {
+  lines = """
+    {drop}
+    close sink
+    height roof 13
+    height sink 2
+    height spare 4
+    demand sink 9 3
+    size drop 25mm
+    length drop 11
+    """
+  expect shown(lines, ["tank:", "tap:", "pipe:", "junction:", "on:"]) == """
+    tank:roof height=13
+    tap:sink height=2 flow=9 need=3 closed
+    pipe:drop size=25mm length=11
+    junction:spare height=4
+    on:drop:roof at=0
+    on:drop:sink at=11
+    on:drop:spare at=9
+    on:drop:elbow at=1
+    """
+}
+
+test "removing a pipe removes its fittings, and leaves its points" {
+  expect shown("{drop}\nremove drop", ["tank:", "pipe:", "junction:", "bend:", "on:"])
+    == "tank:roof height=12\njunction:spare height=3"
+}
+
+test "removing a point or a fitting leaves the pipe as it was" {
+  expect shown("{drop}\nremove spare\nremove elbow\ndisconnect sink drop", ["pipe:", "on:"])
+    == "pipe:drop size=20mm length=15\non:drop:roof at=0"
+}
