@@ -42,6 +42,10 @@ pub fn Plan.pipe(self, name: Name) -> Pipe {
   pipe
 }
 
+pub fn Plan.tanks(self) -> List<(Name, Height)> {
+  @parts.filter_map((name, part) => if part is :tank(height) { (name, height) } else { none })
+}
+
 // ## Adding
 
 // The new part isn't connected to anything.

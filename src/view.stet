@@ -1,5 +1,7 @@
 // What every phone shows of a plan, as rows that each have a key. README.md lists them.
 import ./friction { LossTable }
+import ./hydraulics { Solution }
+import ./network { Stretch }
 import ./plan { Plan }
 import ./units { show }
 
@@ -9,6 +11,10 @@ pub fn rows_of(plan: Plan, losses: LossTable) -> Rows {
   var rows = Rows()
   rows["sizes"] = losses.columns.keys().join(" ")
   add_plan(edit rows, plan)
+
+  stretches = network.stretches_of(plan, losses)
+  solution = hydraulics.solve(plan, stretches)
+  add_flows(edit rows, stretches, solution)
   rows
 }
 
@@ -32,4 +38,14 @@ fn add_plan(edit rows: Rows, plan: Plan) {
 
 fn position(is_open: Bool) -> Str {
   if is_open { "open" } else { "closed" }
+}
+
+fn add_flows(edit rows: Rows, stretches: [Stretch], solution: Solution) {
+  for tank, flow in solution.supplies { rows["supply:{tank}"] = "flow={show(flow)}" }
+
+  for index, stretch in stretches {
+    flow = solution.flows[index]
+    rows["stretch:{stretch.pipe}:{stretch.from}:{stretch.to}"] =
+      "length={show(stretch.length)} flow={show(flow)}"
+  }
 }

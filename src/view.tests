@@ -78,3 +78,49 @@ test "removing a point or a fitting leaves the pipe as it was" {
   expect shown("{drop}\nremove spare\nremove elbow\ndisconnect sink drop", ["pipe:", "on:"])
     == "pipe:drop size=20mm length=15\non:drop:roof at=0"
 }
+
+// The pipe to the shower is drawn from the tap back to the riser.
+const house = """
+  tank roof 12
+  tap yard 1 6 1
+  pipe riser 25mm 10 roof yard
+  branch upper 9 riser 2
+  branch lower 5 riser 6
+  tap shower 11 6 1
+  pipe bath 20mm 4 shower upper
+  tap sink 6 12 2
+  pipe kitchen 20mm 5 lower sink
+  """
+
+fn flows_after(lines: Str) -> List<Text> {
+  shown("{house}\n{lines}", ["stretch:"]).lines().map(row => row.words().get(2) else "")
+}
+
+test "a stretch carries what the open taps beyond it draw" {
+  expect shown(house, ["supply:", "stretch:"]) == """
+    supply:roof flow=24
+    stretch:riser:roof:upper length=2 flow=24
+    stretch:riser:upper:lower length=4 flow=18
+    stretch:riser:lower:yard length=4 flow=6
+    stretch:bath:shower:upper length=4 flow=-6
+    stretch:kitchen:lower:sink length=5 flow=12
+    """
+}
+
+test "nothing flows to a closed tap, past a closed valve, or over a point above the water" {
+  for (lines, flows) in [
+    ("close sink", [12, 6, 6, -6, 0]),
+    ("valve v riser 4\nclose v", [6, 0, 0, -6, 0]),
+    ("valve v riser 4\nvalve w riser 5\nclose v", [6, 0, 0, -6, 0]),
+    ("valve v riser 6\nclose v", [6, 0, 0, -6, 0]),
+    ("valve v riser 0\nclose v", [0, 0, 0, 0, 0]),
+    ("valve v riser 10\nclose v", [18, 12, 0, -6, 12]),
+    ("valve v bath 0\nclose v", [18, 18, 6, 0, 12]),
+    ("valve v bath 4\nclose v", [18, 18, 6, 0, 12]),
+    ("height lower 12.001", [6, 0, 0, -6, 0]),
+    ("height lower 12", [24, 18, 6, -6, 12]),
+    ("height shower 12.001", [18, 18, 6, 0, 12]),
+  ] {
+    expect flows_after(lines) == flows.map(flow => "flow={flow}")
+  }
+}
