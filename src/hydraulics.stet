@@ -7,6 +7,7 @@ import ./units { Flow, Name }
 pub data Solution {
   flows: List<Flow>,                  // For each stretch. It's negative toward the pipe's start.
   supplies: Map<Name, Flow> = Map(),  // What each tank gives.
+  heads: Map<Name, F64> = Map(),      // How high water would rise at each point that it reaches.
 }
 
 pub fn solve(plan: Plan, stretches: [Stretch]) -> Solution {
@@ -20,11 +21,25 @@ fn Solution.add_tree(edit self, tree: [Node], plan: Plan, stretches: [Stretch]) 
   flows = inflows(tree.map(node => node.parent), draws)
   @supplies[tree[0].point] = flows[0]
   for at, node in tree {
+    if plan.parts[node.point] is :tank(level) { @heads[node.point] = F64(level) }
     inlet = node.inlet else continue
+    @heads[node.point] = @heads[tree[node.parent].point] - stretches[inlet].loss(flows[at])
     @flows[inlet] = if stretches[inlet].to == node.point { flows[at] } else { -flows[at] }
   }
 }
 
 fn draw_of(part: Part) -> Flow {
   if part is :tap(tap) and tap.is_open { tap.flow } else { 0 }
+}
+
+// Returns the pipe that loses the most head from end to end, and how much, or none if no pipe loses
+// any. A tie goes to the name that sorts first.
+pub fn costliest_pipe(stretches: [Stretch], flows: [Flow]) -> (Name, F64)? {
+  var losses = Map<Name, F64>()
+  for index, stretch in stretches {
+    losses.get_or_insert(stretch.pipe, 0.0) += stretch.loss(flows[index].abs())
+  }
+
+  worst = try losses.entry_list().min_by(pipe => (-units.micrometres(pipe.value), pipe.key[..]))
+  if worst.value > 0.0 { (worst.key, worst.value) } else { none }
 }

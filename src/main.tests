@@ -53,6 +53,23 @@ test "a phone is sent the plan when it joins, and then each change" {
   })
 }
 
+test "the roof sees a tap get its pressure when a floor is joined to the riser" {
+  with_server(() => {
+    for member in ["rana", "huda"] { _ = join(member, member) }
+    expect ask("rana", "tank roof 12\njunction ground 0\npipe riser 25mm 12 roof ground") == "ok 3"
+    expect ask("huda", "junction floor3 9\ntap shower 11 6 1\npipe bath 20mm 4 floor3 shower")
+      == "ok 6"
+    expect send("rana", "").contains("set pressure:shower unfed\n")
+
+    expect ask("huda", "connect floor3 riser 3") == "ok 7"
+    expect send("rana", "").contains("set pressure:shower weak 0.74\nset weak:shower short=0.26\n")
+
+    expect ask("rana", "height roof 13") == "ok 8"
+    expect send("huda", "")
+      == "drop weak:shower\nset tank:roof height=13\nset pressure:shower ok 1.74\nversion 8 rana\n"
+  })
+}
+
 test "each building has its own plan" {
   with_server(() => {
     _ = join("roof", "rana")

@@ -2,7 +2,7 @@
 import ./friction { Column, LossTable }
 import ./links { Link }
 import ./plan { Plan }
-import ./units { Height, Metres, Name }
+import ./units { Flow, Height, Metres, Name }
 
 // The part of a pipe between one point on it and the next. `from` is nearer the pipe's start.
 pub data Stretch {
@@ -13,6 +13,11 @@ pub data Stretch {
   fittings: Metres,  // The length of pipe that would lose as much as its bends and valves.
   is_open: Bool,
   column: read Column,
+}
+
+// Returns the metres of head that the stretch loses. They're negative if the flow is.
+pub fn Stretch.loss(self, flow: Flow) -> F64 {
+  F64(@length + @fittings) * @column.loss_per_metre(F64(flow.abs())) * F64(flow.units.sign())
 }
 
 // A point that water reaches, by the stretch at `inlet`, from the node at `parent`. A tree is a

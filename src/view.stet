@@ -3,7 +3,8 @@ import ./friction { LossTable }
 import ./hydraulics { Solution }
 import ./network { Stretch }
 import ./plan { Plan }
-import ./units { show }
+import ./taps
+import ./units { show, show_head }
 
 pub type Rows = Map<Text, Text>
 
@@ -15,6 +16,7 @@ pub fn rows_of(plan: Plan, losses: LossTable) -> Rows {
   stretches = network.stretches_of(plan, losses)
   solution = hydraulics.solve(plan, stretches)
   add_flows(edit rows, stretches, solution)
+  add_pressures(edit rows, plan, solution)
   rows
 }
 
@@ -45,7 +47,27 @@ fn add_flows(edit rows: Rows, stretches: [Stretch], solution: Solution) {
 
   for index, stretch in stretches {
     flow = solution.flows[index]
+    loss = show_head(stretch.loss(flow.abs()))
+    warning = if flow.abs() > stretch.column.last_flow() { " off_table" } else { "" }
     rows["stretch:{stretch.pipe}:{stretch.from}:{stretch.to}"] =
-      "length={show(stretch.length)} flow={show(flow)}"
+      "length={show(stretch.length)} flow={show(flow)} loss={loss}{warning}"
+  }
+
+  if hydraulics.costliest_pipe(stretches, solution.flows) is some((pipe, loss)) {
+    rows["costliest"] = "{pipe} loss={show_head(loss)}"
+  }
+}
+
+fn add_pressures(edit rows: Rows, plan: Plan, solution: Solution) {
+  for name, service in taps.services(plan, solution.heads) {
+    rows["pressure:{name}"] = match service {
+      :unfed => "unfed"
+      :dry => "dry"
+      :closed(pressure) => "closed {show_head(pressure)}"
+      :weak(pressure, _) => "weak {show_head(pressure)}"
+      :ok(pressure) => "ok {show_head(pressure)}"
+    }
+
+    if service is :weak(_, shortfall) { rows["weak:{name}"] = "short={show_head(shortfall)}" }
   }
 }

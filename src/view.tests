@@ -1,4 +1,5 @@
 import ./helpers { loss_table, plan_of }
+import ./units { Metres }
 
 // Returns the rows whose keys begin with any of the prefixes, one to a line.
 fn shown(lines: Str, prefixes: [Str]) -> Text {
@@ -99,11 +100,11 @@ fn flows_after(lines: Str) -> List<Text> {
 test "a stretch carries what the open taps beyond it draw" {
   expect shown(house, ["supply:", "stretch:"]) == """
     supply:roof flow=24
-    stretch:riser:roof:upper length=2 flow=24
-    stretch:riser:upper:lower length=4 flow=18
-    stretch:riser:lower:yard length=4 flow=6
-    stretch:bath:shower:upper length=4 flow=-6
-    stretch:kitchen:lower:sink length=5 flow=12
+    stretch:riser:roof:upper length=2 flow=24 loss=0.40
+    stretch:riser:upper:lower length=4 flow=18 loss=0.52
+    stretch:riser:lower:yard length=4 flow=6 loss=0.08
+    stretch:bath:shower:upper length=4 flow=-6 loss=0.20
+    stretch:kitchen:lower:sink length=5 flow=12 loss=1.00
     """
 }
 
@@ -123,4 +124,82 @@ test "nothing flows to a closed tap, past a closed valve, or over a point above 
   ] {
     expect flows_after(lines) == flows.map(flow => "flow={flow}")
   }
+}
+
+const results: [Str; 3] = ["pressure:", "weak:", "costliest"]
+
+fn results_after(lines: Str) -> Text { shown("{house}\n{lines}", results) }
+
+test "a tap's pressure is the height of the water, less the losses on the way" {
+  // The kitchen and the riser both lose 1 m.
+  expect shown(house, results) == """
+    costliest kitchen loss=1.00
+    pressure:yard ok 10.00
+    pressure:shower weak 0.40
+    weak:shower short=0.60
+    pressure:sink ok 4.08
+    """
+}
+
+test "closing a tap raises the pressure at the others" {
+  expect results_after("close sink") == """
+    costliest riser loss=0.28
+    pressure:yard ok 10.72
+    pressure:shower weak 0.68
+    weak:shower short=0.32
+    pressure:sink closed 5.80
+    """
+}
+
+test "bends and valves lose as much as their length in the table" {
+  // At 20 m in 100, the kitchen's bend loses 0.1 m and its valve 0.04 m. The riser's bend loses
+  // 0.02 m, for the yard alone.
+  expect results_after("bend a kitchen 0\nvalve b kitchen 5\nbend c riser 7") == """
+    costliest kitchen loss=1.14
+    pressure:yard ok 9.98
+    pressure:shower weak 0.40
+    weak:shower short=0.60
+    pressure:sink ok 3.94
+    """
+}
+
+test "a tap is weak only below what it needs, and may be asked for more than there is" {
+  for (line, row) in [
+    ("demand shower 6 0.4", "ok 0.40"),
+    ("demand shower 6 0.401", "weak 0.40"),
+    ("height shower 11.401", "weak 0.00"),
+    ("height shower 12", "weak -0.60"),
+  ] {
+    expect shown("{house}\n{line}", ["pressure:shower"]) == "pressure:shower {row}"
+  }
+}
+
+test "a tap is unfed until it's connected to a tank, and dry while the water can't get to it" {
+  for (lines, row) in [
+    ("disconnect sink kitchen", "unfed"),
+    ("disconnect lower riser", "unfed"),
+    ("remove roof", "unfed"),
+    ("close sink\nremove kitchen", "unfed"),
+    ("valve v kitchen 1\nclose v", "dry"),
+    ("height upper 13", "dry"),
+    ("height sink 13", "dry"),
+    ("disconnect lower riser\nconnect lower riser 6", "ok 4.08"),
+    ("disconnect lower riser\ntank own 10\nconnect own kitchen 0", "ok 3.00"),
+  ] {
+    expect shown("{house}\n{lines}", ["pressure:sink", "weak:sink"]) == "pressure:sink {row}"
+  }
+}
+
+test "no pipe is the costliest while nothing flows" {
+  expect shown("{house}\nclose yard\nclose shower\nclose sink", ["costliest"]) == ""
+}
+
+test "a flow that's past the end of the table is marked" {
+  expect shown("{house}\ndemand sink 48 1", ["stretch:kitchen"])
+    == "stretch:kitchen:lower:sink length=5 flow=48 loss=12.00 off_table"
+}
+
+test "a branch that draws nothing changes no pressure, wherever it is" {
+  at = Metres.units(each(0..=80) * 125)
+  expect results_after("branch spare 0 riser {at}") == shown(house, results)
 }
