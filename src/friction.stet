@@ -1,6 +1,8 @@
 // The cooperative's table of friction losses. README.md describes its file.
 import csv
-import ./units { Distance, Flow, Metres, Name }
+import ./units { Distance, Flow, Metres, Name, show }
+
+const max_flow: Flow = 100_000  // This bounds the flow from one tank to another.
 
 // At `flow`, 100 m of pipe lose `loss` metres of head.
 data Reading { flow: Flow, loss: Metres }
@@ -88,6 +90,10 @@ fn parse_readings(rows: [List<Text>], at: Int, size: Name) -> List<Reading> {
     (label, cell) = (row[0].trim(), row[at].trim())
     if cell.is_empty() { continue }
     flow = Flow.read(label) else fail BadTable { problem: "'{label}' isn't a flow" }
+    if flow > max_flow {
+      fail BadTable { problem: "the flow {label} is over {show(max_flow)}" }
+    }
+
     loss = Metres.read(cell) else fail BadTable { problem: "'{cell}' isn't a loss" }
 
     previous = readings.last() else Reading { flow: 0, loss: 0 }

@@ -2,12 +2,16 @@
 import ./flows { inflows }
 import ./network { Node, Stretch }
 import ./plan { Part, Plan }
+import ./sharing { Site }
 import ./units { Flow, Name }
+
+const level_tolerance = 0.01  // How many metres the losses between two tanks may be off.
 
 pub data Solution {
   flows: List<Flow>,                  // For each stretch. It's negative toward the pipe's start.
-  supplies: Map<Name, Flow> = Map(),  // What each tank gives.
+  supplies: Map<Name, Flow> = Map(),  // What each tank gives. It's negative if another fills it.
   heads: Map<Name, F64> = Map(),      // How high water would rise at each point that it reaches.
+  unsettled: Set<Name> = Set(),       // The tanks whose share of the flow wasn't found.
 }
 
 pub fn solve(plan: Plan, stretches: [Stretch]) -> Solution {
@@ -17,14 +21,29 @@ pub fn solve(plan: Plan, stretches: [Stretch]) -> Solution {
 }
 
 fn Solution.add_tree(edit self, tree: [Node], plan: Plan, stretches: [Stretch]) {
-  draws = tree.map(node => draw_of(plan.parts[node.point]))
+  sites = tree.map(node => Site {
+    parent: node.parent,
+    inlet: if node.inlet is some(index) { stretches[index] } else { none },
+    level: if plan.parts[node.point] is :tank(level) { F64(level) } else { none },
+  })
+
+  draws = sharing.share(sites, tree.map(node => draw_of(plan.parts[node.point])))
   flows = inflows(tree.map(node => node.parent), draws)
-  @supplies[tree[0].point] = flows[0]
+
   for at, node in tree {
-    if plan.parts[node.point] is :tank(level) { @heads[node.point] = F64(level) }
+    if sites[at].level is some(level) {
+      @heads[node.point] = level
+      @supplies[node.point] = if at == 0 { flows[0] } else { -draws[at] }
+    }
+
     inlet = node.inlet else continue
-    @heads[node.point] = @heads[tree[node.parent].point] - stretches[inlet].loss(flows[at])
     @flows[inlet] = if stretches[inlet].to == node.point { flows[at] } else { -flows[at] }
+    head = @heads[tree[node.parent].point] - stretches[inlet].loss(flows[at])
+    if sites[at].level is some(level) {
+      if (head - level).abs() > level_tolerance { @unsettled.add(node.point) }
+    } else {
+      @heads[node.point] = head
+    }
   }
 }
 

@@ -43,7 +43,10 @@ fn position(is_open: Bool) -> Str {
 }
 
 fn add_flows(edit rows: Rows, stretches: [Stretch], solution: Solution) {
-  for tank, flow in solution.supplies { rows["supply:{tank}"] = "flow={show(flow)}" }
+  for tank, flow in solution.supplies {
+    warning = if solution.unsettled.has(tank) { " unsettled" } else { "" }
+    rows["supply:{tank}"] = "flow={show(flow)}{warning}"
+  }
 
   for index, stretch in stretches {
     flow = solution.flows[index]

@@ -203,3 +203,44 @@ test "a branch that draws nothing changes no pressure, wherever it is" {
   at = Metres.units(each(0..=80) * 125)
   expect results_after("branch spare 0 riser {at}") == shown(house, results)
 }
+
+const twin_tanks = """
+  tank east 12
+  tank west 12
+  pipe manifold 20mm 10 east west
+  branch tee 11 manifold 5
+  tap sink 2 24 1
+  pipe drop 25mm 10 tee sink
+  """
+
+test "joined tanks share the flow, so that the losses between them match their levels" {
+  for (lines, east, west, pressure) in [
+    ("open sink", 12, 12, "7.00"),
+    // 18 L/min lose 2 m on the way to the tee, and 6 L/min lose 0.25 m.
+    ("height east 13.75", 18, 6, "7.75"),
+    ("height west 13.75", 6, 18, "7.75"),
+    ("valve v manifold 9\nclose v", 24, 0, "5.00"),
+  ] {
+    expect shown("{twin_tanks}\n{lines}", ["supply:east"]) == "supply:east flow={east}"
+    expect shown("{twin_tanks}\n{lines}", ["supply:west"]) == "supply:west flow={west}"
+    expect shown("{twin_tanks}\n{lines}", ["pressure:"]) == "pressure:sink ok {pressure}"
+  }
+}
+
+test "a higher tank fills a lower one" {
+  expect shown("{twin_tanks}\nclose sink\nheight east 14", ["supply:", "pressure:"])
+    == "supply:east flow=12\nsupply:west flow=-12\npressure:sink closed 11.00"
+}
+
+test "beyond a lower tank, the pressure is that tank's" {
+  lines = "tank top 20\ntank low 8\npipe a 20mm 20 top low\ntap sink 0 6 1\npipe b 20mm 10 low sink"
+  expect shown(lines, ["supply:", "pressure:"])
+    == "supply:top flow=24\nsupply:low flow=-18\npressure:sink ok 7.50"
+}
+
+test "tanks at different levels with no pipe between them are marked" {
+  expect shown("{house}\ntank other 11\nconnect other riser 0", ["supply:other"])
+    .ends_with(" unsettled")
+  expect shown("{house}\ntank other 12\nconnect other riser 0", ["pressure:"])
+    == shown(house, ["pressure:"])
+}
