@@ -40,13 +40,14 @@ test "a phone is sent the plan when it joins, and then each change" {
   with_server(() => {
     expect join("roof", "rana") == "set sizes 20mm 25mm\nversion 0\nok 0\n"
     expect send("roof", "tank east 12\n")
-      == "set tank:east height=12\nset supply:east flow=0\nversion 1 rana\nok 1\n"
+      == "set tank:east height=12\nset supply:east flow=0\nset parts:tank count=1\nversion 1 rana\nok 1\n"
     expect join("indoors", "huda", "House")
-      == "set sizes 20mm 25mm\nset tank:east height=12\nset supply:east flow=0\nversion 1 rana\nok 1\n"
+      == "set sizes 20mm 25mm\nset tank:east height=12\nset supply:east flow=0\nset parts:tank count=1\nversion 1 rana\nok 1\n"
 
     wait(2h)
     expect ask("indoors", "tank خزان 11.50") == "ok 2"
-    expect send("roof", "") == "set tank:خزان height=11.5\nset supply:خزان flow=0\nversion 2 huda\n"
+    expect send("roof", "")
+      == "set tank:خزان height=11.5\nset supply:خزان flow=0\nset parts:tank count=2\nversion 2 huda\n"
 
     expect send("indoors", "tank East 9\n") == "refused exists a part already has that name\n"
     expect send("roof", "") == ""

@@ -28,9 +28,7 @@ pub data Node { point: Name, parent: Size, inlet: Size? }
 pub fn stretches_of(plan: Plan, losses: LossTable) -> List<Stretch> {
   var stretches = List<Stretch>()
   for name, links in plan.links.group_by(link => link.pipe) {
-    :pipe(pipe) = plan.parts[name] else panic("a link is to a pipe")
-    column = losses.columns[pipe.size]
-
+    column = losses.columns[plan.pipe_of(links[0]).size]
     var last_point: Link? = none, fittings: Metres = 0, is_open = true
     for link in links.sorted_by(link => (link.at, rank_at_same_spot(plan, link))) {
       match plan.parts[link.part] {

@@ -42,6 +42,11 @@ pub fn Plan.pipe(self, name: Name) -> Pipe {
   pipe
 }
 
+pub fn Plan.pipe_of(self, link: Link) -> Pipe {
+  :pipe(pipe) = @parts[link.pipe] else panic("a link is to a pipe")
+  pipe
+}
+
 pub fn Plan.tanks(self) -> List<(Name, Height)> {
   @parts.filter_map((name, part) => if part is :tank(height) { (name, height) } else { none })
 }

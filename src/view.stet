@@ -2,6 +2,7 @@
 import ./friction { LossTable }
 import ./hydraulics { Solution }
 import ./network { Stretch }
+import ./parts_list { PartsList }
 import ./plan { Plan }
 import ./taps
 import ./units { show, show_head }
@@ -17,6 +18,7 @@ pub fn rows_of(plan: Plan, losses: LossTable) -> Rows {
   solution = hydraulics.solve(plan, stretches)
   add_flows(edit rows, stretches, solution)
   add_pressures(edit rows, plan, solution)
+  add_parts_list(edit rows, parts_list.of(plan))
   rows
 }
 
@@ -72,5 +74,14 @@ fn add_pressures(edit rows: Rows, plan: Plan, solution: Solution) {
     }
 
     if service is :weak(_, shortfall) { rows["weak:{name}"] = "short={show_head(shortfall)}" }
+  }
+}
+
+fn add_parts_list(edit rows: Rows, list: PartsList) {
+  for size, length in list.pipes { rows["parts:pipe:{size}"] = "length={show(length)}" }
+  for size, count in list.bends { rows["parts:bend:{size}"] = "count={count}" }
+  for size, count in list.valves { rows["parts:valve:{size}"] = "count={count}" }
+  for (kind, count) in [("tee", list.tees), ("tap", list.taps), ("tank", list.tanks)] {
+    if count > 0 { rows["parts:{kind}"] = "count={count}" }
   }
 }

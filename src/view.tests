@@ -244,3 +244,31 @@ test "tanks at different levels with no pipe between them are marked" {
   expect shown("{house}\ntank other 12\nconnect other riser 0", ["pressure:"])
     == shown(house, ["pressure:"])
 }
+
+test "the parts list adds up each size, whether or not it's connected" {
+  lines = "bend a riser 1\nbend b bath 1\nbend c kitchen 1\nvalve d riser 0\ndisconnect lower riser"
+  expect shown("{house}\n{lines}", ["parts:"]) == """
+    parts:pipe:25mm length=10
+    parts:pipe:20mm length=9
+    parts:bend:25mm count=1
+    parts:bend:20mm count=2
+    parts:valve:25mm count=1
+    parts:tee count=1
+    parts:tap count=3
+    parts:tank count=1
+    """
+  expect shown("", ["parts:"]) == ""
+}
+
+test "a tee is listed wherever the water divides" {
+  for (lines, tees) in [
+    ("open sink", 2),
+    ("branch spare 3 riser 8", 2),
+    ("tap t 3 6 1\nconnect t riser 8", 3),
+    ("tap t 3 6 1\npipe p 20mm 1 upper t", 3),
+    ("tap t 3 6 1\npipe p 20mm 1 yard t", 3),
+    ("tap t 3 6 1\nbranch b 12 riser 0\npipe p 20mm 1 b t", 3),
+  ] {
+    expect shown("{house}\n{lines}", ["parts:tee"]) == "parts:tee count={tees}"
+  }
+}
