@@ -2,7 +2,7 @@
 import csv
 import ./units { Distance, Flow, Metres, Name, show }
 
-const max_flow: Flow = 100_000  // This bounds the flow from one tank to another.
+const max_flow: Flow = 10_000  // This bounds the flow from one tank to another.
 
 // At `flow`, 100 m of pipe lose `loss` metres of head.
 data Reading { flow: Flow, loss: Metres }

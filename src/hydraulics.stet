@@ -27,22 +27,38 @@ fn Solution.add_tree(edit self, tree: [Node], plan: Plan, stretches: [Stretch]) 
     level: if plan.parts[node.point] is :tank(level) { F64(level) } else { none },
   })
 
-  draws = sharing.share(sites, tree.map(node => draw_of(plan.parts[node.point])))
-  flows = inflows(tree.map(node => node.parent), draws)
+  tap_draws = tree.map(node => draw_of(plan.parts[node.point]))
+  draws = sharing.share(sites, tap_draws)
+  @add_flows(tree, sites, sharing.rounded(sites, draws, tap_draws))
 
+  // In a long, thin pipe, even a flow's last digit is worth a centimetre, so these aren't rounded.
+  @add_heads(tree, sites, sharing.inflows_of(sites, draws))
+}
+
+fn Solution.add_flows(edit self, tree: [Node], sites: [Site], draws: [Flow]) {
+  flows = inflows(tree.map(node => node.parent), draws)
   for at, node in tree {
-    if sites[at].level is some(level) {
-      @heads[node.point] = level
+    if sites[at].level is not none {
       @supplies[node.point] = if at == 0 { flows[0] } else { -draws[at] }
     }
 
-    inlet = node.inlet else continue
-    @flows[inlet] = if stretches[inlet].to == node.point { flows[at] } else { -flows[at] }
-    head = @heads[tree[node.parent].point] - stretches[inlet].loss(flows[at])
-    if sites[at].level is some(level) {
-      if (head - level).abs() > level_tolerance { @unsettled.add(node.point) }
+    if node.inlet is some(index) and sites[at].inlet is some(inlet) {
+      @flows[index] = if inlet.to == node.point { flows[at] } else { -flows[at] }
+    }
+  }
+}
+
+fn Solution.add_heads(edit self, tree: [Node], sites: [Site], flows: [F64]) {
+  for at, node in tree {
+    site = sites[at]
+    if site.level is some(level) { @heads[node.point] = level }
+
+    inlet = site.inlet else continue
+    arriving = @heads[tree[node.parent].point] - inlet.loss(flows[at])
+    if site.level is some(level) {
+      if (arriving - level).abs() > level_tolerance { @unsettled.add(node.point) }
     } else {
-      @heads[node.point] = head
+      @heads[node.point] = arriving
     }
   }
 }
@@ -56,7 +72,7 @@ fn draw_of(part: Part) -> Flow {
 pub fn costliest_pipe(stretches: [Stretch], flows: [Flow]) -> (Name, F64)? {
   var losses = Map<Name, F64>()
   for index, stretch in stretches {
-    losses.get_or_insert(stretch.pipe, 0.0) += stretch.loss(flows[index].abs())
+    losses.get_or_insert(stretch.pipe, 0.0) += stretch.loss(F64(flows[index].abs()))
   }
 
   worst = try losses.entry_list().min_by(pipe => (-units.micrometres(pipe.value), pipe.key[..]))

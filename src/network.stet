@@ -2,7 +2,7 @@
 import ./friction { Column, LossTable }
 import ./links { Link }
 import ./plan { Plan }
-import ./units { Flow, Height, Metres, Name }
+import ./units { Height, Metres, Name }
 
 // The part of a pipe between one point on it and the next. `from` is nearer the pipe's start.
 pub data Stretch {
@@ -16,8 +16,9 @@ pub data Stretch {
 }
 
 // Returns the metres of head that the stretch loses. They're negative if the flow is.
-pub fn Stretch.loss(self, flow: Flow) -> F64 {
-  F64(@length + @fittings) * @column.loss_per_metre(F64(flow.abs())) * F64(flow.units.sign())
+pub fn Stretch.loss(self, flow: F64) -> F64 {
+  loss = F64(@length + @fittings) * @column.loss_per_metre(flow.abs())
+  if flow < 0.0 { -loss } else { loss }
 }
 
 // A point that water reaches, by the stretch at `inlet`, from the node at `parent`. A tree is a

@@ -3,41 +3,54 @@
 //
 // This is Newton's method. It only proposes what each tank gives: the flows are always added up
 // from that, so they balance at every junction even if it's off.
-import ./flows { inflows }
 import ./network { Stretch }
 import ./units { Flow }
 
-const max_rounds = 200        // It takes about 20.
-const max_step_units = 1e15   // Flows this large can still be added up without overflow.
-const min_tank_inlet = 0.001  // With no pipe at all between two tanks, no flow would be enough.
+const max_rounds = 200  // Hundreds of tanks and an awkward table can take over 100.
+const max_halvings = 60
+const precision = 1e-6       // In litres a minute, and far finer than a Flow.
+const min_tank_inlet = 1e-6  // With no pipe at all between two tanks, no flow would be enough.
 
 // A node of a tree, as network.Node describes. `level` is set if it's a tank.
 pub data Site { parent: Size, inlet: read Stretch?, level: F64? }
 
 // Given what the taps draw, returns what's drawn off at every node. That's negative at a tank that
 // gives water, and stays 0 at the root, which gives whatever else is needed.
-pub fn share(sites: [Site], tap_draws: [Flow]) -> List<Flow> {
-  var draws = copy tap_draws
+pub fn share(sites: [Site], tap_draws: [Flow]) -> List<F64> {
+  var draws = tap_draws.map(draw => F64(draw))
   if sites.count(site => site.level is not none) == 1 { return draws }
 
-  parents = sites.map(site => site.parent)
-  for _ in 0..max_rounds { draws = improve(sites, parents, draws) else break }
+  for _ in 0..max_rounds {
+    flows = inflows_of(sites, draws)
+    step = newton_step(sites, flows)
+    if step.all(change => change.abs() < precision) { break }
+
+    fraction = best_fraction(sites, flows, inflows_of(sites, step))
+    if fraction == 0.0 { break }
+    for node, change in step { draws[node] += fraction * change }
+  }
+
   draws
 }
 
-// Takes as much of Newton's step as doesn't overshoot. Returns none if that rounds to nothing.
-fn improve(sites: [Site], parents: [Size], draws: [Flow]) -> List<Flow>? {
-  flows = inflows(parents, draws)
-  step = newton_step(sites, flows)
-  largest =
-    step.map(change => change.abs() * 1000.0).max_by(units => units) else panic("a tree has a root")
-  var fraction = min(max_step_units / largest, 1.0)
-  loop {
-    trial = after_step(draws, step, fraction)
-    if trial == draws { return none }
-    if not overshoots(sites, flows, inflows(parents, trial)) { return trial }
-    fraction /= 2.0
+pub fn inflows_of(sites: [Site], draws: [F64]) -> List<F64> {
+  var flows = copy draws
+  for node in reverse 1..sites.size { flows[sites[node].parent] += flows[node] }
+  flows
+}
+
+// Rounds what `share` found. Each tank's error is carried to the next, so that they don't add up in
+// a shared pipe.
+pub fn rounded(sites: [Site], draws: [F64], tap_draws: [Flow]) -> List<Flow> {
+  var exact = copy tap_draws, carried = 0.0
+  for node, site in sites {
+    if site.level is none { continue }
+    wanted = draws[node] + carried
+    exact[node] = Flow.from_float(wanted, :half_even) else panic("friction limits every flow")
+    carried = wanted - F64(exact[node])
   }
+
+  exact
 }
 
 // Returns the head that's lost on the way from a site's parent.
@@ -66,10 +79,10 @@ fn Beyond.add(edit self, other: Beyond) {
 }
 
 // Returns the change in each node's draw that would be right if losses were straight lines.
-fn newton_step(sites: [Site], flows: [Flow]) -> List<F64> {
+fn newton_step(sites: [Site], flows: [F64]) -> List<F64> {
   var at_node = List.filled(sites.size, Beyond {}), at_inlet = List.filled(sites.size, Beyond {})
   for node in reverse 1..sites.size {
-    (site, flow, beyond) = (sites[node], F64(flows[node]), at_node[node])
+    (site, flow, beyond) = (sites[node], flows[node], at_node[node])
     resistance = site.resistance(flow)
     at_inlet[node] = if site.level is some(level) {
       Beyond { conductance: 1.0 / resistance, level: level + site.loss(flow) }
@@ -83,7 +96,7 @@ fn newton_step(sites: [Site], flows: [Flow]) -> List<F64> {
 
   var heads = sites.map(site => site.level else 0.0), step = List.filled(sites.size, 0.0)
   for node in 1..sites.size {
-    (site, flow) = (sites[node], F64(flows[node]))
+    (site, flow) = (sites[node], flows[node])
     extra = at_inlet[node].conductance * (heads[site.parent] - at_inlet[node].level)
     if site.level is none {
       heads[node] = heads[site.parent] - site.loss(flow) - site.resistance(flow) * extra
@@ -97,30 +110,30 @@ fn newton_step(sites: [Site], flows: [Flow]) -> List<F64> {
   step
 }
 
-// Each rounding error is carried to the next tank, so that they don't add up in a shared pipe.
-fn after_step(draws: [Flow], step: [F64], fraction: F64) -> List<Flow> {
-  var moved = copy draws, carried = 0.0
-  for node, change in step {
-    if change == 0.0 { continue }
-    exact = change * fraction * 1000.0 + carried
-    rounded = exact.round()
-    carried = exact - rounded
-    moved[node] += Flow.units(rounded.to_int() else panic("a step is at most max_step_units"))
+// Returns how much of a step to take, which is about as much as can be without overshooting.
+fn best_fraction(sites: [Site], flows: [F64], changes: [F64]) -> F64 {
+  if not overshoots(sites, flows, changes, 1.0) { return 1.0 }
+
+  var low = 0.0, high = 1.0
+  for _ in 0..max_halvings {
+    middle = (low + high) / 2.0
+    if overshoots(sites, flows, changes, middle) { high = middle } else { low = middle }
+    if low > 0.99 * high { break }
   }
 
-  moved
+  low
 }
 
-// Whether the water, once its flows have changed from `before` to `after`, would push them back.
-fn overshoots(sites: [Site], before: [Flow], after: [Flow]) -> Bool {
+// Whether the water would push back, once the flows had made that fraction of these changes.
+fn overshoots(sites: [Site], flows: [F64], changes: [F64], fraction: F64) -> Bool {
   var push = 0.0
   for node in 1..sites.size {
-    site = sites[node]
-    if after[node] == before[node] { continue }
+    (site, change) = (sites[node], changes[node])
+    if change == 0.0 { continue }
 
-    // The head at a node that isn't a tank cancels out, as its flows balance before and after.
+    // The head at a node that isn't a tank cancels out, since the changes there balance.
     fall = (sites[site.parent].level else 0.0) - (site.level else 0.0)
-    push += (fall - site.loss(F64(after[node]))) * F64(after[node] - before[node])
+    push += (fall - site.loss(flows[node] + fraction * change)) * change
   }
 
   push < 0.0

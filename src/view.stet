@@ -52,7 +52,7 @@ fn add_flows(edit rows: Rows, stretches: [Stretch], solution: Solution) {
 
   for index, stretch in stretches {
     flow = solution.flows[index]
-    loss = show_head(stretch.loss(flow.abs()))
+    loss = show_head(stretch.loss(F64(flow.abs())))
     warning = if flow.abs() > stretch.column.last_flow() { " off_table" } else { "" }
     rows["stretch:{stretch.pipe}:{stretch.from}:{stretch.to}"] =
       "length={show(stretch.length)} flow={show(flow)} loss={loss}{warning}"

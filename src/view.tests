@@ -272,3 +272,8 @@ test "a tee is listed wherever the water divides" {
     expect shown("{house}\n{lines}", ["parts:tee"]) == "parts:tee count={tees}"
   }
 }
+
+test "a tank that sits right on a junction adds no loss of its own, even to a torrent" {
+  lines = "tank top 15\njunction j 0\npipe p 20mm 1 top j\ntank low 0\nconnect low p 1"
+  expect shown(lines, ["supply:"]) == "supply:top flow=120\nsupply:low flow=-120"
+}

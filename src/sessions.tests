@@ -1,0 +1,243 @@
+// Plays random sessions, and after each edit checks the rows against a slow, plain model. The model
+// reads the plan's parts and links, and calls none of the code that works out the rows.
+import random
+import ./helpers { loss_table, try_line }
+import ./plan { Plan }
+import ./view { Rows }
+
+// Points sit at whole metres and fittings between them, so the model needs no rule for ties.
+// view.tests has those cases.
+fn random_line(edit rng: random.Rng) -> Text {
+  (a, b, pipe, fitting) =
+    ("n{rng.below(14)}", "n{rng.below(14)}", "p{rng.below(10)}", "f{rng.below(6)}")
+  (height, at, length) = (rng.below(12), rng.below(6), 1 + rng.below(12))
+  size = ["20mm", "25mm"][rng.below(2)]
+  demand = "{1 + rng.below(12)}.{rng.below(1000).zero_pad(3)} {rng.below(5)}"
+  match rng.below(26) {
+    0..=1 => "tank {a} {9 + rng.below(4)}"
+    2..=4 => "tap {a} {height} {demand}"
+    5 => "junction {a} {height}"
+    6..=7 => "branch {a} {height} {pipe} {at}"
+    8..=13 => "pipe {pipe} {size} {length} {a} {b}"
+    14..=15 => "connect {a} {pipe} {at}"
+    16 => "bend {fitting} {pipe} {at}.5"
+    17 => "valve {fitting} {pipe} {at}.5"
+    18 => "close {[a, fitting][rng.below(2)]}"
+    19 => "open {[a, fitting][rng.below(2)]}"
+    20 => "remove {[a, pipe, fitting][rng.below(3)]}"
+    21 => "disconnect {a} {pipe}"
+    22 => "height {a} {height}"
+    23 => "demand {a} {demand}"
+    24 => "size {pipe} {size}"
+    else => "length {pipe} {length}"
+  }
+}
+
+// Returns all that can be reached from `start` by way of these pairs.
+fn spread(start: Text, pairs: [(Text, Text)]) -> Set<Text> {
+  var reached = Set.of([start])
+  loop {
+    size = reached.size
+    for (a, b) in pairs {
+      if reached.has(a) { reached.add(b) }
+      if reached.has(b) { reached.add(a) }
+    }
+
+    if reached.size == size { return reached }
+  }
+}
+
+fn linked_pairs(plan: Plan) -> List<(Text, Text)> {
+  plan.links.map(link => (Text(link.part), Text(link.pipe)))
+}
+
+// Returns the number after `name=` in a row, in thousandths.
+fn field(row: Str, name: Str) -> Int {
+  text =
+    row.words().filter_map(word => word.strip_prefix("{name}=")).first() else panic("no {name}")
+  ((text.to_float() else panic("not a number")) * 1000.0).round().to_int() else panic("too large")
+}
+
+// helpers.table_text, written out as formulas.
+fn plain_loss_per_100_metres(size: Str, flow: F64) -> F64 {
+  (at_6, at_12, at_24) = if size == "20mm" { (5.0, 20.0, 60.0) } else { (2.0, 6.0, 20.0) }
+  if flow < 0.0 { return -plain_loss_per_100_metres(size, -flow) }
+  if flow < 6.0 { return at_6 * flow / 6.0 }
+  if flow < 12.0 { return at_6 + (at_12 - at_6) * (flow - 6.0) / 6.0 }
+  if flow < 24.0 { return at_12 + (at_24 - at_12) * (flow - 12.0) / 12.0 }
+  at_24 * flow * flow / 576.0
+}
+
+data Run { pipe: Text, from: Text, to: Text, flow: Int, metres: F64, loss: F64, is_open: Bool }
+
+// Takes each stretch's flow from its row, and works out the rest.
+fn runs_of(plan: Plan, rows: Rows) -> List<Run> {
+  var runs = List<Run>()
+  for name, part in plan.parts {
+    :pipe(pipe) = part else continue
+    on_pipe = plan.links.filter(link => link.pipe == name)
+    points = on_pipe.filter(link => link.part.starts_with("n")).sorted_by(link => link.at)
+    scale = if pipe.size == "20mm" { 1.0 } else { 2.0 }
+    for i in 1..points.size {
+      (from, to) = (points[i - 1], points[i])
+      row = rows["stretch:{name}:{from.part}:{to.part}"]
+      expect field(row, "length") == (to.at - from.at).units
+
+      var metres = F64(to.at - from.at), is_open = true
+      for link in on_pipe.filter(link => from.at < link.at < to.at) {
+        metres += scale * if plan.parts[link.part] is :bend { 0.5 } else { 0.2 }
+        if plan.parts[link.part] is :valve(false) { is_open = false }
+      }
+
+      flow = field(row, "flow")
+      loss = metres * plain_loss_per_100_metres(pipe.size, F64(flow) / 1000.0) / 100.0
+      runs.push(Run { pipe: name, from: from.part, to: to.part, flow, metres, loss, is_open })
+    }
+  }
+
+  expect runs.size == rows.count((key, _) => key.starts_with("stretch:"))
+  runs
+}
+
+fn height_of(plan: Plan, point: Text) -> F64 {
+  match plan.parts[point] {
+    :tank(height) | :junction(height) => F64(height)
+    :tap(tap) => F64(tap.height)
+    else => panic("not a point")
+  }
+}
+
+fn tanks_of(plan: Plan) -> List<Text> {
+  plan.parts.filter_map((name, part) => if part is :tank(_) { Text(name) } else { none })
+}
+
+fn wet_points(plan: Plan, runs: [Run]) -> Set<Text> {
+  var wet = Set<Text>()
+  for tank in tanks_of(plan) {
+    level = height_of(plan, tank)
+    passable = runs.filter(run => {
+      run.is_open and height_of(plan, run.from) <= level and height_of(plan, run.to) <= level
+    })
+
+    wet.add_all(spread(tank, passable.map(run => (run.from, run.to))))
+  }
+
+  wet
+}
+
+fn check_no_loop(plan: Plan) {
+  pairs = linked_pairs(plan)
+  for i, (a, b) in pairs { expect not spread(a, pairs[..i] + pairs[i + 1..]).has(b) }
+}
+
+fn check_flows_balance(plan: Plan, rows: Rows, runs: [Run], wet: Set<Text>) {
+  for name, part in plan.parts {
+    arriving = runs.sum(run => if run.to == name { run.flow } else { 0 })
+    leaving = runs.sum(run => if run.from == name { run.flow } else { 0 })
+    expect arriving - leaving == match part {
+      :tap(tap) if tap.is_open and wet.has(name) => tap.flow.units
+      :tank(_) => -field(rows["supply:{name}"], "flow")
+      else => 0
+    }
+  }
+
+  for run in runs {
+    expect run.flow == 0 or (run.is_open and wet.has(run.from) and wet.has(run.to))
+  }
+}
+
+// No flow can satisfy two tanks that have different levels and no length of pipe between them.
+fn has_tanks_at_odds(plan: Plan, runs: [Run], wet: Set<Text>) -> Bool {
+  touching = runs
+    .filter(run => run.metres == 0.0 and wet.has(run.from) and wet.has(run.to))
+    .map(run => (run.from, run.to))
+  tanks = tanks_of(plan)
+  tanks.any(
+    a => tanks.any(b => height_of(plan, a) != height_of(plan, b) and spread(a, touching).has(b))
+  )
+}
+
+// Walks out from the tanks, and checks that the walks from any two agree where they meet.
+fn plain_heads(plan: Plan, runs: [Run], wet: Set<Text>) -> Map<Text, F64> {
+  var heads = Map.of(tanks_of(plan), tank => (tank, height_of(plan, tank)))
+  wet_runs = runs.filter(run => run.is_open and wet.has(run.from) and wet.has(run.to))
+  while heads.size < wet.size {
+    for run in wet_runs {
+      if heads.has(run.from) and not heads.has(run.to) {
+        heads[run.to] = heads[run.from] - run.loss
+      }
+
+      if heads.has(run.to) and not heads.has(run.from) {
+        heads[run.from] = heads[run.to] + run.loss
+      }
+    }
+  }
+
+  for run in wet_runs {
+    expect (heads[run.from] - run.loss - heads[run.to]).abs() < 0.005
+  }
+
+  heads
+}
+
+fn check_taps(plan: Plan, rows: Rows, heads: Map<Text, F64>) {
+  for name, part in plan.parts {
+    :tap(tap) = part else continue
+    row = rows["pressure:{name}"]
+    expect rows.has("weak:{name}") == row.starts_with("weak ")
+    if not spread(name, linked_pairs(plan)).has_any(Set.of(tanks_of(plan))) {
+      expect row == "unfed"
+    } else if heads.get(name) is some(head) {
+      (verdict, number) = row.cut(' ')
+      pressure = (number else "").to_float() else panic("no pressure")
+      expect (pressure - (head - F64(tap.height))).abs() < 0.01
+      expect verdict
+        == if not tap.is_open { "closed" } else if pressure < F64(tap.need) { "weak" } else { "ok" }
+    } else {
+      expect row == "dry"
+    }
+  }
+}
+
+fn check_costliest(rows: Rows, runs: [Run]) {
+  var losses = Map<Text, F64>()
+  for run in runs { losses.get_or_insert(run.pipe, 0.0) += run.loss.abs() }
+
+  most = losses.values().max_by(loss => loss) else 0.0
+  expect rows.has("costliest") == (most > 0.0)
+  if rows.get("costliest") is some(row) { expect losses[row.cut(' ').0] > most - 0.000_002 }
+}
+
+fn check_rows(plan: Plan) {
+  rows = view.rows_of(plan, loss_table())
+  runs = runs_of(plan, rows)
+  wet = wet_points(plan, runs)
+  check_flows_balance(plan, rows, runs, wet)
+  check_costliest(rows, runs)
+
+  is_unsettled = rows.any((_, row) => row.ends_with(" unsettled"))
+  expect is_unsettled == has_tanks_at_odds(plan, runs, wet)
+  if not is_unsettled { check_taps(plan, rows, plain_heads(plan, runs, wet)) }
+}
+
+test "after any edits, the rows agree with a plain model" (seed: u32) {
+  set_time_limit(120s)
+  var rng = random.new(seed), plan = Plan.new()
+  for _ in 0..150 {
+    line = random_line(edit rng)
+    before = copy plan
+    outcome = try_line(edit plan, line)
+    if outcome is "accepted" | "loop" {
+      match line.words().list() {
+        ["connect", a, b, _] | ["pipe", _, _, _, a, b] =>
+          expect (outcome == "loop") == spread(a, linked_pairs(before)).has(b)
+        else => expect outcome == "accepted"
+      }
+    }
+
+    if outcome == "accepted" {
+      check_no_loop(plan)
+      check_rows(plan)
+    }
+  }
+}

@@ -1,0 +1,62 @@
+import random
+import ./friction
+import ./plan { Pipe, Plan, Tap }
+import ./units { Draw, Height, Length, Metres }
+import ./view
+
+// Its losses rise steeply and then hardly at all, which makes a plain Newton's method go in
+// circles.
+const awkward_table = """
+  size,thin,wide
+  bend,1,1
+  valve,1,1
+  1,0.1,0.001
+  5,0.2,0.002
+  6,30,0.5
+  40,31,0.6
+  50,90,2
+  """
+
+// A random tree in which about every fourth point is a tank, and the others are taps.
+fn tank_farm(seed: u32, points: Int) -> Plan {
+  var rng = random.new(seed), plan = Plan.new()
+  for i in 0..points {
+    level = Height(Metres.units(20_000 + rng.below(2_000)))
+    tap = Tap { height: 0, flow: Draw(Flow.units(1 + rng.below(12_000))), need: 1 }
+    plan.add("n{i}", if i == 0 or rng.below(4) == 0 { :tank(level) } else { :tap(tap) })
+    if i == 0 { continue }
+
+    length = Length(Metres.units(100 + rng.below(20_000)))
+    plan.add("p{i}", :pipe(Pipe { size: ["thin", "wide"][rng.below(2)], length }))
+    plan.connect("n{i - 1 - rng.below(min(i, 5))}", "p{i}", 0)
+    plan.connect("n{i}", "p{i}", length)
+  }
+
+  plan
+}
+
+fn unsettled_tanks(plan: Plan) -> List<Text> {
+  view.rows_of(plan, friction.parse(awkward_table))
+    .filter_map((key, row) => if row.ends_with(" unsettled") { key } else { none })
+}
+
+test "many tanks settle, even with an awkward table" (seed: u32) {
+  set_time_limit(120s)
+  expect unsettled_tanks(tank_farm(seed, 60)) == []
+}
+
+test "tanks settle where rounding their flows would put them a centimetre out" {
+  expect unsettled_tanks(tank_farm(each(25, 103, 351), 60)) == []
+  expect unsettled_tanks(tank_farm(0, 1_000)) == []
+}
+
+test "the widest pipe and the greatest fall that are allowed don't overflow" {
+  var plan = Plan.new()
+  plan.add("top", :tank(10_000))
+  plan.add("main", :pipe(Pipe { size: "wide", length: 10_000 }))
+  plan.connect("top", "main", 0)
+  for i in 0..1_998 { plan.add_on_pipe("t{i}", :tank(-10_000), "main", 0) }
+
+  rows = view.rows_of(plan, friction.parse("size,wide\nbend,0\nvalve,0\n10000,0.001"))
+  expect rows["supply:t0"].ends_with(" unsettled")
+}
