@@ -202,6 +202,43 @@ test "a confirmed edit survives a power failure, and one that can't be saved isn
   })
 }
 
+// This runs many times, each with a different fault inside `simulate`: a crash, a power loss, a
+// full disk or a failed sync, at each write and sync in turn.
+test "whatever fails, a pipe is laid whole or not at all, and one that a phone saw is kept" {
+  with_server(() => {
+    for member in ["rana", "huda"] { _ = join(member, member) }
+    expect ask("rana", "tank roof 9\ntap sink 1 6 1") == "ok 2"
+    seen = simulate(() => send("rana", "pipe drop 20mm 10 roof sink\n") + send("huda", ""))
+
+    var rows = Map<Text, Text>()
+    apply_lines(edit rows, join("newcomer", "huda"))
+    was_saved = rows["pressure:sink"] == "ok 7.50"
+    was_dropped = not rows.any((key, _) => key.contains("drop"))
+    expect was_saved or (was_dropped and not seen.contains("drop") and not seen.contains("ok 3"))
+  })
+}
+
+test "a phone that stops reading holds nobody up, and catches up later" {
+  with_server(() => {
+    var received = join("asleep", "huda")
+    _ = join("busy", "rana")
+    expect ask("busy", "tank roof 9\njunction end 0\npipe riser 25mm 9 roof end") == "ok 3"
+    for i in 0..20 {
+      tap = "{i}".pad_end(64, 'x')
+      expect ask("busy", "tap {tap} 1 1 1\nconnect {tap} riser 1") == "ok {5 + 2 * i}"
+    }
+
+    for i in 0..100 { expect ask("busy", "height roof {10 + i}") == "ok {44 + i}" }
+
+    received.add(send("asleep", ""))
+    expect received.count("\nversion ") < 100
+    var rows = Map<Text, Text>(), expected = Map<Text, Text>()
+    apply_lines(edit rows, received)
+    apply_lines(edit expected, join("newcomer", "huda"))
+    expect rows == expected
+  })
+}
+
 test "a shutdown says goodbye to an idle phone, and doesn't wait for it" {
   with_server(() => {
     _ = join("roof", "rana")

@@ -16,7 +16,11 @@ import ./view
 
 const max_line_size = 1_024
 
-pub const options: listener.Options = listener.Options { shutdown_timeout: 4s, read_timeout: 60s }
+pub const options: listener.Options = listener.Options {
+  shutdown_timeout: 4s,
+  read_timeout: 60s,
+  memory_per_connection: 4 << 20,  // A mirror of the largest plan, and an update that's being sent.
+}
 
 data Session { plan: Name, member: Text }
 

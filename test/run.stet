@@ -1,0 +1,120 @@
+// Runs the built server on real sockets, with the largest plan and many phones, and then kills it.
+//
+// It starts in an empty folder, with the program's path in PROGRAM and a free port in PORT.
+import exec
+import io
+import net
+import settings
+import tasks
+import server/listener
+
+const sample_table: [u8] = embed "../sample-friction.csv"
+const token = "a-token-for-this-test-only"
+
+// A client as README.md describes one.
+unique type Phone {
+  socket: net.Conn,
+  connection: listener.Connection,
+  rows: Map<Text, Text> = Map(),
+}
+
+fn Phone.join(port: net.Port, plan: Str) -> Phone {
+  socket = net.connect("127.0.0.1", port)
+  connection = listener.wrap_outgoing(socket.id(), 60s)
+  var phone = Phone { socket, connection }
+  phone.do("join {plan} {token}")
+  phone
+}
+
+// Returns the reply, after applying the updates that come before it.
+fn Phone.ask(edit self, request: Str) -> Text {
+  @connection.send("{request}\n")
+  loop {
+    line = @connection.read_line(4_096).utf8_lossy()
+    match line.cut(' ') {
+      ("set", some(row)) => {
+        (key, value) = row.cut(' ')
+        @rows[key] = value else panic("a row has a value")
+      }
+      ("drop", some(key)) => _ = @rows.swap_remove(key)
+      ("version", _) => {}
+      else => return line
+    }
+  }
+}
+
+fn Phone.do(edit self, request: Str) {
+  reply = @ask(request)
+  if not reply.starts_with("ok ") { panic("{request}: {reply}") }
+}
+
+fn start_server(port: net.Port) -> exec.Child {
+  program = Env.get("PROGRAM") else panic("PROGRAM isn't set")
+  command = exec.any_program(program, ["--listen", "127.0.0.1:{port}", "--table", "friction.csv"])
+  tokens = exec.Variable { name: "TOKENS", value: "rana:{token}" }
+  how = exec.Start { output: :pipe, error: :inherit, env: [tokens] }
+  :started(server) = exec.start(command, how) else panic("the server didn't start")
+  if Exec.stream(server, :output)?.next() is none { panic("the server didn't start") }
+  server
+}
+
+fn long_name(kind: Str, number: Int) -> Text { "{kind}{number}-".pad_end(64, 'x') }
+
+// Fills a plan with 2,000 parts that have the longest names: a chain of taps, fed by 100 tanks.
+fn build_largest_plan(edit phone: Phone) {
+  for i in 0..950 {
+    tap = long_name("n", i)
+    phone.do("tap {tap} 1 6 1")
+    if i > 0 {
+      phone.do("pipe {long_name("p", i)} 25mm 3 {long_name("n", i - 1)} {tap}")
+    }
+  }
+
+  for i in 0..100 {
+    phone.do("tank {long_name("t", i)} 20.{i % 7}")
+    phone.do("connect {long_name("t", i)} {long_name("p", 5 + i * 950 / 100)} 1")
+  }
+
+  closing = "connect {long_name("n", 0)} {long_name("p", 949)} 1"
+  if not phone.ask(closing).starts_with("refused loop") { panic("a loop was accepted") }
+  phone.do("tap last 1 6 1")
+  if not phone.ask("tap extra 1 6 1").starts_with("refused full") { panic("it wasn't full") }
+
+  if phone.rows["pressure:last"] != "unfed" { panic("a loose tap is fed") }
+  if phone.rows.any((_, row) => row.ends_with("unsettled")) { panic("the tanks didn't settle") }
+  if phone.rows.count((_, row) => row.starts_with("ok ")) != 950 { panic("a tap isn't served") }
+}
+
+fn branch_at_once(port: net.Port) {
+  var roof = Phone.join(port, "tower")
+  for line in ["tank roof 60", "junction ground 0", "pipe riser 50mm 60 roof ground"] {
+    roof.do(line)
+  }
+
+  _ = tasks.map_index(50, i => {
+    var phone = Phone.join(port, "tower")
+    phone.do("branch j{i} {55 - i} riser {5 + i}")
+    phone.do("tap t{i} {56 - i} 2 1")
+    phone.do("pipe p{i} 20mm 4 j{i} t{i}")
+  })
+
+  roof.do("open t0")
+  if roof.rows != Phone.join(port, "tower").rows { panic("two phones differ") }
+  if roof.rows["parts:pipe:50mm"] != "length=60" { panic("the riser's length changed") }
+  if roof.rows["supply:roof"] != "flow=100" { panic("a branch is missing") }
+}
+
+fn main() {
+  port = settings.port("PORT") else panic("PORT isn't set")
+  io.save("friction.csv", sample_table)
+
+  first = start_server(port)
+  branch_at_once(port)
+  var builder = Phone.join(port, "largest")
+  build_largest_plan(edit builder)
+  _ = exec.stop(first, :kill, 10s)
+
+  second = start_server(port)
+  if Phone.join(port, "largest").rows != builder.rows { panic("the plan changed in a restart") }
+  if exec.stop(second, :term, 10s) is not :exited(0) { panic("the server didn't stop cleanly") }
+}
