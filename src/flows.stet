@@ -7,7 +7,48 @@ pub fn inflows(parents: [Size], draws: [Flow]) -> List<Flow> {
   require parents.size == draws.size
   require every node in 1..parents.size { parents[node] < node }
 
+  // **Junctions.** What flows into a node is what's drawn off there, and what flows on from it.
+  claim result.size == draws.size
+  claim every node in 0..draws.size {
+    result[node].units == draws[node].units + outflow(parents, result, node, 1)
+  }
+
+  // **Tanks.** No water appears or goes missing between the root and the taps.
+  claim draws.size == 0 or result[0].units == draws.sum(draw => draw.units)
+
   var flows = copy draws
-  for node in reverse 1..parents.size { flows[parents[node]] += flows[node] }
+  for node in reverse 1..parents.size {
+    invariant flows.size == draws.size
+    invariant every other in 0..draws.size {
+      flows[other].units == draws[other].units + outflow(parents, flows, other, node)
+    }
+
+    invariant draws.size == 0
+      or flows[..node].sum(flow => flow.units) == draws.sum(draw => draw.units)
+
+    spec before = flows
+    flows[parents[node]] += flows[node]
+    prove every other in 0..draws.size {
+      outflow(parents, flows, other, node + 1) == outflow(parents, before, other, node + 1)
+    } by {
+      same_outflow(parents, flows, before, other, node + 1)
+    }
+  }
+
   flows
+}
+
+// Adds up the flows into a node's children, leaving out any before `first`.
+pub spec fn outflow(parents: [Size], flows: [Flow], node: Int, first: Int) -> Int {
+  decreases parents.size - first
+
+  if first < 0 or first >= parents.size or first >= flows.size { return 0 }
+  rest = outflow(parents, flows, node, first + 1)
+  if parents[first] == node { flows[first].units + rest } else { rest }
+}
+
+proof fn same_outflow(parents: [Size], a: [Flow], b: [Flow], node: Int, first: Int) {
+  require a.size == b.size and first >= 0
+  require every i in first..a.size { a[i] == b[i] }
+  claim outflow(parents, a, node, first) == outflow(parents, b, node, first)
 }
