@@ -2,7 +2,7 @@
 import ./friction { Column, LossTable }
 import ./links { Link }
 import ./plan { Plan }
-import ./units { Height, Metres, Name }
+import ./units { Metres, Name }
 
 // The part of a pipe between one point on it and the next. `from` is nearer the pipe's start.
 pub data Stretch {
@@ -79,9 +79,9 @@ pub fn wet_trees(plan: Plan, stretches: [Stretch]) -> List<List<Node>> {
   }
 
   var trees = List<List<Node>>(), wet = Set<Name>()
-  for (tank, level) in plan.tanks().sorted_by(((_, height)) => -height) {
+  for tank in plan.tanks().sorted_by(name => -plan.height_of(name)) {
     if wet.has(tank) { continue }
-    tree = tree_from(tank, level, plan, stretches, open_stretches)
+    tree = tree_from(tank, plan, stretches, open_stretches)
     for node in tree { wet.add(node.point) }
     trees.push(tree)
   }
@@ -92,11 +92,11 @@ pub fn wet_trees(plan: Plan, stretches: [Stretch]) -> List<List<Node>> {
 // A plan has no loop, so never turning back is enough to reach each point just once.
 fn tree_from(
   tank: Name,
-  level: Height,
   plan: Plan,
   stretches: [Stretch],
   open_stretches: Map<Name, List<Size>>,
 ) -> List<Node> {
+  level = plan.height_of(tank)
   var tree = List<Node>(), pending: List<Node> = [Node { point: tank, parent: 0, inlet: none }]
   while pending.pop() is some(node) {
     parent = tree.size
@@ -105,8 +105,7 @@ fn tree_from(
       if node.inlet == index { continue }
       stretch = stretches[index]
       point = if stretch.from == node.point { stretch.to } else { stretch.from }
-      height = plan.parts[point].height() else panic("a stretch ends at a point")
-      if height <= level { pending.push(Node { point, parent, inlet: index }) }
+      if plan.height_of(point) <= level { pending.push(Node { point, parent, inlet: index }) }
     }
   }
 

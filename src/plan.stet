@@ -1,7 +1,9 @@
 // One building's pipework. Other modules can't write a plan's fields, and each method makes its own
 // checks.
+part proofs/plan
+
 import server/store
-import ./links { Link, joined_to }
+import ./links { Link, are_joined, is_loop_free, joined_to }
 import ./refusal { Refusal }
 import ./units { Distance, Draw, Head, Height, Length, Name }
 
@@ -30,10 +32,24 @@ pub fn Part.height(self) -> Height? {
 }
 
 pub type Plan { pub readonly parts: Map<Name, Part> = Map(), pub readonly links: List<Link> = [] }
+  claim every link in @links { @parts.has(link.part) and @parts.has(link.pipe) }
+  // **Loops.** No edit makes one.
+  claim every method {
+    if is_loop_free(old @links) { is_loop_free(@links) }
+  }
 
 pub Plan is store.Row
 
-pub fn Plan.new() -> Plan { Plan {} }
+pub fn Plan.new() -> Plan {
+  claim is_loop_free(result.links)
+
+  Plan {}
+}
+
+// Whether there's such a pipe, and it's long enough to have a spot that far along.
+pub spec fn Plan.has_spot(self, pipe: Name, at: Distance) -> Bool {
+  @parts.get(pipe) is some(:pipe(found)) and at <= found.length
+}
 
 pub fn Plan.part(self, name: Name) -> Part { @parts.get(name) else fail Refusal.missing }
 
@@ -47,8 +63,15 @@ pub fn Plan.pipe_of(self, link: Link) -> Pipe {
   pipe
 }
 
-pub fn Plan.tanks(self) -> List<(Name, Height)> {
-  @parts.filter_map((name, part) => if part is :tank(height) { (name, height) } else { none })
+pub fn Plan.tanks(self) -> List<Name> {
+  claim every name: Name { result.has(name) == (@parts.get(name) is some(:tank(_))) }
+
+  @parts.keys().filter(name => @parts[name] is :tank(_))
+}
+
+// Only for a name that's known to be a point's.
+pub fn Plan.height_of(self, point: Name) -> Height {
+  @parts[point].height() else panic("a point has a height")
 }
 
 // ## Adding
@@ -63,13 +86,34 @@ pub fn Plan.add(edit self, name: Name, part: Part) {
 // Adds a new part on a pipe, `at` metres from the pipe's start. Distances are always measured along
 // the whole pipe, so what others add to it meanwhile makes no difference.
 pub fn Plan.add_on_pipe(edit self, name: Name, part: Part, pipe: Name, at: Distance) {
+  claim succeeds
+    == (old @has_spot(pipe, at) and not (old @parts).has(name) and old @parts.size < max_parts)
+  claim if succeeds {
+    @parts.get(name) == part
+      and @parts.size == old @parts.size + 1
+      and @links == old @links + [Link { part: name, pipe, at }]
+  }
+
+  claim every other: Name {
+    other == name or @parts.get(other) == (old @parts).get(other)
+  }
+
   if at > @pipe(pipe).length { fail Refusal.beyond }
   @add(name, part)
+  proof links.unlinked_is_alone(@links, name, pipe)
   @links.push(Link { part: name, pipe, at })
 }
 
 // Puts a point on a pipe, `at` metres from the pipe's start.
 pub fn Plan.connect(edit self, point: Name, pipe: Name, at: Distance) {
+  // A connection that fits is refused exactly when its two sides are joined already.
+  spec fits =
+    (old @parts).get(point) is some(:tank(_) | :junction(_) | :tap(_)) and old @has_spot(pipe, at)
+  claim succeeds == (fits and not are_joined(old @links, point, pipe))
+  claim (fails Refusal.loop) == (fits and are_joined(old @links, point, pipe))
+  claim @links == if succeeds { old @links + [Link { part: point, pipe, at }] } else { old @links }
+  claim identical(@parts, old @parts)
+
   if @part(point).height() is none { fail Refusal.kind }
   if at > @pipe(pipe).length { fail Refusal.beyond }
   if joined_to(@links, [point]).has(pipe) { fail Refusal.loop }
@@ -83,6 +127,7 @@ pub fn Plan.disconnect(edit self, point: Name, pipe: Name) {
   _ = @pipe(pipe)
   index =
     @links.find_where(link => link.part == point and link.pipe == pipe) else fail Refusal.apart
+  proof links.without_is_loop_free(@links, index)
   _ = @links.remove(index)
 }
 
@@ -95,6 +140,10 @@ pub fn Plan.remove(edit self, name: Name) {
     if link.pipe == name and @parts[link.part].height() is none { removed.add(link.part) }
   }
 
+  proof links.filter_is_loop_free(
+    @links,
+    link => not removed.has(link.part) and not removed.has(link.pipe),
+  )
   @links.retain(link => not removed.has(link.part) and not removed.has(link.pipe))
   @parts.retain((other, _) => not removed.has(other))
 }
@@ -138,5 +187,6 @@ pub fn Plan.set_length(edit self, name: Name, length: Length) {
     if link.pipe == name and link.at == pipe.length { link.at = length }
   }
 
+  proof links.distances_are_ignored(old @links, @links)
   @parts[name] = :pipe(Pipe { ..pipe, length })
 }

@@ -1,5 +1,5 @@
 // Decides how well each tap is served.
-import ./links { joined_to }
+import ./links { are_joined, joined_to }
 import ./plan { Plan, Tap }
 import ./units { Name }
 
@@ -11,16 +11,39 @@ pub type Service =
   | weak(pressure: F64, shortfall: F64)
   | ok(pressure: F64)
 
+spec fn is_joined_to_tank(plan: Plan, name: Name) -> Bool {
+  any tank, part in plan.parts { part is :tank(_) and are_joined(plan.links, tank, name) }
+}
+
 // Returns each tap's service, given the head at each point that water reaches.
 pub fn services(plan: Plan, heads: Map<Name, F64>) -> Map<Name, Service> {
-  fed = joined_to(plan.links, plan.tanks().map(((name, _)) => name))
+  // **Unfed taps.** Every tap has a service, which is unfed exactly if no tank is joined to it.
+  claim every name, part in plan.parts {
+    if part is :tap(_) {
+      result.has(name) and (result[name] is :unfed) == not is_joined_to_tank(plan, name)
+    }
+  }
+
+  fed = fed_parts(plan)
   var found = Map<Name, Service>()
   for name, part in plan.parts {
+    invariant every done, kind in plan.parts {
+      if kind is :tap(_) and not _rest.has(done) {
+        found.has(done) and (found[done] is :unfed) == not fed.has(done)
+      }
+    }
+
     :tap(tap) = part else continue
     found[name] = if fed.has(name) { service_when_fed(tap, heads.get(name)) } else { :unfed }
   }
 
   found
+}
+
+fn fed_parts(plan: Plan) -> Set<Name> {
+  claim every name: Name { result.has(name) == is_joined_to_tank(plan, name) }
+
+  joined_to(plan.links, plan.tanks())
 }
 
 // A tap is judged by its rounded pressure, so that the verdict agrees with the number beside it.

@@ -35,3 +35,86 @@ proof fn piece_is_whole(links: [Link], names: Set<Name>, name: Name) {
     piece_is_whole(earlier, names, last.pipe)
   }
 }
+
+proof fn unlinked_piece(links: [Link], name: Name, other: Name) {
+  require every link in links { link.part != name and link.pipe != name }
+  claim (piece(links, other) == name) == (other == name)
+  decreases links.size
+
+  if links.last() is some(last) {
+    earlier = links[..links.size - 1]
+    unlinked_piece(earlier, name, other)
+    unlinked_piece(earlier, name, last.part)
+    unlinked_piece(earlier, name, last.pipe)
+  }
+}
+
+pub proof fn unlinked_is_alone(links: [Link], name: Name, other: Name) {
+  require other != name
+  require every link in links { link.part != name and link.pipe != name }
+  claim not are_joined(links, name, other)
+
+  unlinked_piece(links, name, name)
+  unlinked_piece(links, name, other)
+}
+
+proof fn piece_within(few: [Link], many: [Link], name: Name) {
+  require every link in few { are_joined(many, link.part, link.pipe) }
+  claim are_joined(many, piece(few, name), name)
+  decreases few.size
+
+  if few.last() is some(last) {
+    earlier = few[..few.size - 1]
+    piece_within(earlier, many, name)
+    piece_within(earlier, many, last.part)
+    piece_within(earlier, many, last.pipe)
+  }
+}
+
+proof fn fewer_links_join_less(few: [Link], many: [Link], a: Name, b: Name) {
+  require every link in few { many.has(link) }
+  claim if are_joined(few, a, b) { are_joined(many, a, b) }
+
+  links_join(many)
+  piece_within(few, many, a)
+  piece_within(few, many, b)
+}
+
+pub proof fn filter_is_loop_free(links: [Link], keep: fn(Link) -> Bool) {
+  claim if is_loop_free(links) { is_loop_free(links.filter(keep)) }
+  decreases links.size
+
+  if links.last() is some(last) {
+    earlier = links[..links.size - 1]
+    filter_is_loop_free(earlier, keep)
+    fewer_links_join_less(earlier.filter(keep), earlier, last.part, last.pipe)
+    prove links.filter(keep)
+      == if keep(last) { earlier.filter(keep) + [last] } else { earlier.filter(keep) }
+  }
+}
+
+pub proof fn without_is_loop_free(links: [Link], index: Int) {
+  require 0 <= index < links.size
+  claim if is_loop_free(links) { is_loop_free(links.without(index)) }
+  decreases links.size
+
+  earlier = links[..links.size - 1]
+  last = links[links.size - 1]
+  if index < earlier.size {
+    without_is_loop_free(earlier, index)
+    fewer_links_join_less(earlier.without(index), earlier, last.part, last.pipe)
+    prove links.without(index) == earlier.without(index) + [last]
+  } else {
+    prove links.without(index) == earlier
+  }
+}
+
+pub proof fn distances_are_ignored(a: [Link], b: [Link]) {
+  require a.size == b.size
+  require every i in 0..a.size { a[i].part == b[i].part and a[i].pipe == b[i].pipe }
+  claim every name: Name { piece(a, name) == piece(b, name) }
+  claim is_loop_free(a) == is_loop_free(b)
+  decreases a.size
+
+  if a.size > 0 { distances_are_ignored(a[..a.size - 1], b[..b.size - 1]) }
+}
