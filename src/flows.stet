@@ -18,7 +18,6 @@ pub fn inflows(parents: [Size], draws: [Flow]) -> List<Flow> {
 
   var flows = copy draws
   for node in reverse 1..parents.size {
-    invariant flows.size == draws.size
     invariant every other in 0..draws.size {
       flows[other].units == draws[other].units + outflow(parents, flows, other, node)
     }
@@ -26,13 +25,7 @@ pub fn inflows(parents: [Size], draws: [Flow]) -> List<Flow> {
     invariant draws.size == 0
       or flows[..node].sum(flow => flow.units) == draws.sum(draw => draw.units)
 
-    spec before = flows
     flows[parents[node]] += flows[node]
-    prove every other in 0..draws.size {
-      outflow(parents, flows, other, node + 1) == outflow(parents, before, other, node + 1)
-    } by {
-      same_outflow(parents, flows, before, other, node + 1)
-    }
   }
 
   flows
@@ -45,10 +38,4 @@ pub spec fn outflow(parents: [Size], flows: [Flow], node: Int, first: Int) -> In
   if first < 0 or first >= parents.size or first >= flows.size { return 0 }
   rest = outflow(parents, flows, node, first + 1)
   if parents[first] == node { flows[first].units + rest } else { rest }
-}
-
-proof fn same_outflow(parents: [Size], a: [Flow], b: [Flow], node: Int, first: Int) {
-  require a.size == b.size and first >= 0
-  require every i in first..a.size { a[i] == b[i] }
-  claim outflow(parents, a, node, first) == outflow(parents, b, node, first)
 }

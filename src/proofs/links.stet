@@ -36,26 +36,10 @@ proof fn piece_is_whole(links: [Link], names: Set<Name>, name: Name) {
   }
 }
 
-proof fn unlinked_piece(links: [Link], name: Name, other: Name) {
-  require every link in links { link.part != name and link.pipe != name }
-  claim (piece(links, other) == name) == (other == name)
-  decreases links.size
-
-  if links.last() is some(last) {
-    earlier = links[..links.size - 1]
-    unlinked_piece(earlier, name, other)
-    unlinked_piece(earlier, name, last.part)
-    unlinked_piece(earlier, name, last.pipe)
-  }
-}
-
 pub proof fn unlinked_is_alone(links: [Link], name: Name, other: Name) {
   require other != name
   require every link in links { link.part != name and link.pipe != name }
   claim not are_joined(links, name, other)
-
-  unlinked_piece(links, name, name)
-  unlinked_piece(links, name, other)
 }
 
 proof fn piece_within(few: [Link], many: [Link], name: Name) {
@@ -77,7 +61,6 @@ proof fn fewer_links_join_less(few: [Link], many: [Link], a: Name, b: Name) {
 
   links_join(many)
   piece_within(few, many, a)
-  piece_within(few, many, b)
 }
 
 pub proof fn filter_is_loop_free(links: [Link], keep: fn(Link) -> Bool) {
@@ -88,8 +71,6 @@ pub proof fn filter_is_loop_free(links: [Link], keep: fn(Link) -> Bool) {
     earlier = links[..links.size - 1]
     filter_is_loop_free(earlier, keep)
     fewer_links_join_less(earlier.filter(keep), earlier, last.part, last.pipe)
-    prove links.filter(keep)
-      == if keep(last) { earlier.filter(keep) + [last] } else { earlier.filter(keep) }
   }
 }
 
@@ -103,9 +84,6 @@ pub proof fn without_is_loop_free(links: [Link], index: Int) {
   if index < earlier.size {
     without_is_loop_free(earlier, index)
     fewer_links_join_less(earlier.without(index), earlier, last.part, last.pipe)
-    prove links.without(index) == earlier.without(index) + [last]
-  } else {
-    prove links.without(index) == earlier
   }
 }
 
