@@ -2,7 +2,9 @@
 import csv
 import ./units { Distance, Flow, Metres, Name, show }
 
-const max_flow: Flow = 10_000  // This bounds the flow from one tank to another.
+// These bound the flow from one tank to another, and keep neighboring losses apart as floats.
+const max_flow: Flow = 10_000
+const max_loss: Metres = 10_000
 
 // At `flow`, 100 m of pipe lose `loss` metres of head.
 data Reading { flow: Flow, loss: Metres }
@@ -95,6 +97,9 @@ fn parse_readings(rows: [List<Text>], at: Int, size: Name) -> List<Reading> {
     }
 
     loss = Metres.read(cell) else fail BadTable { problem: "'{cell}' isn't a loss" }
+    if loss > max_loss {
+      fail BadTable { problem: "the loss {cell} is over {show(max_loss)}" }
+    }
 
     previous = readings.last() else Reading { flow: 0, loss: 0 }
     if flow <= previous.flow or loss <= previous.loss {

@@ -51,6 +51,7 @@ test "a bad table is refused, with what's wrong" {
     ("size,a\nbend,1\nvalve,1", "it has no losses for a"),
     ("size,a\nbend,1\nvalve,1\ntee,1", "'tee' isn't a flow"),
     ("size,a\nbend,1\nvalve,1\n10001,1", "the flow 10001 is over 10000"),
+    ("size,a\nbend,1\nvalve,1\n5,10001", "the loss 10001 is over 10000"),
     ("size,a\nbend,1\nvalve,1\n5,x", "'x' isn't a loss"),
     ("size,a\nbend,1\nvalve,1\n5,0", "flow and loss have to rise from 0, but a at 5 doesn't"),
     ("size,a\nbend,1\nvalve,1\n5,2\n6,1", "flow and loss have to rise from 0, but a at 6 doesn't"),

@@ -50,6 +50,13 @@ test "tanks settle where rounding their flows would put them a centimetre out" {
   expect unsettled_tanks(tank_farm(0, 1_000)) == []
 }
 
+test "the steepest and flattest table that's allowed still gives numbers" {
+  losses =
+    friction.parse("size,thin,wide\nbend,0,0\nvalve,0,0\n0.001,9999.999,0.001\n10000,10000,0.002")
+  rows = view.rows_of(tank_farm(u32(each(0..20)), 10), losses)
+  expect rows.all((_, row) => not row.contains("NaN") and not row.contains("inf"))
+}
+
 test "the widest pipe and the greatest fall that are allowed don't overflow" {
   var plan = Plan.new()
   plan.add("top", :tank(10_000))
