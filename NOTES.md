@@ -20,3 +20,29 @@
    pipes, bends and valves on the way lose.
 6. Every phone ends up showing the same plan, weak taps and parts list.
 7. An edit that was confirmed is never lost, and one that was refused changes nothing.
+
+## Other rules
+- A pressure can be negative. The tap can't give its flow then, and the other taps would really do
+  better than is shown.
+- A pressure is rounded to the centimetre before it's compared with what the tap needs.
+- Between two rows of the table, the loss follows a straight line, as it does from zero to the first
+  row. Past the last row, it grows with the square of the flow.
+- A junction loses nothing. To allow for a tee's loss, add a bend beside it.
+- A pipe's cost is all that it loses from end to end, with its bends and valves. A tie goes to the
+  name that sorts first.
+- Tanks may be joined, and that isn't a loop. Each holds its level, so they share the flow, and a
+  higher one fills a lower one. There are no float valves or non-return valves.
+- Water doesn't siphon. It stops at a point that's above the water in the highest tank that feeds it.
+- A pipe's loose end counts as capped.
+- A bend or a valve at the same spot as a point is on the side toward the pipe's start. At the start
+  itself, it comes after the point.
+- A pipe's length isn't checked against the heights of its points, so a rough figure blocks nobody.
+- When a pipe's length is corrected, whatever is at its far end moves with that end. It can't be made
+  too short for anything else that's on it.
+- Removing a pipe removes its bends and valves, and leaves its points. Removing a point leaves its
+  pipes.
+- If two members correct the same measurement, the later one wins.
+- The parts list counts unconnected parts too, and a tee for each way in or out of a point after the
+  second. A tap or a tank is itself one of those ways.
+- A phone that has joined may stay silent for as long as it likes. It has a minute to join, and to
+  go on with a line that it has begun.
