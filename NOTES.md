@@ -43,6 +43,7 @@
   pipes.
 - If two members correct the same measurement, the later one wins.
 - The parts list counts unconnected parts too, and a tee for each way in or out of a point after the
-  second. A tap or a tank is itself one of those ways.
+  second. A tap or a tank is itself one of those ways. If several points are at one end of a pipe,
+  it ends at the one that was put there first, and runs through the others.
 - A phone that has joined may stay silent for as long as it likes. It has a minute to join, and to
   go on with a line that it has begun.

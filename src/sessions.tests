@@ -208,8 +208,60 @@ fn check_costliest(rows: Rows, runs: [Run]) {
   if rows.get("costliest") is some(row) { expect losses[row.cut(' ').0] > most - 0.000_002 }
 }
 
+// Counts the directions in which water could leave a point, with a tap or a tank as one of them.
+fn ways_of(plan: Plan, point: Text) -> Int {
+  var ways = if plan.parts[point] is :junction(_) { 0 } else { 1 }
+  for i, link in plan.links {
+    if link.part != point { continue }
+    :pipe(pipe) = plan.parts[link.pipe] else panic("not a pipe")
+    is_spot_shared = plan.links[..i].any(
+      other => other.pipe == link.pipe and other.at == link.at and other.part.starts_with("n")
+    )
+    if link.at > 0 or is_spot_shared { ways += 1 }
+    if link.at < pipe.length or is_spot_shared { ways += 1 }
+  }
+
+  ways
+}
+
+// Lists each thing to buy by itself, under its row's key. A pipe is listed with its millimetres.
+fn purchases(plan: Plan) -> List<(Text, Int)> {
+  var items = List<(Text, Int)>()
+  for name, part in plan.parts {
+    if part is :tap(_) { items.push(("parts:tap", 1)) }
+    if part is :tank(_) { items.push(("parts:tank", 1)) }
+    if name.starts_with("n") {
+      for _ in 2..ways_of(plan, name) { items.push(("parts:tee", 1)) }
+    }
+
+    :pipe(pipe) = part else continue
+    items.push(("parts:pipe:{pipe.size}", pipe.length.units))
+    for link in plan.links.filter(link => link.pipe == name) {
+      if plan.parts[link.part] is :bend { items.push(("parts:bend:{pipe.size}", 1)) }
+      if plan.parts[link.part] is :valve(_) { items.push(("parts:valve:{pipe.size}", 1)) }
+    }
+  }
+
+  items
+}
+
+fn check_parts_list(plan: Plan, rows: Rows) {
+  var expected = Map<Text, Int>(), listed = Map<Text, Int>()
+  for (key, amount) in purchases(plan) { expected.get_or_insert(key, 0) += amount }
+  for key, row in rows {
+    if key.starts_with("parts:pipe:") {
+      listed[key] = field(row, "length")
+    } else if key.starts_with("parts:") {
+      listed[key] = field(row, "count") / 1000
+    }
+  }
+
+  expect listed == expected
+}
+
 fn check_rows(plan: Plan) {
   rows = view.rows_of(plan, loss_table())
+  check_parts_list(plan, rows)
   runs = runs_of(plan, rows)
   wet = wet_points(plan, runs)
   check_flows_balance(plan, rows, runs, wet)

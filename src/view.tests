@@ -260,6 +260,29 @@ test "the parts list adds up each size, whether or not it's connected" {
   expect shown("", ["parts:"]) == ""
 }
 
+test "the parts list follows a removal, a new size and a new length" {
+  fitted = "{house}\nbend a bath 1\nvalve b bath 2"
+  for (line, rows) in [
+    ("remove bath", "pipe:25mm 10, pipe:20mm 5, tee 1"),
+    ("remove lower\nremove a", "pipe:25mm 10, pipe:20mm 9, valve:20mm 1, tee 1"),
+    ("size bath 25mm", "pipe:25mm 14, pipe:20mm 5, bend:25mm 1, valve:25mm 1, tee 2"),
+    ("length riser 12.5", "pipe:25mm 12.5, pipe:20mm 9, bend:20mm 1, valve:20mm 1, tee 2"),
+    // The riser then ends at the branch to the kitchen, and runs through the yard's tap.
+    (
+      "disconnect yard riser\nlength riser 6\nconnect yard riser 6",
+      "pipe:25mm 6, pipe:20mm 9, bend:20mm 1, valve:20mm 1, tee 2",
+    ),
+    (
+      "disconnect yard riser\nlength riser 6",
+      "pipe:25mm 6, pipe:20mm 9, bend:20mm 1, valve:20mm 1, tee 1",
+    ),
+  ] {
+    listed = shown("{fitted}\n{line}", ["parts:pipe", "parts:bend", "parts:valve", "parts:tee"])
+    expect listed.replace("parts:", "").replace("length=", "").replace("count=", "")
+      == rows.replace(", ", "\n")
+  }
+}
+
 test "a tee is listed wherever the water divides" {
   for (lines, tees) in [
     ("open sink", 2),
