@@ -1,17 +1,17 @@
 // Plays random sessions, and after each edit checks the rows against a slow, plain model. The model
 // reads the plan's parts and links, and calls none of the code that works out the rows.
 import random
-import ./helpers { loss_table, try_line }
+import ./helpers { apply_lines, loss_table, try_line }
+import ./mirror { Mirror }
 import ./plan { Plan }
 import ./view { Rows }
 
-// Points sit at whole metres and fittings between them, so the model needs no rule for ties.
-// view.tests has those cases.
+// Points sit at whole metres, so they often share a spot with each other or with a fitting.
 fn random_line(edit rng: random.Rng) -> Text {
   (a, b, pipe, fitting) =
     ("n{rng.below(14)}", "n{rng.below(14)}", "p{rng.below(10)}", "f{rng.below(6)}")
   (height, at, length) = (rng.below(12), rng.below(6), 1 + rng.below(12))
-  size = ["20mm", "25mm"][rng.below(2)]
+  (size, half) = (["20mm", "25mm"][rng.below(2)], [".0", ".5"][rng.below(2)])
   demand = "{1 + rng.below(12)}.{rng.below(1000).zero_pad(3)} {rng.below(5)}"
   match rng.below(26) {
     0..=1 => "tank {a} {9 + rng.below(4)}"
@@ -20,8 +20,8 @@ fn random_line(edit rng: random.Rng) -> Text {
     6..=7 => "branch {a} {height} {pipe} {at}"
     8..=13 => "pipe {pipe} {size} {length} {a} {b}"
     14..=15 => "connect {a} {pipe} {at}"
-    16 => "bend {fitting} {pipe} {at}.5"
-    17 => "valve {fitting} {pipe} {at}.5"
+    16 => "bend {fitting} {pipe} {at}{half}"
+    17 => "valve {fitting} {pipe} {at}{half}"
     18 => "close {[a, fitting][rng.below(2)]}"
     19 => "open {[a, fitting][rng.below(2)]}"
     20 => "remove {[a, pipe, fitting][rng.below(3)]}"
@@ -84,13 +84,17 @@ fn runs_of(plan: Plan, rows: Rows) -> List<Run> {
       expect field(row, "length") == (to.at - from.at).units
 
       var metres = F64(to.at - from.at), is_open = true
-      for link in on_pipe.filter(link => from.at < link.at < to.at) {
+      for link in on_pipe.filter(link => link.part.starts_with("f")) {
+        // One at the pipe's very start counts as just inside it.
+        if not (from.at.units < max(link.at.units, 1) <= to.at.units) { continue }
         metres += scale * if plan.parts[link.part] is :bend { 0.5 } else { 0.2 }
         if plan.parts[link.part] is :valve(false) { is_open = false }
       }
 
       flow = field(row, "flow")
       loss = metres * plain_loss_per_100_metres(pipe.size, F64(flow) / 1000.0) / 100.0
+      expect (F64(field(row, "loss")) / 1000.0 - loss.abs()).abs() < 0.005_001
+      expect row.ends_with(" off_table") == (flow.abs() > 24_000)
       runs.push(Run { pipe: name, from: from.part, to: to.part, flow, metres, loss, is_open })
     }
   }
@@ -193,6 +197,10 @@ fn check_taps(plan: Plan, rows: Rows, heads: Map<Text, F64>) {
       expect (pressure - (head - F64(tap.height))).abs() < 0.01
       expect verdict
         == if not tap.is_open { "closed" } else if pressure < F64(tap.need) { "weak" } else { "ok" }
+      if verdict == "weak" {
+        short = F64(field(rows["weak:{name}"], "short")) / 1000.0
+        expect (pressure + short - F64(tap.need)).abs() < 0.005_001
+      }
     } else {
       expect row == "dry"
     }
@@ -205,7 +213,46 @@ fn check_costliest(rows: Rows, runs: [Run]) {
 
   most = losses.values().max_by(loss => loss) else 0.0
   expect rows.has("costliest") == (most > 0.0)
-  if rows.get("costliest") is some(row) { expect losses[row.cut(' ').0] > most - 0.000_002 }
+  if rows.get("costliest") is some(row) {
+    expect losses[row.cut(' ').0] > most - 0.000_002
+    expect (F64(field(row, "loss")) / 1000.0 - most).abs() < 0.005_003
+  }
+}
+
+fn check_plan_rows(plan: Plan, rows: Rows) {
+  for name, part in plan.parts {
+    match part {
+      :tank(height) => expect field(rows["tank:{name}"], "height") == height.units
+      :junction(height) => expect field(rows["junction:{name}"], "height") == height.units
+      :tap(tap) => {
+        row = rows["tap:{name}"]
+        expect [field(row, "height"), field(row, "flow"), field(row, "need")]
+          == [tap.height.units, tap.flow.units, tap.need.units]
+        expect row.ends_with(if tap.is_open { " open" } else { " closed" })
+      }
+      :pipe(pipe) => {
+        expect rows["pipe:{name}"].starts_with("size={pipe.size} ")
+        expect field(rows["pipe:{name}"], "length") == pipe.length.units
+      }
+      :bend => expect rows["bend:{name}"] == "fitted"
+      :valve(is_open) => expect rows["valve:{name}"] == if is_open { "open" } else { "closed" }
+    }
+  }
+
+  for link in plan.links {
+    expect field(rows["on:{link.pipe}:{link.part}"], "at") == link.at.units
+  }
+}
+
+// The other checks look rows up, so they wouldn't notice one for a part that isn't there.
+fn check_no_stray_rows(plan: Plan, rows: Rows) {
+  kinds = rows.map((key, _) => Text(key.cut(':').0))
+  expect kinds.count(kind => kind is "tank" | "junction" | "tap" | "pipe" | "bend" | "valve")
+    == plan.parts.size
+  expect kinds.count(kind => kind == "on") == plan.links.size
+  expect kinds.count(kind => kind == "supply") == tanks_of(plan).size
+  expect kinds.count(kind => kind == "pressure") == plan.parts.count((_, part) => part is :tap(_))
+  expect kinds.count(kind => kind == "weak") == rows.count((_, row) => row.starts_with("weak "))
 }
 
 // Counts the directions in which water could leave a point, with a tap or a tank as one of them.
@@ -259,8 +306,9 @@ fn check_parts_list(plan: Plan, rows: Rows) {
   expect listed == expected
 }
 
-fn check_rows(plan: Plan) {
-  rows = view.rows_of(plan, loss_table())
+fn check_rows(plan: Plan, rows: Rows) {
+  check_plan_rows(plan, rows)
+  check_no_stray_rows(plan, rows)
   check_parts_list(plan, rows)
   runs = runs_of(plan, rows)
   wet = wet_points(plan, runs)
@@ -274,8 +322,8 @@ fn check_rows(plan: Plan) {
 
 test "after any edits, the rows agree with a plain model" (seed: u32) {
   set_time_limit(120s)
-  var rng = random.new(seed), plan = Plan.new()
-  for _ in 0..150 {
+  var rng = random.new(seed), plan = Plan.new(), mirror = Mirror.new(), phone = Rows()
+  for version in 0..150 {
     line = random_line(edit rng)
     before = copy plan
     outcome = try_line(edit plan, line)
@@ -289,7 +337,13 @@ test "after any edits, the rows agree with a plain model" (seed: u32) {
 
     if outcome == "accepted" {
       check_no_loop(plan)
-      check_rows(plan)
+      rows = view.rows_of(plan, loss_table())
+      check_rows(plan, rows)
+
+      // A slow phone skips some versions.
+      if rng.below(3) == 0 { continue }
+      apply_lines(edit phone, mirror.update(rows, version, "rana"))
+      expect phone == rows
     }
   }
 }
