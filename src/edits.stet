@@ -1,5 +1,6 @@
 // The edits that a member can make to a plan.
 import ./friction { LossTable }
+import ./links { Link, are_joined, is_loop_free }
 import ./plan { Part, Pipe, Plan }
 import ./refusal { Refusal }
 import ./units { Distance, Draw, Head, Height, Length, Name }
@@ -17,14 +18,50 @@ pub type Edit =
   | set_size(pipe: Name, size: Name)
   | set_length(pipe: Name, length: Length)
 
+// Whether the edit names the right kinds of part, and its measurements fit them.
+pub spec fn Edit.fits(self, plan: Plan, losses: LossTable) -> Bool {
+  match self {
+    :add(name, _) => plan.has_room_for(name)
+    :add_on_pipe(name, _, pipe, at) => plan.has_room_for(name) and plan.has_spot(pipe, at)
+    :lay_pipe(name, pipe, from, to) => plan.has_room_for(name)
+      and losses.columns.has(pipe.size)
+      and plan.has_point(from)
+      and plan.has_point(to)
+    :connect(point, pipe, at) => plan.has_point(point) and plan.has_spot(pipe, at)
+    :disconnect(point, pipe) => plan.has_point(point)
+      and plan.has_spot(pipe, 0)
+      and any link in plan.links { link.part == point and link.pipe == pipe }
+    :remove(name) => plan.parts.has(name)
+    :set_open(name, _) => plan.parts.get(name) is some(:tap(_) | :valve(_))
+    :set_height(point, _) => plan.has_point(point)
+    :set_demand(tap, _, _) => plan.parts.get(tap) is some(:tap(_))
+    :set_size(pipe, size) => plan.has_spot(pipe, 0) and losses.columns.has(size)
+    :set_length(name, length) => plan.parts.get(name) is some(:pipe(pipe))
+      and not any link in plan.links { link.pipe == name and length < link.at < pipe.length }
+  }
+}
+
+// Whether the edit would join two parts that are joined already.
+pub spec fn Edit.makes_loop(self, plan: Plan) -> Bool {
+  self is :lay_pipe(_, _, a, b) | :connect(a, b, _) and are_joined(plan.links, a, b)
+}
+
 // If this fails, discard the plan, since an edit may take several steps.
 pub fn apply(edit plan: Plan, change: Edit, losses: LossTable) {
+  claim if is_loop_free(old plan.links) { is_loop_free(plan.links) }
+
+  // An edit that fits is accepted unless it would make a loop, and no other is called a loop.
+  claim succeeds == (change.fits(old plan, losses) and not change.makes_loop(old plan))
+  claim (fails Refusal.loop) == (change.fits(old plan, losses) and change.makes_loop(old plan))
+
   match change {
     :add(name, part) => plan.add(name, part)
     :add_on_pipe(name, part, pipe, at) => plan.add_on_pipe(name, part, pipe, at)
     :lay_pipe(name, pipe, from, to) => {
       check_size(pipe.size, losses)
       plan.add(name, :pipe(pipe))
+      proof links.unlinked_is_alone(plan.links, name, from)
+      proof links.unlinked_is_alone(plan.links, name, to)
       plan.connect(from, name, 0)
       plan.connect(to, name, pipe.length)
     }

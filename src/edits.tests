@@ -22,6 +22,7 @@ test "a refused line is told why" {
     ("tank t high", "number"),
     ("tank t 1.0001", "number"),
     ("tank t 10000.001", "number"),
+    ("tap t 1 much 1", "number"),
     ("tap t 1 0 1", "number"),
     ("tap t 1 1000.001 1", "number"),
     ("tap t 1 6 -1", "number"),
@@ -92,4 +93,9 @@ test "a pipe can't be made too short for what's on it" {
   plan = plan_of("{two_pieces}\n{each("bend b", "branch b 3")} riser 9")
   expect refusal_of(plan, "length riser 8.999") == "beyond"
   expect refusal_of(plan, "length riser 9") == "accepted"
+}
+
+test "a pipe can't be laid from itself" {
+  expect refusal_of(plan_of(two_pieces), each("pipe p 20mm 1 p sink", "pipe p 20mm 1 sink p"))
+    == "kind"
 }

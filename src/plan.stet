@@ -51,6 +51,14 @@ pub spec fn Plan.has_spot(self, pipe: Name, at: Distance) -> Bool {
   @parts.get(pipe) is some(:pipe(found)) and at <= found.length
 }
 
+pub spec fn Plan.has_point(self, name: Name) -> Bool {
+  @parts.get(name) is some(:tank(_) | :junction(_) | :tap(_))
+}
+
+pub spec fn Plan.has_room_for(self, name: Name) -> Bool {
+  not @parts.has(name) and @parts.size < max_parts
+}
+
 pub fn Plan.part(self, name: Name) -> Part { @parts.get(name) else fail Refusal.missing }
 
 pub fn Plan.pipe(self, name: Name) -> Pipe {
@@ -86,8 +94,7 @@ pub fn Plan.add(edit self, name: Name, part: Part) {
 // Adds a new part on a pipe, `at` metres from the pipe's start. Distances are always measured along
 // the whole pipe, so what others add to it meanwhile makes no difference.
 pub fn Plan.add_on_pipe(edit self, name: Name, part: Part, pipe: Name, at: Distance) {
-  claim succeeds
-    == (old @has_spot(pipe, at) and not (old @parts).has(name) and old @parts.size < max_parts)
+  claim succeeds == (old @has_spot(pipe, at) and old @has_room_for(name))
   claim if succeeds {
     @parts.get(name) == part
       and @parts.size == old @parts.size + 1
@@ -107,8 +114,7 @@ pub fn Plan.add_on_pipe(edit self, name: Name, part: Part, pipe: Name, at: Dista
 // Puts a point on a pipe, `at` metres from the pipe's start.
 pub fn Plan.connect(edit self, point: Name, pipe: Name, at: Distance) {
   // A connection that fits is refused exactly when its two sides are joined already.
-  spec fits =
-    (old @parts).get(point) is some(:tank(_) | :junction(_) | :tap(_)) and old @has_spot(pipe, at)
+  spec fits = old @has_point(point) and old @has_spot(pipe, at)
   claim succeeds == (fits and not are_joined(old @links, point, pipe))
   claim (fails Refusal.loop) == (fits and are_joined(old @links, point, pipe))
   claim @links == if succeeds { old @links + [Link { part: point, pipe, at }] } else { old @links }

@@ -37,9 +37,8 @@ proof fn piece_is_whole(links: [Link], names: Set<Name>, name: Name) {
 }
 
 pub proof fn unlinked_is_alone(links: [Link], name: Name, other: Name) {
-  require other != name
   require every link in links { link.part != name and link.pipe != name }
-  claim not are_joined(links, name, other)
+  claim are_joined(links, name, other) == (other == name)
 }
 
 proof fn piece_within(few: [Link], many: [Link], name: Name) {
