@@ -1,7 +1,7 @@
 // The edits that a member can make to a plan.
 import ./friction { LossTable }
 import ./links { Link, are_joined, is_loop_free }
-import ./plan { Part, Pipe, Plan }
+import ./plan { Part, Pipe, Plan, Tap }
 import ./refusal { Refusal }
 import ./units { Distance, Draw, Head, Height, Length, Name }
 
@@ -46,6 +46,43 @@ pub spec fn Edit.makes_loop(self, plan: Plan) -> Bool {
   self is :lay_pipe(_, _, a, b) | :connect(a, b, _) and are_joined(plan.links, a, b)
 }
 
+// Whether `after` is `before` with this edit made, and nothing else changed.
+pub spec fn Edit.is_made(self, before: Plan, after: Plan) -> Bool {
+  (parts, links) = (before.parts, before.links)
+  match self {
+    :add(name, part) => after.is_with(before, name, part) and after.links == links
+    :add_on_pipe(name, part, pipe, at) =>
+      after.is_with(before, name, part) and after.links == links + [Link { part: name, pipe, at }]
+    :lay_pipe(name, pipe, from, to) => {
+      start = Link { part: from, pipe: name, at: 0 }
+      end = Link { part: to, pipe: name, at: pipe.length }
+      after.is_with(before, name, :pipe(pipe)) and after.links == links + [start, end]
+    }
+    :connect(point, pipe, at) =>
+      identical(after.parts, parts) and after.links == links + [Link { part: point, pipe, at }]
+    :disconnect(point, pipe) => identical(after.parts, parts)
+      and links.find_where(link => link.part == point and link.pipe == pipe) is some(index)
+      and after.links == links.without(index)
+    :remove(name) => after.is_without(before, name)
+    :set_open(name, is_open) => after.links == links and match parts.get(name) {
+      some(:tap(tap)) => after.is_with(before, name, :tap(Tap { ..tap, is_open }))
+      else => after.is_with(before, name, :valve(is_open))
+    }
+    :set_height(point, height) => after.links == links and match parts.get(point) {
+      some(:tap(tap)) => after.is_with(before, point, :tap(Tap { ..tap, height }))
+      some(:tank(_)) => after.is_with(before, point, :tank(height))
+      else => after.is_with(before, point, :junction(height))
+    }
+    :set_demand(name, flow, need) => parts.get(name) is some(:tap(tap))
+      and after.is_with(before, name, :tap(Tap { ..tap, flow, need }))
+      and after.links == links
+    :set_size(name, size) => parts.get(name) is some(:pipe(pipe))
+      and after.is_with(before, name, :pipe(Pipe { ..pipe, size }))
+      and after.links == links
+    :set_length(name, length) => after.is_resized(before, name, length)
+  }
+}
+
 // If this fails, discard the plan, since an edit may take several steps.
 pub fn apply(edit plan: Plan, change: Edit, losses: LossTable) {
   claim if is_loop_free(old plan.links) { is_loop_free(plan.links) }
@@ -53,6 +90,7 @@ pub fn apply(edit plan: Plan, change: Edit, losses: LossTable) {
   // An edit that fits is accepted unless it would make a loop, and no other is called a loop.
   claim succeeds == (change.fits(old plan, losses) and not change.makes_loop(old plan))
   claim (fails Refusal.loop) == (change.fits(old plan, losses) and change.makes_loop(old plan))
+  claim if succeeds { change.is_made(old plan, plan) }
 
   match change {
     :add(name, part) => plan.add(name, part)

@@ -59,6 +59,15 @@ pub spec fn Plan.has_room_for(self, name: Name) -> Bool {
   not @parts.has(name) and @parts.size < max_parts
 }
 
+// Whether the parts are those of `before`, but with this one added or replaced.
+pub spec fn Plan.is_with(self, before: Plan, name: Name, part: Part) -> Bool {
+  @parts.get(name) == part
+    and @parts.size == before.parts.size + (if before.parts.has(name) { 0 } else { 1 })
+    and every other: Name {
+      other == name or @parts.get(other) == before.parts.get(other)
+    }
+}
+
 pub fn Plan.part(self, name: Name) -> Part { @parts.get(name) else fail Refusal.missing }
 
 pub fn Plan.pipe(self, name: Name) -> Pipe {
@@ -96,9 +105,7 @@ pub fn Plan.add(edit self, name: Name, part: Part) {
 pub fn Plan.add_on_pipe(edit self, name: Name, part: Part, pipe: Name, at: Distance) {
   claim succeeds == (old @has_spot(pipe, at) and old @has_room_for(name))
   claim if succeeds {
-    @parts.get(name) == part
-      and @parts.size == old @parts.size + 1
-      and @links == old @links + [Link { part: name, pipe, at }]
+    @is_with(old self, name, part) and @links == old @links + [Link { part: name, pipe, at }]
   }
 
   claim every other: Name {
@@ -137,12 +144,38 @@ pub fn Plan.disconnect(edit self, point: Name, pipe: Name) {
   _ = @links.remove(index)
 }
 
+spec fn Plan.is_fitting_on(self, fitting: Name, pipe: Name) -> Bool {
+  not @has_point(fitting) and any link in @links { link.part == fitting and link.pipe == pipe }
+}
+
+// Whether this is `before` less one part, any fittings on it, and the links that those had.
+pub spec fn Plan.is_without(self, before: Plan, name: Name) -> Bool {
+  @links == before.links.filter(link => @parts.has(link.part) and @parts.has(link.pipe))
+    and every other: Name {
+      if other == name or before.is_fitting_on(other, name) {
+        not @parts.has(other)
+      } else {
+        @parts.get(other) == before.parts.get(other)
+      }
+    }
+}
+
 // A pipe's fittings go with it. Its points stay, since other people's pipes may be on them.
 pub fn Plan.remove(edit self, name: Name) {
+  claim succeeds == (old @parts).has(name)
+  claim if succeeds { @is_without(old self, name) } else { fails Refusal.missing }
+
   if not @parts.has(name) { fail Refusal.missing }
 
   var removed = Set.of([name])
-  for link in @links {
+  for at, link in @links {
+    invariant every other: Name {
+      removed.has(other)
+        == (other == name
+          or (not @has_point(other)
+            and any done in @links[..at] { done.part == other and done.pipe == name }))
+    }
+
     if link.pipe == name and @parts[link.part].height() is none { removed.add(link.part) }
   }
 
@@ -152,6 +185,11 @@ pub fn Plan.remove(edit self, name: Name) {
   )
   @links.retain(link => not removed.has(link.part) and not removed.has(link.pipe))
   @parts.retain((other, _) => not removed.has(other))
+  proof filter_same(
+    old @links,
+    link => not removed.has(link.part) and not removed.has(link.pipe),
+    link => @parts.has(link.part) and @parts.has(link.pipe),
+  )
 }
 
 // ## Changing
@@ -183,7 +221,23 @@ pub fn Plan.set_size(edit self, name: Name, size: Name) {
 }
 
 // Whatever is at the pipe's far end moves with that end, and the rest stays where it is.
+pub spec fn Plan.is_resized(self, before: Plan, name: Name, length: Length) -> Bool {
+  :pipe(pipe) = before.parts.get(name) else return false
+  @is_with(before, name, :pipe(Pipe { ..pipe, length }))
+    and @links.size == before.links.size
+    and every i, link in before.links {
+      @links[i]
+        == if link.pipe == name and link.at == pipe.length {
+          Link { ..link, at: length }
+        } else {
+          link
+        }
+    }
+}
+
 pub fn Plan.set_length(edit self, name: Name, length: Length) {
+  claim if succeeds { @is_resized(old self, name, length) }
+
   pipe = @pipe(name)
   if @links.any(link => link.pipe == name and length < link.at < pipe.length) {
     fail Refusal.beyond
