@@ -1,7 +1,5 @@
 // One building's pipework. Other modules can't write a plan's fields, and each method makes its own
 // checks.
-part proofs/plan
-
 import server/store
 import ./links { Link, are_joined, is_loop_free, joined_to }
 import ./refusal { Refusal }

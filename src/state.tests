@@ -10,3 +10,15 @@ test "a full server takes no new plan, but its plans can still be edited" {
   expect state.apply("extra", "rana", :add("a", :tank(1)), losses) fails Refusal.full
   expect state.apply("plan0", "rana", :add("b", :tank(1)), losses) == 2
 }
+
+test "a refused edit leaves no half-laid pipe, and starts no plan" {
+  losses = loss_table()
+  var state = State {}
+  _ = state.apply("house", "rana", :add("roof", :tank(9)), losses)
+  before = state.survey("house")
+
+  stray: Edit = :lay_pipe("p", plan.Pipe { size: "20mm", length: 1 }, "roof", "nowhere")
+  expect state.apply(each("house", "school"), "huda", stray, losses) fails Refusal.missing
+  expect state.survey("house") == before
+  expect state.surveys.size() == 1
+}
