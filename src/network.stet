@@ -1,4 +1,6 @@
 // Turns a plan into the stretches of pipe between its points, and finds where water can get to.
+part proofs/network
+
 import ./friction { Column, LossTable }
 import ./links { Link }
 import ./plan { Plan }
@@ -69,39 +71,194 @@ fn rank_at_same_spot(plan: Plan, link: Link) -> Int {
   if plan.parts[link.part].height() is none { 1 } else if link.at == 0 { 0 } else { 2 }
 }
 
+// ## Where water gets to
+
+pub spec fn Stretch.joins(self, a: Name, b: Name) -> Bool {
+  (@from == a and @to == b) or (@from == b and @to == a)
+}
+
+// Water runs from a tank by way of open stretches, and never rises above the water in that tank.
+spec fn is_course(stops: [Name], plan: Plan, stretches: [Stretch]) -> Bool {
+  stops.size > 0 and plan.parts.get(stops[0]) is some(:tank(_)) and every i in 1..stops.size {
+    plan.millimetres_up(stops[i]) <= plan.millimetres_up(stops[0])
+      and any stretch in stretches { stretch.is_open and stretch.joins(stops[i - 1], stops[i]) }
+  }
+}
+
+spec data Course { stops: List<Name> }
+
+spec fn Course.leads_to(self, point: Name, plan: Plan, stretches: [Stretch]) -> Bool {
+  is_course(@stops, plan, stretches) and @stops[@stops.size - 1] == point
+}
+
+pub spec fn is_reached(point: Name, plan: Plan, stretches: [Stretch]) -> Bool {
+  opaque
+  any course: Course { course.leads_to(point, plan, stretches) }
+}
+
+pub spec fn has_point(tree: [Node], point: Name) -> Bool {
+  any node in tree { node.point == point }
+}
+
+// Whether an open stretch leads to this node from its parent, and the tree's tank is high enough.
+spec fn Node.hangs_from(self, tree: [Node], plan: Plan, stretches: [Stretch]) -> Bool {
+  @parent < tree.size
+    and @inlet is some(index)
+    and index < stretches.size
+    and stretches[index].is_open
+    and stretches[index].joins(tree[@parent].point, @point)
+    and plan.millimetres_up(@point) <= plan.millimetres_up(tree[0].point)
+}
+
+pub spec fn is_tree(tree: [Node], plan: Plan, stretches: [Stretch]) -> Bool {
+  tree.size > 0
+    and plan.parts.get(tree[0].point) is some(:tank(_))
+    and tree[0].inlet is none
+    and (every at in 1..tree.size {
+      tree[at].parent < at and tree[at].hangs_from(tree, plan, stretches)
+    })
+    and every j in 0..tree.size {
+      every i in 0..j { tree[i].point != tree[j].point }
+    }
+}
+
 // Water stops at a closed valve, and at a point that's higher than the water in the tank.
 pub fn wet_trees(plan: Plan, stretches: [Stretch]) -> List<List<Node>> {
-  var open_stretches = Map<Name, List<Size>>()
-  for index, stretch in stretches {
-    if not stretch.is_open { continue }
-    open_stretches.get_or_insert(stretch.from, []).push(index)
-    open_stretches.get_or_insert(stretch.to, []).push(index)
+  // The trees have each point that water reaches just once, and have no other.
+  claim every tree in result { is_tree(tree, plan, stretches) }
+  claim every point: Name {
+    is_reached(point, plan, stretches) == any tree in result { has_point(tree, point) }
   }
 
+  claim every j in 0..result.size {
+    every i in 0..j {
+      every node in result[j] { not has_point(result[i], node.point) }
+    }
+  }
+
+  open_stretches = open_stretches_of(stretches)
+  tanks = plan.tanks().sorted_by(name => -plan.height_of(name))
   var trees = List<List<Node>>(), wet = Set<Name>()
-  for tank in plan.tanks().sorted_by(name => -plan.height_of(name)) {
-    if wet.has(tank) { continue }
-    tree = tree_from(tank, plan, stretches, open_stretches)
-    for node in tree { wet.add(node.point) }
-    trees.push(tree)
+  for at, tank in tanks {
+    invariant every tree in trees { is_tree(tree, plan, stretches) }
+    invariant every point: Name {
+      wet.has(point) == any tree in trees { has_point(tree, point) }
+    }
+
+    invariant every j in 0..trees.size {
+      every i in 0..j {
+        every node in trees[j] { not has_point(trees[i], node.point) }
+      }
+    }
+
+    invariant every later in at..tanks.size {
+      is_settled(wet, plan.millimetres_up(tanks[later]), plan, stretches)
+    }
+
+    invariant every course: Course {
+      if is_course(course.stops, plan, stretches) and tanks[..at].has(course.stops[0]) {
+        wet.has(course.stops[course.stops.size - 1])
+      }
+    }
+
+    prove every later in at..tanks.size {
+      plan.millimetres_up(tanks[later]) <= plan.millimetres_up(tank)
+    }
+
+    if not wet.has(tank) {
+      trees.push(tree_from(tank, plan, stretches, open_stretches, edit wet))
+    }
+
+    prove every course: Course {
+      if is_course(course.stops, plan, stretches) and course.stops[0] == tank {
+        wet.has(course.stops[course.stops.size - 1])
+      }
+    } by {
+      course_is_wet(course.stops, wet, plan, stretches)
+    }
+  }
+
+  prove every tree in trees {
+    every at in 0..tree.size { is_reached(tree[at].point, plan, stretches) }
+  } by {
+    node_is_reached(tree, at, plan, stretches)
+  }
+
+  prove every point: Name {
+    if is_reached(point, plan, stretches) { wet.has(point) }
   }
 
   trees
 }
 
-// A plan has no loop, so never turning back is enough to reach each point just once.
+// Returns the indexes of the open stretches that end at each point.
+fn open_stretches_of(stretches: [Stretch]) -> Map<Name, List<Size>> {
+  claim lists_open(result, stretches)
+
+  var open_stretches = Map<Name, List<Size>>()
+  for index, stretch in stretches {
+    invariant lists_open(open_stretches, stretches[..index])
+
+    if not stretch.is_open { continue }
+    open_stretches.get_or_insert(stretch.from, []).push(index)
+    open_stretches.get_or_insert(stretch.to, []).push(index)
+  }
+
+  open_stretches
+}
+
+// Adds the tree's points to `wet`. A plan has no loop, so none of them should be there already, but
+// with that test the claims needn't rely on it.
 fn tree_from(
   tank: Name,
   plan: Plan,
   stretches: [Stretch],
   open_stretches: Map<Name, List<Size>>,
+  edit wet: Set<Name>,
 ) -> List<Node> {
+  proved require plan.parts.get(tank) is some(:tank(_)) and not wet.has(tank)
+  proved require lists_open(open_stretches, stretches)
+  proved require is_settled(wet, plan.millimetres_up(tank), plan, stretches)
+  claim is_tree(result, plan, stretches) and result[0].point == tank
+  claim every node in result { not (old wet).has(node.point) }
+  claim every point: Name {
+    wet.has(point) == ((old wet).has(point) or has_point(result, point))
+  }
+
+  claim is_settled(wet, plan.millimetres_up(tank), plan, stretches)
+
   level = plan.height_of(tank)
   var tree = List<Node>(), pending: List<Node> = [Node { point: tank, parent: 0, inlet: none }]
   while pending.pop() is some(node) {
+    invariant if tree.size == 0 {
+      pending == [Node { point: tank, parent: 0, inlet: none }]
+    } else {
+      is_tree(tree, plan, stretches)
+        and tree[0].point == tank
+        and every waiting in pending { waiting.hangs_from(tree, plan, stretches) }
+    }
+
+    invariant every found in tree { not (old wet).has(found.point) }
+    invariant every point: Name {
+      wet.has(point) == ((old wet).has(point) or has_point(tree, point))
+    }
+
+    invariant has_only_pending(wet, pending, level.units, plan, stretches)
+
+    spec was_wet = wet
+    if not wet.add(node.point) { continue }
     parent = tree.size
     tree.push(node)
-    for index in open_stretches.get(node.point) else continue {
+    spec waited = pending
+    indexes = open_stretches.get(node.point) else continue
+    for at, index in indexes {
+      invariant every waiting in pending { waiting.hangs_from(tree, plan, stretches) }
+      invariant waited.is_prefix_of(pending)
+      invariant every done in indexes[..at] {
+        is_seen_to(stretches[done].from, wet, pending, level.units, plan)
+          and is_seen_to(stretches[done].to, wet, pending, level.units, plan)
+      }
+
       if node.inlet == index { continue }
       stretch = stretches[index]
       point = if stretch.from == node.point { stretch.to } else { stretch.from }

@@ -84,8 +84,19 @@ pub fn Plan.tanks(self) -> List<Name> {
   @parts.keys().filter(name => @parts[name] is :tank(_))
 }
 
+// A point's height, for claims, which need an answer for any name.
+pub spec fn Plan.millimetres_up(self, point: Name) -> Int {
+  match @parts.get(point) {
+    some(:tank(height) | :junction(height)) => height.units
+    some(:tap(tap)) => tap.height.units
+    else => 0
+  }
+}
+
 // Only for a name that's known to be a point's.
 pub fn Plan.height_of(self, point: Name) -> Height {
+  claim result.units == @millimetres_up(point)
+
   @parts[point].height() else panic("a point has a height")
 }
 
