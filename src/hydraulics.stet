@@ -1,6 +1,8 @@
 // Works out what the water does when every open tap that it reaches draws its flow.
-import ./flows { inflows }
-import ./network { Node, Stretch }
+part proofs/hydraulics
+
+import ./flows { inflows, outflow }
+import ./network { Node, Stretch, has_point, is_reached, is_tree }
 import ./plan { Part, Plan }
 import ./sharing { Site }
 import ./units { Flow, Name }
@@ -14,42 +16,206 @@ pub data Solution {
   unsettled: Set<Name> = Set(),       // The tanks whose share of the flow wasn't found.
 }
 
+// The claims count flows in millilitres a minute. A stretch's flow runs from its `from` to its
+// `to`.
+spec fn brought(point: Name, stretch: Stretch, flow: Flow) -> Int {
+  (if stretch.to == point { flow.units } else { 0 })
+    - (if stretch.from == point { flow.units } else { 0 })
+}
+
+spec fn net_inflow(point: Name, stretches: [Stretch], flows: [Flow]) -> Int {
+  if stretches.is_empty() or flows.size != stretches.size { return 0 }
+  last = stretches.size - 1
+  net_inflow(point, stretches[..last], flows[..last]) + brought(point, stretches[last], flows[last])
+}
+
+// What the stretches and a tank bring to a point, less what they take away.
+spec fn Solution.arriving(self, point: Name, stretches: [Stretch]) -> Int {
+  net_inflow(point, stretches, @flows) + (@supplies.get(point)?.units else 0)
+}
+
+spec fn drawn_at(point: Name, plan: Plan) -> Int {
+  if plan.parts.get(point) is some(:tap(tap)) and tap.is_open { tap.flow.units } else { 0 }
+}
+
 pub fn solve(plan: Plan, stretches: [Stretch]) -> Solution {
+  // **Junctions.** As much flows out of each point as flows into it, apart from what a tank gives
+  // and what an open tap draws. One that water reaches draws all of its flow.
+  claim result.flows.size == stretches.size
+  claim every point: Name {
+    result.arriving(point, stretches)
+      == if is_reached(point, plan, stretches) { drawn_at(point, plan) } else { 0 }
+  }
+
+  claim every point: Name { result.supplies.has(point) == plan.has_tank(point) }
+
+  // Nothing flows through a closed valve, or where water can't get to.
+  claim every index, stretch in stretches {
+    result.flows[index] == 0
+      or (stretch.is_open
+        and is_reached(stretch.from, plan, stretches)
+        and is_reached(stretch.to, plan, stretches))
+  }
+
+  claim every point: Name {
+    result.heads.has(point) == is_reached(point, plan, stretches)
+  }
+
   var solution = Solution { flows: List.filled(stretches.size, Flow(0)) }
-  for tree in network.wet_trees(plan, stretches) { solution.add_tree(tree, plan, stretches) }
+  prove every point: Name { net_inflow(point, stretches, solution.flows) == 0 } by {
+    still_water(stretches, solution.flows, point)
+  }
+
+  trees = network.wet_trees(plan, stretches)
+  for at, tree in trees {
+    invariant solution.is_balanced(plan, stretches)
+    invariant every point: Name {
+      solution.heads.has(point) == any done in 0..at { has_point(trees[done], point) }
+    }
+
+    solution.add_tree(tree, plan, stretches)
+  }
+
+  prove every point: Name {
+    solution.heads.has(point) == is_reached(point, plan, stretches)
+  }
+
+  prove every point: Name {
+    if plan.has_tank(point) { is_reached(point, plan, stretches) }
+  } by {
+    network.tank_is_reached(point, plan, stretches)
+  }
+
   solution
 }
 
 fn Solution.add_tree(edit self, tree: [Node], plan: Plan, stretches: [Stretch]) {
+  proved require is_tree(tree, plan, stretches) and @is_balanced(plan, stretches)
+  proved require every node in tree { not @heads.has(node.point) }
+  claim @is_balanced(plan, stretches)
+  claim every point: Name {
+    @heads.has(point) == ((old @heads).has(point) or has_point(tree, point))
+  }
+
   sites = tree.map(node => Site {
     parent: node.parent,
     inlet: if node.inlet is some(index) { stretches[index] } else { none },
     level: if plan.parts[node.point] is :tank(level) { F64(level) } else { none },
   })
 
+  prove are_sites_of(sites, tree, plan, stretches)
   tap_draws = tree.map(node => draw_of(plan.parts[node.point]))
   draws = sharing.share(sites, tap_draws)
-  @add_flows(tree, sites, sharing.rounded(sites, draws, tap_draws))
+  @add_flows(tree, sharing.rounded(sites, draws, tap_draws), plan, stretches)
 
   // In a long, thin pipe, even a flow's last digit is worth a centimetre, so these aren't rounded.
   @add_heads(tree, sites, sharing.inflows_of(sites, draws))
 }
 
-fn Solution.add_flows(edit self, tree: [Node], sites: [Site], draws: [Flow]) {
-  flows = inflows(tree.map(node => node.parent), draws)
+fn Solution.add_flows(edit self, tree: [Node], draws: [Flow], plan: Plan, stretches: [Stretch]) {
+  proved require is_tree(tree, plan, stretches) and @is_balanced(plan, stretches)
+  proved require every node in tree { not @heads.has(node.point) }
+  proved require draws.size == tree.size and draws[0] == 0
+  proved require every at, node in tree {
+    plan.has_tank(node.point) or draws[at].units == drawn_at(node.point, plan)
+  }
+
+  claim @flows.size == stretches.size
+  claim every node in tree {
+    @arriving(node.point, stretches) == drawn_at(node.point, plan)
+  }
+
+  claim every point: Name {
+    has_point(tree, point) or @arriving(point, stretches) == (old self).arriving(point, stretches)
+  }
+
+  claim every point: Name {
+    @supplies.has(point)
+      == ((old @supplies).has(point) or (has_point(tree, point) and plan.has_tank(point)))
+  }
+
+  claim every index, stretch in stretches {
+    @flows[index] == (old @flows)[index]
+      or (stretch.is_open and has_point(tree, stretch.from) and has_point(tree, stretch.to))
+  }
+
+  parents = tree.map(node => node.parent)
+  flows = inflows(parents, draws)
   for at, node in tree {
-    if sites[at].level is not none {
+    invariant @flows.size == stretches.size
+    invariant every k in 0..tree.size {
+      net_inflow(tree[k].point, stretches, @flows)
+        == (if 1 <= k < at { flows[k].units } else { 0 })
+          - outflow(parents, flows, k, 1)
+          + outflow(parents, flows, k, max(at, 1))
+    }
+
+    invariant every point: Name {
+      has_point(tree, point)
+        or net_inflow(point, stretches, @flows) == net_inflow(point, stretches, old @flows)
+    }
+
+    invariant every point: Name {
+      @supplies.has(point)
+        == ((old @supplies).has(point) or (has_point(tree[..at], point) and plan.has_tank(point)))
+    }
+
+    invariant every point: Name {
+      has_point(tree, point) or @supplies.get(point) == (old @supplies).get(point)
+    }
+
+    invariant every k in 0..at {
+      if plan.has_tank(tree[k].point) {
+        @supplies.get(tree[k].point) is some(supply)
+          and supply.units == if k == 0 { flows[0].units } else { -draws[k].units }
+      }
+    }
+
+    invariant every index, stretch in stretches {
+      @flows[index] == (old @flows)[index]
+        or (stretch.is_open
+          and has_point(tree[..at], stretch.from)
+          and has_point(tree[..at], stretch.to))
+    }
+
+    if plan.parts[node.point] is :tank(_) {
       @supplies[node.point] = if at == 0 { flows[0] } else { -draws[at] }
     }
 
-    if node.inlet is some(index) and sites[at].inlet is some(inlet) {
-      @flows[index] = if inlet.to == node.point { flows[at] } else { -flows[at] }
+    if node.inlet is some(index) {
+      prove at > 0 and not has_point(tree[..at], node.point)
+      prove @flows[index] == 0
+      spec before = @flows
+      @flows[index] = if stretches[index].to == node.point { flows[at] } else { -flows[at] }
+      prove every point: Name {
+        net_inflow(point, stretches, @flows)
+          == net_inflow(point, stretches, before)
+            + (if point == node.point {
+              flows[at].units
+            } else if point == tree[node.parent].point {
+              -flows[at].units
+            } else {
+              0
+            })
+      } by {
+        one_flow_changes(stretches, before, @flows, index, point)
+      }
     }
   }
 }
 
 fn Solution.add_heads(edit self, tree: [Node], sites: [Site], flows: [F64]) {
+  proved require sites.size == tree.size
+  proved require every site in sites { site.level is not none or site.inlet is not none }
+  claim every point: Name {
+    @heads.has(point) == ((old @heads).has(point) or has_point(tree, point))
+  }
+
   for at, node in tree {
+    invariant every point: Name {
+      @heads.has(point) == ((old @heads).has(point) or has_point(tree[..at], point))
+    }
+
     site = sites[at]
     if site.level is some(level) { @heads[node.point] = level }
 

@@ -79,7 +79,7 @@ pub spec fn Stretch.joins(self, a: Name, b: Name) -> Bool {
 
 // Water runs from a tank by way of open stretches, and never rises above the water in that tank.
 spec fn is_course(stops: [Name], plan: Plan, stretches: [Stretch]) -> Bool {
-  stops.size > 0 and plan.parts.get(stops[0]) is some(:tank(_)) and every i in 1..stops.size {
+  stops.size > 0 and plan.has_tank(stops[0]) and every i in 1..stops.size {
     plan.millimetres_up(stops[i]) <= plan.millimetres_up(stops[0])
       and any stretch in stretches { stretch.is_open and stretch.joins(stops[i - 1], stops[i]) }
   }
@@ -112,7 +112,7 @@ spec fn Node.hangs_from(self, tree: [Node], plan: Plan, stretches: [Stretch]) ->
 
 pub spec fn is_tree(tree: [Node], plan: Plan, stretches: [Stretch]) -> Bool {
   tree.size > 0
-    and plan.parts.get(tree[0].point) is some(:tank(_))
+    and plan.has_tank(tree[0].point)
     and tree[0].inlet is none
     and (every at in 1..tree.size {
       tree[at].parent < at and tree[at].hangs_from(tree, plan, stretches)
@@ -216,7 +216,7 @@ fn tree_from(
   open_stretches: Map<Name, List<Size>>,
   edit wet: Set<Name>,
 ) -> List<Node> {
-  proved require plan.parts.get(tank) is some(:tank(_)) and not wet.has(tank)
+  proved require plan.has_tank(tank) and not wet.has(tank)
   proved require lists_open(open_stretches, stretches)
   proved require is_settled(wet, plan.millimetres_up(tank), plan, stretches)
   claim is_tree(result, plan, stretches) and result[0].point == tank

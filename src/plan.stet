@@ -53,6 +53,8 @@ pub spec fn Plan.has_point(self, name: Name) -> Bool {
   @parts.get(name) is some(:tank(_) | :junction(_) | :tap(_))
 }
 
+pub spec fn Plan.has_tank(self, name: Name) -> Bool { @parts.get(name) is some(:tank(_)) }
+
 pub spec fn Plan.has_room_for(self, name: Name) -> Bool {
   not @parts.has(name) and @parts.size < max_parts
 }
@@ -79,7 +81,7 @@ pub fn Plan.pipe_of(self, link: Link) -> Pipe {
 }
 
 pub fn Plan.tanks(self) -> List<Name> {
-  claim every name: Name { result.has(name) == (@parts.get(name) is some(:tank(_))) }
+  claim every name: Name { result.has(name) == @has_tank(name) }
 
   @parts.keys().filter(name => @parts[name] is :tank(_))
 }

@@ -42,9 +42,15 @@ pub fn inflows_of(sites: [Site], draws: [F64]) -> List<F64> {
 // Rounds what `share` found. Each tank's error is carried to the next, so that they don't add up in
 // a shared pipe.
 pub fn rounded(sites: [Site], draws: [F64], tap_draws: [Flow]) -> List<Flow> {
+  // However the tanks' shares came out, each tap still draws exactly its flow.
+  claim result.size == tap_draws.size
+  claim every node in 0..min(sites.size, tap_draws.size) {
+    if node == 0 or sites[node].level is none { result[node] == tap_draws[node] }
+  }
+
   var exact = copy tap_draws, carried = 0.0
-  for node, site in sites {
-    if site.level is none { continue }
+  for node in 1..sites.size {
+    if sites[node].level is none { continue }
     wanted = draws[node] + carried
     exact[node] = Flow.from_float(wanted, :half_even) else panic("friction limits every flow")
     carried = wanted - F64(exact[node])

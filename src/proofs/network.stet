@@ -84,3 +84,10 @@ proof fn node_is_reached(tree: [Node], at: Int, plan: Plan, stretches: [Stretch]
   node_has_course(tree, at, plan, stretches)
   prove Course { stops: course_to(tree, at) }.leads_to(tree[at].point, plan, stretches)
 }
+
+pub proof fn tank_is_reached(tank: Name, plan: Plan, stretches: [Stretch]) {
+  require plan.has_tank(tank)
+  claim is_reached(tank, plan, stretches)
+
+  prove Course { stops: [tank] }.leads_to(tank, plan, stretches)
+}

@@ -1,0 +1,62 @@
+// What holds of a solution as its trees are added.
+part of hydraulics
+
+// The rules of `solve`, for the points that have a head so far.
+spec fn Solution.is_balanced(self, plan: Plan, stretches: [Stretch]) -> Bool {
+  @flows.size == stretches.size
+    and (every point: Name {
+      @arriving(point, stretches) == if @heads.has(point) { drawn_at(point, plan) } else { 0 }
+    })
+    and (every point: Name {
+      @supplies.has(point) == (@heads.has(point) and plan.has_tank(point))
+    })
+    and every index, stretch in stretches {
+      @flows[index] == 0
+        or (stretch.is_open and @heads.has(stretch.from) and @heads.has(stretch.to))
+    }
+}
+
+// Whether each site stands for the node at the same index.
+spec fn are_sites_of(sites: [Site], tree: [Node], plan: Plan, stretches: [Stretch]) -> Bool {
+  sites.size == tree.size and every at, node in tree {
+    sites[at].parent == node.parent
+      and (match plan.parts.get(node.point) {
+        some(:tank(level)) => identical(sites[at].level, some(F64(level)))
+        else => sites[at].level is none
+      })
+      and match node.inlet {
+        some(index) => index < stretches.size
+          and sites[at].inlet is some(inlet)
+          and identical(inlet, stretches[index])
+        none => sites[at].inlet is none
+      }
+  }
+}
+
+proof fn one_flow_changes(
+  stretches: [Stretch],
+  before: [Flow],
+  after: [Flow],
+  index: Int,
+  point: Name,
+) {
+  require before.size == after.size == stretches.size and 0 <= index < stretches.size
+  require every other in 0..stretches.size { other == index or before[other] == after[other] }
+  claim net_inflow(point, stretches, after)
+    == net_inflow(point, stretches, before)
+      + brought(point, stretches[index], after[index])
+      - brought(point, stretches[index], before[index])
+  decreases stretches.size
+
+  last = stretches.size - 1
+  if index < last {
+    one_flow_changes(stretches[..last], before[..last], after[..last], index, point)
+  } else {
+    prove before[..last] == after[..last]
+  }
+}
+
+proof fn still_water(stretches: [Stretch], flows: [Flow], point: Name) {
+  require every flow in flows { flow == 0 }
+  claim net_inflow(point, stretches, flows) == 0
+}
