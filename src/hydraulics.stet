@@ -4,7 +4,7 @@ part proofs/hydraulics
 import ./flows { inflows, outflow }
 import ./network { Node, Stretch, has_point, is_reached, is_tree }
 import ./plan { Part, Plan }
-import ./sharing { Site }
+import ./sharing { Site, with_outflow }
 import ./units { Flow, Name }
 
 const level_tolerance = 0.01  // How many metres the losses between two tanks may be off.
@@ -38,6 +38,48 @@ spec fn drawn_at(point: Name, plan: Plan) -> Int {
   if plan.parts.get(point) is some(:tap(tap)) and tap.is_open { tap.flow.units } else { 0 }
 }
 
+// Whether a tree's heads follow from `flows`, which has the unrounded flow into each node.
+spec fn Solution.has_heads(
+  self,
+  tree: [Node],
+  flows: [F64],
+  plan: Plan,
+  stretches: [Stretch],
+) -> Bool {
+  flows.size == tree.size
+    and every at in 0..tree.size { @has_head(at, tree, flows, plan, stretches) }
+}
+
+spec fn Solution.has_head(
+  self,
+  at: Int,
+  tree: [Node],
+  flows: [F64],
+  plan: Plan,
+  stretches: [Stretch],
+) -> Bool {
+  node = tree.get(at) else return false
+  head = @heads.get(node.point) else return false
+  part = plan.parts.get(node.point) else return false
+  if at == 0 { return part is :tank(level) and identical(head, F64(level)) }
+
+  index = node.inlet else return false
+  inlet = stretches.get(index) else return false
+  parent = tree.get(node.parent) else return false
+  upstream = @heads.get(parent.point) else return false
+  flow = flows.get(at) else return false
+  left = upstream - inlet.loss(flow)
+  if part is :tank(level) {
+    identical(head, F64(level)) and @unsettled.has(node.point) == ((left - head).abs() > 0.01)
+  } else {
+    draw = if part is :tap(tap) and tap.is_open { F64(tap.flow) } else { F64(Flow(0)) }
+    identical(head, left)
+      and identical(flow, with_outflow(draw, tree.map(each => each.parent), flows, at, 1))
+  }
+}
+
+spec data Unrounded { flows: List<F64> }
+
 pub fn solve(plan: Plan, stretches: [Stretch]) -> Solution {
   // **Junctions.** As much flows out of each point as flows into it, apart from what a tank gives
   // and what an open tap draws. One that water reaches draws all of its flow.
@@ -61,6 +103,12 @@ pub fn solve(plan: Plan, stretches: [Stretch]) -> Solution {
     result.heads.has(point) == is_reached(point, plan, stretches)
   }
 
+  // **Pressures.** The head at a tank is its level. At any other point it's the head upstream, less
+  // what the stretch between them loses at the flow that's drawn there and beyond.
+  claim every tree in network.wet_trees(plan, stretches) {
+    any found: Unrounded { result.has_heads(tree, found.flows, plan, stretches) }
+  }
+
   var solution = Solution { flows: List.filled(stretches.size, Flow(0)) }
   prove every point: Name { net_inflow(point, stretches, solution.flows) == 0 } by {
     still_water(stretches, solution.flows, point)
@@ -73,7 +121,22 @@ pub fn solve(plan: Plan, stretches: [Stretch]) -> Solution {
       solution.heads.has(point) == any done in 0..at { has_point(trees[done], point) }
     }
 
+    invariant every point in solution.unsettled { solution.heads.has(point) }
+    invariant every done in 0..at {
+      any found: Unrounded {
+        solution.has_heads(trees[done], found.flows, plan, stretches)
+      }
+    }
+
+    spec before = solution
     solution.add_tree(tree, plan, stretches)
+    prove every done in 0..at {
+      every found: Unrounded {
+        if before.has_heads(trees[done], found.flows, plan, stretches) {
+          solution.has_heads(trees[done], found.flows, plan, stretches)
+        }
+      }
+    }
   }
 
   prove every point: Name {
@@ -92,7 +155,10 @@ pub fn solve(plan: Plan, stretches: [Stretch]) -> Solution {
 fn Solution.add_tree(edit self, tree: [Node], plan: Plan, stretches: [Stretch]) {
   proved require is_tree(tree, plan, stretches) and @is_balanced(plan, stretches)
   proved require every node in tree { not @heads.has(node.point) }
+  proved require every point in @unsettled { @heads.has(point) }
   claim @is_balanced(plan, stretches)
+  claim any found: Unrounded { @has_heads(tree, found.flows, plan, stretches) }
+  claim @keeps_heads(old self, tree)
   claim every point: Name {
     @heads.has(point) == ((old @heads).has(point) or has_point(tree, point))
   }
@@ -109,7 +175,11 @@ fn Solution.add_tree(edit self, tree: [Node], plan: Plan, stretches: [Stretch]) 
   @add_flows(tree, sharing.rounded(sites, draws, tap_draws), plan, stretches)
 
   // In a long, thin pipe, even a flow's last digit is worth a centimetre, so these aren't rounded.
-  @add_heads(tree, sites, sharing.inflows_of(sites, draws))
+  flows = sharing.inflows_of(sites, draws)
+  @add_heads(tree, sites, flows)
+  prove sites.map(site => site.parent) == tree.map(each => each.parent)
+  prove every at in 0..tree.size { @has_head(at, tree, flows, plan, stretches) }
+  prove @has_heads(tree, Unrounded { flows }.flows, plan, stretches)
 }
 
 fn Solution.add_flows(edit self, tree: [Node], draws: [Flow], plan: Plan, stretches: [Stretch]) {
@@ -205,16 +275,22 @@ fn Solution.add_flows(edit self, tree: [Node], draws: [Flow], plan: Plan, stretc
 }
 
 fn Solution.add_heads(edit self, tree: [Node], sites: [Site], flows: [F64]) {
-  proved require sites.size == tree.size
+  proved require sites.size == tree.size == flows.size
   proved require every site in sites { site.level is not none or site.inlet is not none }
-  claim every point: Name {
-    @heads.has(point) == ((old @heads).has(point) or has_point(tree, point))
+  proved require every at in 0..tree.size { sites[at].inlet is none or tree[at].parent < at }
+  proved require every j in 0..tree.size {
+    every i in 0..j { tree[i].point != tree[j].point }
   }
 
+  proved require every node in tree { not @unsettled.has(node.point) }
+  claim every node in tree { @heads.has(node.point) }
+  claim @keeps_heads(old self, tree)
+  claim every at in 0..tree.size { @has_site_head(at, tree, sites, flows) }
+
   for at, node in tree {
-    invariant every point: Name {
-      @heads.has(point) == ((old @heads).has(point) or has_point(tree[..at], point))
-    }
+    invariant every done in 0..at { @heads.has(tree[done].point) }
+    invariant @keeps_heads(old self, tree[..at])
+    invariant every done in 0..at { @has_site_head(done, tree, sites, flows) }
 
     site = sites[at]
     if site.level is some(level) { @heads[node.point] = level }

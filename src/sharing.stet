@@ -3,6 +3,8 @@
 //
 // This is Newton's method. It only proposes what each tank gives: the flows are always added up
 // from that, so they balance at every junction even if it's off.
+part proofs/sharing
+
 import ./network { Stretch }
 import ./units { Flow }
 
@@ -14,9 +16,20 @@ const min_tank_inlet = 1e-6  // With no pipe at all between two tanks, no flow w
 // A node of a tree, as network.Node describes. `level` is set if it's a tank.
 pub data Site { parent: Size, inlet: read Stretch?, level: F64? }
 
+spec fn is_in_order(sites: [Site]) -> Bool {
+  every node in 1..sites.size { sites[node].parent < node }
+}
+
 // Given what the taps draw, returns what's drawn off at every node. That's negative at a tank that
 // gives water, and stays 0 at the root, which gives whatever else is needed.
 pub fn share(sites: [Site], tap_draws: [Flow]) -> List<F64> {
+  proved require sites.size == tap_draws.size and is_in_order(sites)
+
+  claim result.size == sites.size
+  claim every node in 0..sites.size {
+    sites[node].level is not none or identical(result[node], F64(tap_draws[node]))
+  }
+
   var draws = tap_draws.map(draw => F64(draw))
   if sites.count(site => site.level is not none) == 1 { return draws }
 
@@ -27,16 +40,54 @@ pub fn share(sites: [Site], tap_draws: [Flow]) -> List<F64> {
 
     fraction = best_fraction(sites, flows, inflows_of(sites, step))
     if fraction == 0.0 { break }
-    for node, change in step { draws[node] += fraction * change }
+    for node, site in sites {
+      if site.level is not none { draws[node] += fraction * step[node] }
+    }
   }
 
   draws
 }
 
+// This is flows.inflows for draws that haven't been rounded.
 pub fn inflows_of(sites: [Site], draws: [F64]) -> List<F64> {
+  proved require sites.size == draws.size and is_in_order(sites)
+
+  spec parents = sites.map(site => site.parent)
+  claim result.size == draws.size
+  claim every node in 0..sites.size {
+    identical(result[node], with_outflow(draws[node], parents, result, node, 1))
+  }
+
   var flows = copy draws
-  for node in reverse 1..sites.size { flows[sites[node].parent] += flows[node] }
+  for node in reverse 1..sites.size {
+    invariant flows.size == draws.size
+    invariant every other in 0..sites.size {
+      identical(flows[other], with_outflow(draws[other], parents, flows, other, node))
+    }
+
+    spec before = flows
+    flows[sites[node].parent] += flows[node]
+    prove every other in 0..sites.size {
+      identical(
+        with_outflow(draws[other], parents, flows, other, node + 1),
+        with_outflow(draws[other], parents, before, other, node + 1),
+      )
+    } by {
+      earlier_flows_are_ignored(draws[other], parents, before, flows, other, node + 1)
+    }
+  }
+
   flows
+}
+
+// Adds the flows into a node's children to its draw, leaving out any before `first`. They're
+// floats, so the order matters, and the last is added first.
+pub spec fn with_outflow(draw: F64, parents: [Size], flows: [F64], node: Int, first: Int) -> F64 {
+  decreases parents.size - first
+
+  if first < 0 or first >= parents.size or first >= flows.size { return draw }
+  rest = with_outflow(draw, parents, flows, node, first + 1)
+  if parents[first] == node { rest + flows[first] } else { rest }
 }
 
 // Rounds what `share` found. Each tank's error is carried to the next, so that they don't add up in

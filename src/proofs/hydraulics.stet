@@ -60,3 +60,30 @@ proof fn still_water(stretches: [Stretch], flows: [Flow], point: Name) {
   require every flow in flows { flow == 0 }
   claim net_inflow(point, stretches, flows) == 0
 }
+
+// Whether the heads outside this tree are as they were.
+spec fn Solution.keeps_heads(self, before: Solution, tree: [Node]) -> Bool {
+  every point: Name {
+    has_point(tree, point)
+      or (identical(@heads.get(point), before.heads.get(point))
+        and @unsettled.has(point) == before.unsettled.has(point))
+  }
+}
+
+// As `has_head`, in terms of the sites.
+spec fn Solution.has_site_head(self, at: Int, tree: [Node], sites: [Site], flows: [F64]) -> Bool {
+  node = tree.get(at) else return false
+  site = sites.get(at) else return false
+  head = @heads.get(node.point) else return false
+  inlet = site.inlet else return identical(site.level, some(head))
+  parent = tree.get(node.parent) else return false
+  upstream = @heads.get(parent.point) else return false
+  flow = flows.get(at) else return false
+  left = upstream - inlet.loss(flow)
+  if site.level is some(level) {
+    identical(head, level)
+      and @unsettled.has(node.point) == ((left - level).abs() > level_tolerance)
+  } else {
+    identical(head, left)
+  }
+}
