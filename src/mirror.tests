@@ -1,4 +1,6 @@
-import ./helpers { apply_lines }
+import ./helpers { apply_lines, loss_table, plan_of }
+import ./plan
+import ./units { Name, parse_name }
 
 test "an update has only what changed" {
   var mirror = Mirror.new()
@@ -17,4 +19,23 @@ test "a phone that applies each update has the server's rows" (views: List<List<
     apply_lines(edit phone, mirror.update(rows, version, "rana"))
     expect phone == rows
   }
+}
+
+// The proof of `update` is only about rows that have this form.
+test "whatever a part is called, its keys are words and its rows fit on a line" (name: Name) {
+  var named = plan_of("tank roof 9\njunction end 0\npipe riser 25mm 9 roof end")
+  if named.parts.has(name) { return }
+  named.add_on_pipe(name, :tap(plan.Tap { height: 8, flow: 6, need: 2 }), "riser", 1)
+
+  rows = view.rows_of(named, loss_table())
+  expect rows.has("weak:{name}")
+  expect rows.all((key, value) => key.words().list() == [key] and value.lines() == [value])
+}
+
+test "a name can't break a line or a key, even once it's normalized" {
+  gap = each(" ", "\n", "\r", "\u{85}", "\u{2028}", "\u{a0}")
+  expect parse_name("a{gap}b") is none
+
+  // Another kind of normalizing would turn these into a colon, and into four words.
+  for text in ["\u{ff1a}", "\u{fdfa}"] { expect parse_name(text) == text }
 }
