@@ -1,9 +1,12 @@
 // These tests run the real main on a simulated network, disk and clock.
+import random
 import tasks
 import server/scenarios {
   checkpoint, power_loss, send_sigterm, set_disk_fault, start, wait, write_bytes,
 }
-import ./helpers { apply_lines, table_text }
+import ./helpers { apply_lines, loss_table, random_line, table_text, try_line }
+import ./plan { Plan }
+import ./view
 
 with scenarios
 
@@ -97,6 +100,64 @@ test "phones that edit at once all end up with what a newcomer is sent" {
       apply_lines(edit rows, joined[i] + edited[i] + send("phone {i}", ""))
       expect rows == expected
     }
+  })
+}
+
+// Returns the lines that were confirmed, each with the version that it made.
+fn confirmed_lines(lines: [Text], received: Str) -> List<(Int, Text)> {
+  replies = received.lines().filter(line => line.cut(' ').0 is "ok" | "refused")
+  expect replies.size == lines.size
+
+  var confirmed = List<(Int, Text)>()
+  for i, reply in replies {
+    if reply.strip_prefix("ok ")?.to_int() is some(version) { confirmed.push((version, lines[i])) }
+  }
+
+  confirmed
+}
+
+// Checks each of a phone's updates against the rows of its version, and returns the last version.
+fn check_updates(received: Str, history: [view.Rows]) -> Int {
+  var rows = view.Rows(), shown = -1
+  for line in received.lines() {
+    apply_lines(edit rows, line)
+    words = line.words().list()
+    number = words[1].to_int() else continue
+    if words[0] == "ok" { expect number <= shown }
+    if words[0] == "version" {
+      expect number > shown and rows == history[number]
+      shown = number
+    }
+  }
+
+  shown
+}
+
+test "whatever phones send at once, each shows just the confirmed edits, in order" (seed: u32) {
+  set_time_limit(120s)
+  var rng = random.new(seed)
+  scripts = List.filled_by(3, _ => List.filled_by(30, _ => random_line(edit rng)))
+  with_server(() => {
+    joined = List.filled_by(3, i => join("phone {i}", "rana"))
+    edited = simulate(only: [], () => {
+      tasks.map_index(3, i => send("phone {i}", "{scripts[i].join("\n")}\n"))
+    })
+
+    received = List.filled_by(3, i => edited[i] + send("phone {i}", ""))
+    confirmed = List.filled_by(3, i => confirmed_lines(scripts[i], received[i])).flat_map(it => it)
+    var replayed = Plan.new(), history: List<view.Rows> = [view.rows_of(Plan.new(), loss_table())]
+    for (version, line) in confirmed.sorted() {
+      expect version == history.size and try_line(edit replayed, line) == "accepted"
+      history.push(view.rows_of(replayed, loss_table()))
+    }
+
+    for i in 0..3 {
+      expect check_updates(joined[i] + received[i], history) == confirmed.size
+    }
+
+    power_loss()
+    start([])
+    expect check_updates(join("newcomer", "huda"), history) == confirmed.size
   })
 }
 

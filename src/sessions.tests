@@ -1,37 +1,10 @@
 // Plays random sessions, and after each edit checks the rows against a slow, plain model. The model
 // reads the plan's parts and links, and calls none of the code that works out the rows.
 import random
-import ./helpers { apply_lines, loss_table, try_line }
+import ./helpers { apply_lines, loss_table, random_line, try_line }
 import ./mirror { Mirror }
 import ./plan { Plan }
 import ./view { Rows }
-
-// Points sit at whole metres, so they often share a spot with each other or with a fitting.
-fn random_line(edit rng: random.Rng) -> Text {
-  (a, b, pipe, fitting) =
-    ("n{rng.below(14)}", "n{rng.below(14)}", "p{rng.below(10)}", "f{rng.below(6)}")
-  (height, at, length) = (rng.below(12), rng.below(6), 1 + rng.below(12))
-  (size, half) = (["20mm", "25mm"][rng.below(2)], [".0", ".5"][rng.below(2)])
-  demand = "{1 + rng.below(12)}.{rng.below(1000).zero_pad(3)} {rng.below(5)}"
-  match rng.below(26) {
-    0..=1 => "tank {a} {9 + rng.below(4)}"
-    2..=4 => "tap {a} {height} {demand}"
-    5 => "junction {a} {height}"
-    6..=7 => "branch {a} {height} {pipe} {at}"
-    8..=13 => "pipe {pipe} {size} {length} {a} {b}"
-    14..=15 => "connect {a} {pipe} {at}"
-    16 => "bend {fitting} {pipe} {at}{half}"
-    17 => "valve {fitting} {pipe} {at}{half}"
-    18 => "close {[a, fitting][rng.below(2)]}"
-    19 => "open {[a, fitting][rng.below(2)]}"
-    20 => "remove {[a, pipe, fitting][rng.below(3)]}"
-    21 => "disconnect {a} {pipe}"
-    22 => "height {a} {height}"
-    23 => "demand {a} {demand}"
-    24 => "size {pipe} {size}"
-    else => "length {pipe} {length}"
-  }
-}
 
 // Returns all that can be reached from `start` by way of these pairs.
 fn spread(start: Text, pairs: [(Text, Text)]) -> Set<Text> {
