@@ -177,6 +177,42 @@ test "a stranger is turned away, and her later lines aren't run" {
   })
 }
 
+test "a stranger can't tell whether a plan exists, or how near her guess was" {
+  with_server(() => {
+    _ = join("roof", "rana")
+    expect ask("roof", "tank east 12") == "ok 1"
+
+    plan = each("house", "unheard-of")
+    token = each("rana", "rana-0123456789abcde", "rana-0123456789abcdeF", "rana-0123456789abcdef0")
+    reply = write_bytes("stranger", "join {plan} {token}\nremove east\n", 1s)
+    expect reply.bytes() == "refused token that isn't a member's token\n"
+    expect reply.is_closed()
+    expect send("roof", "") == ""
+  })
+}
+
+test "a phone has a minute to join, and to go on with a line that it has begun" {
+  with_server(() => {
+    has_joined = each(false, true)
+    if has_joined { _ = join("slow", "rana") }
+    expect send("slow", if has_joined { "tank east 1" } else { "" }) == ""  // This takes 10 s.
+    wait(35s)
+    expect send("slow", "") == ""
+    wait(10s)
+    expect send("slow", "") == "bye idle\n"
+    expect last_line(join("roof", "rana")) == "ok 0"
+  })
+}
+
+test "a line that isn't UTF-8 closes the connection" {
+  with_server(() => {
+    if each(false, true) { _ = join("roof", "rana") }
+    reply = write_bytes("roof", concat(["tank ", [0xff], " 1\n"]), 1s)
+    expect reply.bytes() == "refused unknown there is no such command\n"
+    expect reply.is_closed()
+  })
+}
+
 test "a line that isn't a command, or is too long, closes the connection" {
   with_server(() => {
     for (name, line, answer) in [

@@ -6,11 +6,12 @@ import server/auth_throttle
 import server/config
 import server/listener
 import server/rules
+import server/saved_state
 import ./friction { LossTable }
 import ./mirror { Mirror }
 import ./protocol
 import ./refusal { Refusal }
-import ./state { database }
+import ./state { State, database }
 import ./units { Name }
 import ./view
 
@@ -24,11 +25,23 @@ pub const options: listener.Options = listener.Options {
 
 data Session { plan: Name, member: Text }
 
+spec fn is_signed_in() -> Bool { auth_throttle.verify_token_text returned :valid(_) }
+
 pub fn handle_connection(
   edit connection: listener.Connection,
   tokens: config.Tokens,
   losses: LossTable,
 ) {
+  // No plan is read, watched or changed for someone who hasn't given a member's token.
+  claim before saved_state.Database<State>.state { is_signed_in() }
+  claim before saved_state.Database<State>.watch { is_signed_in() }
+  claim before saved_state.Database<State>.change { is_signed_in() }
+  claim never uses saved_state.Store except [
+    saved_state.Database.state,
+    saved_state.Database.watch,
+    saved_state.Database.change,
+  ]
+
   connection.mark_idle()  // A shutdown doesn't wait for a connection that is between requests.
   first_line = connection.read_line(max_line_size)
   session = sign_in(connection.socket, first_line, tokens) catch reason {
