@@ -11,8 +11,23 @@ pub type Service =
   | weak(pressure: F64, shortfall: F64)
   | ok(pressure: F64)
 
-spec fn is_joined_to_tank(plan: Plan, name: Name) -> Bool {
+pub spec fn is_joined_to_tank(plan: Plan, name: Name) -> Bool {
   any tank, part in plan.parts { part is :tank(_) and are_joined(plan.links, tank, name) }
+}
+
+// Whether this is the right service for a tap that's joined to a tank, and has that head.
+spec fn Service.suits(self, tap: Tap, head: F64?) -> Bool {
+  metres = head else return self is :dry
+  left = units.round_head(metres - F64(tap.height))
+  match self {
+    :unfed | :dry => false
+    :closed(pressure) => identical(pressure, left) and not tap.is_open
+    :weak(pressure, shortfall) => identical(pressure, left)
+      and tap.is_open
+      and left < F64(tap.need)
+      and identical(shortfall, F64(tap.need) - left)
+    :ok(pressure) => identical(pressure, left) and tap.is_open and not (left < F64(tap.need))
+  }
 }
 
 // Returns each tap's service, given the head at each point that water reaches.
@@ -24,12 +39,24 @@ pub fn services(plan: Plan, heads: Map<Name, F64>) -> Map<Name, Service> {
     }
   }
 
+  // Any other is dry if it has no head, and otherwise has that head less its own height.
+  claim every name, part in plan.parts {
+    if part is :tap(tap) and is_joined_to_tank(plan, name) {
+      result.has(name) and result[name].suits(tap, heads.get(name))
+    }
+  }
+
   fed = fed_parts(plan)
   var found = Map<Name, Service>()
   for name, part in plan.parts {
     invariant every done, kind in plan.parts {
-      if kind is :tap(_) and not _rest.has(done) {
-        found.has(done) and (found[done] is :unfed) == not fed.has(done)
+      if kind is :tap(tap) and not _rest.has(done) {
+        found.has(done)
+          and if fed.has(done) {
+            found[done].suits(tap, heads.get(done))
+          } else {
+            found[done] is :unfed
+          }
       }
     }
 

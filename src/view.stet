@@ -5,11 +5,24 @@ import ./network { Stretch }
 import ./parts_list { PartsList }
 import ./plan { Plan }
 import ./taps
-import ./units { show, show_head }
+import ./units { Name, show, show_head }
 
 pub type Rows = Map<Text, Text>
 
+// **Unfed taps.** Every tap has a row for its pressure, which says just "unfed" exactly if no tank
+// is joined to it.
+spec fn shows_unfed_taps(rows: Rows, plan: Plan) -> Bool {
+  every name, part in plan.parts {
+    if part is :tap(_) {
+      rows.get("pressure:{name}") is some(row)
+        and (row == "unfed") == not taps.is_joined_to_tank(plan, name)
+    }
+  }
+}
+
 pub fn rows_of(plan: Plan, losses: LossTable) -> Rows {
+  claim shows_unfed_taps(result, plan)
+
   var rows = Rows()
   rows["sizes"] = losses.columns.keys().join(" ")
   add_plan(edit rows, plan)
@@ -64,7 +77,15 @@ fn add_flows(edit rows: Rows, stretches: [Stretch], solution: Solution) {
 }
 
 fn add_pressures(edit rows: Rows, plan: Plan, solution: Solution) {
-  for name, service in taps.services(plan, solution.heads) {
+  claim shows_unfed_taps(rows, plan)
+
+  services = taps.services(plan, solution.heads)
+  for name, service in services {
+    invariant every done, verdict in services {
+      _rest.has(done)
+        or (rows.get("pressure:{done}") is some(row) and (row == "unfed") == (verdict is :unfed))
+    }
+
     rows["pressure:{name}"] = match service {
       :unfed => "unfed"
       :dry => "dry"
@@ -78,6 +99,10 @@ fn add_pressures(edit rows: Rows, plan: Plan, solution: Solution) {
 }
 
 fn add_parts_list(edit rows: Rows, list: PartsList) {
+  claim every name: Name {
+    rows.get("pressure:{name}") == (old rows).get("pressure:{name}")
+  }
+
   for size, length in list.pipes { rows["parts:pipe:{size}"] = "length={show(length)}" }
   for size, count in list.bends { rows["parts:bend:{size}"] = "count={count}" }
   for size, count in list.valves { rows["parts:valve:{size}"] = "count={count}" }
