@@ -2,7 +2,7 @@
 part proofs/network
 
 import ./friction { Column, LossTable }
-import ./links { Link }
+import ./links { Link, are_joined, links_join }
 import ./plan { Plan }
 import ./units { Metres, Name }
 
@@ -27,13 +27,53 @@ pub fn Stretch.loss(self, flow: F64) -> F64 {
 // list of nodes in depth-first order. The first is its highest tank, which has no inlet.
 pub data Node { point: Name, parent: Size, inlet: Size? }
 
+// Whether the stretch runs between these two spots on its pipe, and is shut if a valve between them
+// is.
+spec fn Stretch.spans(self, from: Link, to: Link, plan: Plan) -> Bool {
+  from.pipe == @pipe
+    and to.pipe == @pipe
+    and from.part == @from
+    and to.part == @to
+    and @length.units == to.at.units - from.at.units >= 0
+    and (not @is_open or every link in plan.links {
+      not (link.pipe == @pipe and from.at < link.at < to.at and is_shut(link, plan))
+    })
+}
+
+spec fn is_shut(link: Link, plan: Plan) -> Bool { plan.parts.get(link.part) is some(:valve(false)) }
+
+pub spec fn Stretch.is_in(self, plan: Plan) -> Bool {
+  any from in plan.links {
+    any to in plan.links { @spans(from, to, plan) }
+  }
+}
+
 // A pipe's loose end counts as capped, so it's in no stretch.
 pub fn stretches_of(plan: Plan, losses: LossTable) -> List<Stretch> {
+  claim every stretch in result { stretch.is_in(plan) }
+
   var stretches = List<Stretch>()
   for name, links in plan.links.group_by(link => link.pipe) {
+    invariant every stretch in stretches { stretch.is_in(plan) }
+
     column = losses.columns[plan.pipe_of(links[0]).size]
     var last_point: Link? = none, fittings: Metres = 0, is_open = true
-    for link in links.sorted_by(link => (link.at, rank_at_same_spot(plan, link))) {
+    in_order = links.sorted_by(link => (link.at, rank_at_same_spot(plan, link)))
+    prove every link in in_order { link.pipe == name and plan.links.has(link) }
+    prove every link in plan.links { link.pipe != name or in_order.has(link) }
+    prove every j in 0..in_order.size {
+      every i in 0..j { in_order[i].at <= in_order[j].at }
+    }
+
+    for at, link in in_order {
+      invariant every stretch in stretches { stretch.is_in(plan) }
+      invariant if last_point is some(last) {
+        in_order[..at].has(last)
+          and (not is_open or every passed in in_order[..at] {
+            not (last.at < passed.at and is_shut(passed, plan))
+          })
+      }
+
       match plan.parts[link.part] {
         :bend => fittings += column.bend
         :valve(is_valve_open) => {
@@ -51,6 +91,8 @@ pub fn stretches_of(plan: Plan, losses: LossTable) -> List<Stretch> {
               is_open,
               column,
             })
+
+            prove stretches[stretches.size - 1].spans(last, link, plan)
           }
 
           last_point = link
@@ -94,6 +136,18 @@ spec fn Course.leads_to(self, point: Name, plan: Plan, stretches: [Stretch]) -> 
 pub spec fn is_reached(point: Name, plan: Plan, stretches: [Stretch]) -> Bool {
   opaque
   any course: Course { course.leads_to(point, plan, stretches) }
+}
+
+// **Unfed taps.** Water never gets to a point that no tank is joined to, so a tap there draws none.
+pub proof fn only_joined_points_are_reached(point: Name, plan: Plan, stretches: [Stretch]) {
+  require every stretch in stretches { stretch.is_in(plan) }
+  claim if is_reached(point, plan, stretches) { plan.is_joined_to_tank(point) }
+
+  prove every course: Course {
+    if course.leads_to(point, plan, stretches) { plan.is_joined_to_tank(point) }
+  } by {
+    course_is_joined(course.stops, plan, stretches)
+  }
 }
 
 pub spec fn has_point(tree: [Node], point: Name) -> Bool {

@@ -55,6 +55,10 @@ pub spec fn Plan.has_point(self, name: Name) -> Bool {
 
 pub spec fn Plan.has_tank(self, name: Name) -> Bool { @parts.get(name) is some(:tank(_)) }
 
+pub spec fn Plan.is_joined_to_tank(self, name: Name) -> Bool {
+  any tank, part in @parts { part is :tank(_) and are_joined(@links, tank, name) }
+}
+
 pub spec fn Plan.has_room_for(self, name: Name) -> Bool {
   not @parts.has(name) and @parts.size < max_parts
 }

@@ -1,5 +1,5 @@
 // Decides how well each tap is served.
-import ./links { are_joined, joined_to }
+import ./links { joined_to }
 import ./plan { Plan, Tap }
 import ./units { Name }
 
@@ -10,10 +10,6 @@ pub type Service =
   | closed(pressure: F64)
   | weak(pressure: F64, shortfall: F64)
   | ok(pressure: F64)
-
-pub spec fn is_joined_to_tank(plan: Plan, name: Name) -> Bool {
-  any tank, part in plan.parts { part is :tank(_) and are_joined(plan.links, tank, name) }
-}
 
 // Whether this is the right service for a tap that's joined to a tank, and has that head.
 spec fn Service.suits(self, tap: Tap, head: F64?) -> Bool {
@@ -35,13 +31,13 @@ pub fn services(plan: Plan, heads: Map<Name, F64>) -> Map<Name, Service> {
   // **Unfed taps.** Every tap has a service, which is unfed exactly if no tank is joined to it.
   claim every name, part in plan.parts {
     if part is :tap(_) {
-      result.has(name) and (result[name] is :unfed) == not is_joined_to_tank(plan, name)
+      result.has(name) and (result[name] is :unfed) == not plan.is_joined_to_tank(name)
     }
   }
 
   // Any other is dry if it has no head, and otherwise has that head less its own height.
   claim every name, part in plan.parts {
-    if part is :tap(tap) and is_joined_to_tank(plan, name) {
+    if part is :tap(tap) and plan.is_joined_to_tank(name) {
       result.has(name) and result[name].suits(tap, heads.get(name))
     }
   }
@@ -68,7 +64,7 @@ pub fn services(plan: Plan, heads: Map<Name, F64>) -> Map<Name, Service> {
 }
 
 fn fed_parts(plan: Plan) -> Set<Name> {
-  claim every name: Name { result.has(name) == is_joined_to_tank(plan, name) }
+  claim every name: Name { result.has(name) == plan.is_joined_to_tank(name) }
 
   joined_to(plan.links, plan.tanks())
 }

@@ -15,7 +15,7 @@ spec fn shows_unfed_taps(rows: Rows, plan: Plan) -> Bool {
   every name, part in plan.parts {
     if part is :tap(_) {
       rows.get("pressure:{name}") is some(row)
-        and (row == "unfed") == not taps.is_joined_to_tank(plan, name)
+        and (row == "unfed") == not plan.is_joined_to_tank(name)
     }
   }
 }

@@ -5,7 +5,7 @@ spec fn listed(neighbors: Map<Name, List<Name>>, name: Name) -> [Name] {
   neighbors.get(name) else []
 }
 
-proof fn links_join(links: [Link]) {
+pub proof fn links_join(links: [Link]) {
   claim every link in links { are_joined(links, link.part, link.pipe) }
 
   if links.size > 0 { links_join(links[..links.size - 1]) }

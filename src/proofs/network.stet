@@ -91,3 +91,12 @@ pub proof fn tank_is_reached(tank: Name, plan: Plan, stretches: [Stretch]) {
 
   prove Course { stops: [tank] }.leads_to(tank, plan, stretches)
 }
+
+proof fn course_is_joined(stops: [Name], plan: Plan, stretches: [Stretch]) {
+  require is_course(stops, plan, stretches) and every stretch in stretches { stretch.is_in(plan) }
+  claim are_joined(plan.links, stops[0], stops[stops.size - 1])
+  decreases stops.size
+
+  links_join(plan.links)
+  if stops.size > 1 { course_is_joined(stops[..stops.size - 1], plan, stretches) }
+}
