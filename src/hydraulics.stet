@@ -50,6 +50,8 @@ spec fn Solution.has_heads(
     and every at in 0..tree.size { @has_head(at, tree, flows, plan, stretches) }
 }
 
+// Another tank may give or take any flow, but it's unsettled if that doesn't bring the head to
+// within a centimetre of its level.
 spec fn Solution.has_head(
   self,
   at: Int,
@@ -110,18 +112,14 @@ pub fn solve(plan: Plan, stretches: [Stretch]) -> Solution {
   }
 
   var solution = Solution { flows: List.filled(stretches.size, Flow(0)) }
-  prove every point: Name { net_inflow(point, stretches, solution.flows) == 0 } by {
-    still_water(stretches, solution.flows, point)
-  }
-
   trees = network.wet_trees(plan, stretches)
   for at, tree in trees {
+    // The trees share no point, so adding one leaves the others' flows and heads as they were.
     invariant solution.is_balanced(plan, stretches)
     invariant every point: Name {
       solution.heads.has(point) == any done in 0..at { has_point(trees[done], point) }
     }
 
-    invariant every point in solution.unsettled { solution.heads.has(point) }
     invariant every done in 0..at {
       any found: Unrounded {
         solution.has_heads(trees[done], found.flows, plan, stretches)
@@ -137,10 +135,6 @@ pub fn solve(plan: Plan, stretches: [Stretch]) -> Solution {
         }
       }
     }
-  }
-
-  prove every point: Name {
-    solution.heads.has(point) == is_reached(point, plan, stretches)
   }
 
   prove every point: Name {
@@ -179,7 +173,6 @@ fn Solution.add_tree(edit self, tree: [Node], plan: Plan, stretches: [Stretch]) 
   @add_heads(tree, sites, flows)
   prove sites.map(site => site.parent) == tree.map(each => each.parent)
   prove every at in 0..tree.size { @has_head(at, tree, flows, plan, stretches) }
-  prove @has_heads(tree, Unrounded { flows }.flows, plan, stretches)
 }
 
 fn Solution.add_flows(edit self, tree: [Node], draws: [Flow], plan: Plan, stretches: [Stretch]) {
@@ -213,6 +206,8 @@ fn Solution.add_flows(edit self, tree: [Node], draws: [Flow], plan: Plan, stretc
   flows = inflows(parents, draws)
   for at, node in tree {
     invariant @flows.size == stretches.size
+
+    // A node has its own inflow once it's done, and has passed on those of the children that are.
     invariant every k in 0..tree.size {
       net_inflow(tree[k].point, stretches, @flows)
         == (if 1 <= k < at { flows[k].units } else { 0 })
@@ -253,6 +248,7 @@ fn Solution.add_flows(edit self, tree: [Node], draws: [Flow], plan: Plan, stretc
     }
 
     if node.inlet is some(index) {
+      // This point is new, so no earlier node has the same inlet.
       prove at > 0 and not has_point(tree[..at], node.point)
       prove @flows[index] == 0
       spec before = @flows

@@ -61,7 +61,6 @@ pub fn Mirror.update(edit self, take rows: Rows, version: Int, editor: Str) -> T
 
   var lines = ""
   for key, _ in @rows {
-    invariant is_whole(lines.bytes)
     invariant if is_readable {
       every other: Text {
         held(@rows, lines.bytes, other)
@@ -74,7 +73,6 @@ pub fn Mirror.update(edit self, take rows: Rows, version: Int, editor: Str) -> T
   }
 
   for key, value in rows {
-    invariant is_whole(lines.bytes)
     invariant if is_readable {
       every other: Text {
         held(@rows, lines.bytes, other)

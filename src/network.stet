@@ -205,6 +205,7 @@ pub fn wet_trees(plan: Plan, stretches: [Stretch]) -> List<List<Node>> {
       }
     }
 
+    // The highest tanks come first, so a lower one can't push water any further from a wet point.
     invariant every later in at..tanks.size {
       is_settled(wet, plan.millimetres_up(tanks[later]), plan, stretches)
     }
@@ -299,7 +300,6 @@ fn tree_from(
 
     invariant has_only_pending(wet, pending, level.units, plan, stretches)
 
-    spec was_wet = wet
     if not wet.add(node.point) { continue }
     parent = tree.size
     tree.push(node)

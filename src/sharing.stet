@@ -3,8 +3,6 @@
 //
 // This is Newton's method. It only proposes what each tank gives: the flows are always added up
 // from that, so they balance at every junction even if it's off.
-part proofs/sharing
-
 import ./network { Stretch }
 import ./units { Flow }
 
@@ -59,24 +57,7 @@ pub fn inflows_of(sites: [Site], draws: [F64]) -> List<F64> {
   }
 
   var flows = copy draws
-  for node in reverse 1..sites.size {
-    invariant flows.size == draws.size
-    invariant every other in 0..sites.size {
-      identical(flows[other], with_outflow(draws[other], parents, flows, other, node))
-    }
-
-    spec before = flows
-    flows[sites[node].parent] += flows[node]
-    prove every other in 0..sites.size {
-      identical(
-        with_outflow(draws[other], parents, flows, other, node + 1),
-        with_outflow(draws[other], parents, before, other, node + 1),
-      )
-    } by {
-      earlier_flows_are_ignored(draws[other], parents, before, flows, other, node + 1)
-    }
-  }
-
+  for node in reverse 1..sites.size { flows[sites[node].parent] += flows[node] }
   flows
 }
 

@@ -51,14 +51,7 @@ proof fn one_flow_changes(
   last = stretches.size - 1
   if index < last {
     one_flow_changes(stretches[..last], before[..last], after[..last], index, point)
-  } else {
-    prove before[..last] == after[..last]
   }
-}
-
-proof fn still_water(stretches: [Stretch], flows: [Flow], point: Name) {
-  require every flow in flows { flow == 0 }
-  claim net_inflow(point, stretches, flows) == 0
 }
 
 // Whether the heads outside this tree are as they were.

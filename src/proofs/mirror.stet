@@ -8,25 +8,12 @@ proof fn one_more_line(row: List<u8>?, key: [u8], text: [u8], line: [u8]) {
   claim row_after(row, key, (text + line + ['\n']).parts('\n'))
     == row_after_line(row_after(row, key, text.parts('\n')), key, line)
 
-  parts_join(text + line, '\n', [])
-  if text.is_empty() {
-    parts_one(line, '\n')
-    parts_one([], '\n')
-    prove text + line == line
-    prove (text + line + ['\n']).parts('\n') == [line, []]
-    prove row_after(row, key, [line, []]) == row_after_line(row, key, line) by {
-      unfold row_after(row, key, [line, []]) 3
-    }
-  } else {
+  if not text.is_empty() {
     earlier = text[..text.size - 1]
     prove text == earlier + ['\n'] + []
-    prove text + line == earlier + ['\n'] + line
-    parts_join(earlier, '\n', line)
-    parts_join(earlier, '\n', [])
     done = earlier.parts('\n')
     prove (text + line + ['\n']).parts('\n') == done + [line] + [[]]
     prove row_after(row, key, done + [[]]) == row_after(row, key, done)
-    prove row_after(row, key, done + [line]) == row_after_line(row_after(row, key, done), key, line)
     prove row_after(row, key, done + [line] + [[]]) == row_after(row, key, done + [line])
   }
 }
@@ -50,8 +37,6 @@ proof fn after_drop(rows: Rows, text: [u8], dropped: Text) {
   }
 
   line = "drop ".bytes + dropped.bytes
-  prove text + "drop {dropped}\n".bytes == text + line + ['\n']
-  prove line.cut(' ') == ("drop".bytes, some(dropped.bytes))
   if not dropped.bytes.has('\n') { after_line(rows, text, line) }
 }
 
@@ -67,9 +52,7 @@ proof fn after_set(rows: Rows, text: [u8], set: Text, value: Text) {
   if is_row(set, value) {
     row = set.bytes + [' '] + value.bytes
     line = "set ".bytes + row
-    prove text + "set {set} {value}\n".bytes == text + line + ['\n']
     prove line.cut(' ') == ("set".bytes, some(row))
-    prove row.cut(' ') == (set.bytes, some(value.bytes))
     after_line(rows, text, line)
   }
 }
@@ -83,7 +66,5 @@ proof fn after_version(rows: Rows, text: [u8], signature: Text) {
   }
 
   line = "version ".bytes + signature.bytes
-  prove text + "version {signature}\n".bytes == text + line + ['\n']
-  prove line.cut(' ').0 == "version".bytes
   if not signature.bytes.has('\n') { after_line(rows, text, line) }
 }

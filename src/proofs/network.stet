@@ -82,7 +82,6 @@ proof fn node_is_reached(tree: [Node], at: Int, plan: Plan, stretches: [Stretch]
   claim is_reached(tree[at].point, plan, stretches)
 
   node_has_course(tree, at, plan, stretches)
-  prove Course { stops: course_to(tree, at) }.leads_to(tree[at].point, plan, stretches)
 }
 
 pub proof fn tank_is_reached(tank: Name, plan: Plan, stretches: [Stretch]) {
