@@ -27,17 +27,23 @@ pub fn Stretch.loss(self, flow: F64) -> F64 {
 // list of nodes in depth-first order. The first is its highest tank, which has no inlet.
 pub data Node { point: Name, parent: Size, inlet: Size? }
 
-// Whether the stretch runs between these two spots on its pipe, and is shut if a valve between them
-// is.
+// Whether the stretch runs between these two spots on its pipe, and is shut just if a valve between
+// them is. That leaves a valve right at either spot undecided.
 spec fn Stretch.spans(self, from: Link, to: Link, plan: Plan) -> Bool {
   from.pipe == @pipe
     and to.pipe == @pipe
     and from.part == @from
     and to.part == @to
     and @length.units == to.at.units - from.at.units >= 0
-    and (not @is_open or every link in plan.links {
-      not (link.pipe == @pipe and from.at < link.at < to.at and is_shut(link, plan))
-    })
+    and if @is_open {
+      not any link in plan.links {
+        link.pipe == @pipe and from.at < link.at < to.at and is_shut(link, plan)
+      }
+    } else {
+      any link in plan.links {
+        link.pipe == @pipe and from.at <= link.at <= to.at and is_shut(link, plan)
+      }
+    }
 }
 
 spec fn is_shut(link: Link, plan: Plan) -> Bool { plan.parts.get(link.part) is some(:valve(false)) }
@@ -69,9 +75,11 @@ pub fn stretches_of(plan: Plan, losses: LossTable) -> List<Stretch> {
       invariant every stretch in stretches { stretch.is_in(plan) }
       invariant if last_point is some(last) {
         in_order[..at].has(last)
-          and (not is_open or every passed in in_order[..at] {
-            not (last.at < passed.at and is_shut(passed, plan))
-          })
+          and if is_open {
+            not any passed in in_order[..at] { last.at < passed.at and is_shut(passed, plan) }
+          } else {
+            any passed in in_order[..at] { last.at <= passed.at and is_shut(passed, plan) }
+          }
       }
 
       match plan.parts[link.part] {

@@ -293,11 +293,9 @@ fn check_rows(plan: Plan, rows: Rows) {
   if not is_unsettled { check_taps(plan, rows, plain_heads(plan, runs, wet)) }
 }
 
-test "after any edits, the rows agree with a plain model" (seed: u32) {
-  set_time_limit(120s)
-  var rng = random.new(seed), plan = Plan.new(), mirror = Mirror.new(), phone = Rows()
-  for version in 0..150 {
-    line = random_line(edit rng)
+fn play(edit rng: random.Rng, lines: [Text]) {
+  var plan = Plan.new(), mirror = Mirror.new(), phone = Rows()
+  for version, line in lines {
     before = copy plan
     outcome = try_line(edit plan, line)
     if outcome is "accepted" | "loop" {
@@ -319,4 +317,49 @@ test "after any edits, the rows agree with a plain model" (seed: u32) {
       expect phone == rows
     }
   }
+}
+
+test "after any edits, the rows agree with a plain model" (seed: u32) {
+  set_time_limit(120s)
+  var rng = random.new(seed)
+  lines = List.filled_by(150, _ => random_line(edit rng))
+  play(edit rng, lines)
+}
+
+// Random lines seldom make a long pipe with several points and closed valves, so this starts with
+// a few. Its names are those that random_line uses.
+fn crowded_building(edit rng: random.Rng) -> List<Text> {
+  var lines: List<Text> = ["tank n0 12"]
+  for i in 1..14 {
+    (name, height) = ("n{i}", rng.below(11))
+    lines.push(match rng.below(6) {
+      0 => "tank {name} {9 + rng.below(4)}"
+      1 => "junction {name} {height}"
+      else => "tap {name} {height} {1 + rng.below(6)} 1"
+    })
+
+    lines.push(
+      if i <= 4 {
+        "pipe p{i} {["20mm", "25mm"][rng.below(2)]} 5 n{rng.below(i)} {name}"
+      } else {
+        "connect {name} p{1 + rng.below(4)} {rng.below(6)}"
+      }
+    )
+  }
+
+  for i in 0..6 {
+    lines.push(
+      "{["bend", "valve"][rng.below(2)]} f{i} p{1 + rng.below(4)} {rng.below(5)}.{5 * rng.below(2)}"
+    )
+    if rng.below(2) == 0 { lines.push("close f{i}") }
+  }
+
+  lines
+}
+
+test "the rows agree with the model in a crowded building too" (seed: u32) {
+  set_time_limit(120s)
+  var rng = random.new(seed)
+  lines = crowded_building(edit rng) + List.filled_by(40, _ => random_line(edit rng))
+  play(edit rng, lines)
 }
