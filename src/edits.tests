@@ -99,3 +99,28 @@ test "a pipe can't be laid from itself" {
   expect refusal_of(plan_of(two_pieces), each("pipe p 20mm 1 p sink", "pipe p 20mm 1 sink p"))
     == "kind"
 }
+
+test "each measurement is accepted up to its limit, and no further" {
+  plan = plan_of(two_pieces)
+  for (start, limit, end) in [
+    ("tank t ", "10000", ""),
+    ("tank t ", "-10000", ""),
+    ("tap t 1 ", "1000", " 1"),
+    ("tap t 1 6 ", "10000", ""),
+    ("pipe p 20mm ", "10000", " ground floor1"),
+  ] {
+    expect refusal_of(plan, "{start}{limit}{end}") == "accepted"
+    expect refusal_of(plan, "{start}{limit}.001{end}") == "number"
+  }
+}
+
+test "a plan has room for 2,000 parts, and a full one can still be corrected" {
+  var plan = plan_of(two_pieces)
+  while plan.parts.size < 1_999 { plan.add("j{plan.parts.size}", :junction(0)) }
+
+  line = each("tank t 1", "bend b riser 1", "pipe p 20mm 1 ground floor1")
+  expect refusal_of(plan, line) == "accepted"
+  plan.add("last", :junction(0))
+  expect refusal_of(plan, line) == "full"
+  expect refusal_of(plan, "connect floor1 riser 9") == "accepted"
+}

@@ -204,6 +204,24 @@ test "a phone has a minute to join, and to go on with a line that it has begun" 
   })
 }
 
+test "a phone that has joined may stay silent, and is still sent changes" {
+  with_server(() => {
+    _ = join("watching", "huda")
+    wait(24h * 30)
+    _ = join("roof", "rana")
+    expect ask("roof", "junction a 1") == "ok 1"
+    expect send("watching", "") == "set junction:a height=1\nversion 1 rana\n"
+  })
+}
+
+test "a line may have 1,024 bytes, and no more" {
+  with_server(() => {
+    _ = join("roof", "rana")
+    expect ask("roof", "junction a 1".pad_end(1_024)) == "ok 1"
+    expect ask("roof", "junction b 1".pad_end(1_025)) == "bye too_long"
+  })
+}
+
 test "a line that isn't UTF-8 closes the connection" {
   with_server(() => {
     if each(false, true) { _ = join("roof", "rana") }

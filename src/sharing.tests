@@ -61,6 +61,12 @@ test "tanks settle where rounding their flows would put them a centimetre out" {
   expect unsettled_tanks(tank_farm(0, 1_000)) == []
 }
 
+test "the tanks' rounding errors don't add up" {
+  sites = List.filled(11, Site { parent: 0, inlet: none, level: 9.0 })
+  draws = List.filled_by(11, node => if node == 0 { 0.0 } else { -0.000_4 })
+  expect rounded(sites, draws, List.filled(11, Flow(0))).sum(draw => draw.units) == -4
+}
+
 test "the steepest and flattest table that's allowed still gives numbers" {
   losses =
     friction.parse("size,thin,wide\nbend,0,0\nvalve,0,0\n0.001,9999.999,0.001\n10000,10000,0.002")
