@@ -34,6 +34,8 @@ spec fn Stretch.spans(self, from: Link, to: Link, plan: Plan) -> Bool {
     and to.pipe == @pipe
     and from.part == @from
     and to.part == @to
+    and plan.has_point(@from)
+    and plan.has_point(@to)
     and @length.units == to.at.units - from.at.units >= 0
     and if @is_open {
       not any link in plan.links {
@@ -75,6 +77,7 @@ pub fn stretches_of(plan: Plan, losses: LossTable) -> List<Stretch> {
       invariant every stretch in stretches { stretch.is_in(plan) }
       invariant if last_point is some(last) {
         in_order[..at].has(last)
+          and plan.has_point(last.part)
           and if is_open {
             not any passed in in_order[..at] { last.at < passed.at and is_shut(passed, plan) }
           } else {
