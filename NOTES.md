@@ -8,6 +8,10 @@
 - **How much does an open tap draw, and when is it weak?** Each tap is entered with the flow that it
   should give and the pressure that it needs, as when pipes are sized by hand. It's weak if less
   pressure is left when every open tap draws its flow.
+- **Should a tap be dry if its pipe rises above a tank that a higher tank fills?** Today only the
+  highest tank's level counts. With water at 8 m and a ridge at 15 m, the tap beyond is `dry`. Once
+  a tank at 20 m fills the first, it's shown as `ok`, though the water would have to siphon. The
+  same goes for a ridge that the water can't reach only because of friction.
 - **Who is a member?** Whoever has one of the tokens that the server was started with. Any member
   may change any part of any plan.
 
@@ -45,5 +49,6 @@
 - The parts list counts unconnected parts too, and a tee for each way in or out of a point after the
   second. A tap or a tank is itself one of those ways. If several points are at one end of a pipe,
   it ends at the one that was put there first, and runs through the others.
+- Wrong tokens are only limited, with `refused busy`, if they come from a public address.
 - A phone that has joined may stay silent for as long as it likes. It has a minute to join, and to
   go on with a line that it has begun.

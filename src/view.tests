@@ -238,6 +238,20 @@ test "beyond a lower tank, the pressure is that tank's" {
     == "supply:top flow=24\nsupply:low flow=-18\npressure:sink ok 7.50"
 }
 
+// NOTES.md asks whether this is right, since the lower tank's water would have to siphon.
+test "a higher tank's water is taken to cross a ridge that's beyond a lower tank" {
+  lines = """
+    tank low 8
+    junction ridge 15
+    tap sink 0 6 1
+    pipe up 20mm 8 low ridge
+    pipe down 20mm 16 ridge sink
+    """
+  expect shown(lines, ["pressure:"]) == "pressure:sink dry"
+  expect shown("{lines}\ntank top 20\npipe fill 20mm 20 top low", ["pressure:"])
+    == "pressure:sink ok 6.80"
+}
+
 test "tanks at different levels with no pipe between them are marked" {
   expect shown("{house}\ntank other 11\nconnect other riser 0", ["supply:other"])
     .ends_with(" unsettled")
