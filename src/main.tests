@@ -2,7 +2,7 @@
 import random
 import tasks
 import server/scenarios {
-  checkpoint, power_loss, send_sigterm, set_disk_fault, start, wait, write_bytes,
+  checkpoint, power_loss, send_sigterm, set_disk_fault, start, wait, write_bytes, write_bytes_until,
 }
 import ./helpers { apply_lines, loss_table, random_line, table_text, try_line }
 import ./plan { Plan }
@@ -28,6 +28,19 @@ fn with_server(scenario: fn()) {
 // Sends text on the named connection, which stays open, and returns what arrives.
 fn send(connection: Str, text: Str) -> Text {
   write_bytes(connection, text, 10s).bytes().utf8_lossy()
+}
+
+fn is_reply(line: Str) -> Bool { line.cut(' ').0 is "ok" | "refused" }
+
+// Reads until each line has its reply. `send` stops at a pause of 100 ms, which a simulation's
+// delays can add up to.
+fn send_edits(connection: Str, text: Str) -> Text {
+  write_bytes_until(connection, text, 10s, reply => {
+    received = reply.bytes().utf8_lossy()
+    received.ends_with("\n") and received.lines().count(line => is_reply(line)) >= text.count("\n")
+  })
+    .bytes()
+    .utf8_lossy()
 }
 
 fn join(connection: Str, member: Str, plan: Str = "house") -> Text {
@@ -88,7 +101,7 @@ test "phones that edit at once all end up with what a newcomer is sent" {
   with_server(() => {
     joined = List.filled_by(3, i => join("phone {i}", "rana"))
     edited = simulate(only: [], () => {
-      tasks.map_index(3, i => send("phone {i}", "tank a{i} 1\ntank b {i}\ntank c{i} 3\n"))
+      tasks.map_index(3, i => send_edits("phone {i}", "tank a{i} 1\ntank b {i}\ntank c{i} 3\n"))
     })
 
     var expected = Map<Text, Text>()
@@ -105,7 +118,7 @@ test "phones that edit at once all end up with what a newcomer is sent" {
 
 // Returns the lines that were confirmed, each with the version that it made.
 fn confirmed_lines(lines: [Text], received: Str) -> List<(Int, Text)> {
-  replies = received.lines().filter(line => line.cut(' ').0 is "ok" | "refused")
+  replies = received.lines().filter(line => is_reply(line))
   expect replies.size == lines.size
 
   var confirmed = List<(Int, Text)>()
@@ -140,7 +153,7 @@ test "whatever phones send at once, each shows just the confirmed edits, in orde
   with_server(() => {
     joined = List.filled_by(3, i => join("phone {i}", "rana"))
     edited = simulate(only: [], () => {
-      tasks.map_index(3, i => send("phone {i}", "{scripts[i].join("\n")}\n"))
+      tasks.map_index(3, i => send_edits("phone {i}", "{scripts[i].join("\n")}\n"))
     })
 
     received = List.filled_by(3, i => edited[i] + send("phone {i}", ""))
@@ -249,7 +262,7 @@ test "when two members add the same name at once, only one succeeds" {
   with_server(() => {
     for member in ["rana", "huda"] { _ = join(member, member) }
     replies =
-      simulate(only: [], () => tasks.map(["rana", "huda"], name => send(name, "tank t 1\n")))
+      simulate(only: [], () => tasks.map(["rana", "huda"], name => send_edits(name, "tank t 1\n")))
     expect replies.count(reply => reply.ends_with("ok 1\n")) == 1
     expect replies.count(reply => reply.contains("refused exists")) == 1
   })
@@ -260,7 +273,7 @@ test "when two members join the same pieces at once, one is refused and leaves n
     for member in ["rana", "huda"] { _ = join(member, member) }
     expect ask("rana", "tank roof 9\njunction floor1 3") == "ok 2"
     replies = simulate(only: [], () => {
-      tasks.map(["rana", "huda"], name => send(name, "pipe {name} 20mm 6 roof floor1\n"))
+      tasks.map(["rana", "huda"], name => send_edits(name, "pipe {name} 20mm 6 roof floor1\n"))
     })
 
     expect replies.count(reply => reply.ends_with("ok 3\n")) == 1
@@ -277,7 +290,7 @@ test "two members who branch off the same pipe at once both succeed, and it keep
       == "ok 3"
     replies = simulate(only: [], () => tasks.map_index(2, i => {
       lines = "branch j{i} 5 riser {spots[i]}\ntap t{i} 6 6 1\npipe p{i} 20mm 4 j{i} t{i}\n"
-      send("phone {i}", lines)
+      send_edits("phone {i}", lines)
     }))
 
     for reply in replies {
