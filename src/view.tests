@@ -238,18 +238,30 @@ test "beyond a lower tank, the pressure is that tank's" {
     == "supply:top flow=24\nsupply:low flow=-18\npressure:sink ok 7.50"
 }
 
-// NOTES.md asks whether this is right, since the lower tank's water would have to siphon.
-test "a higher tank's water is taken to cross a ridge that's beyond a lower tank" {
+test "filling a tank from a higher one doesn't lift its water over a ridge" {
   lines = """
     tank low 8
-    junction ridge 15
+    junction ridge 25
     tap sink 0 6 1
-    pipe up 20mm 8 low ridge
-    pipe down 20mm 16 ridge sink
+    pipe up 20mm 18 low ridge
+    pipe down 20mm 26 ridge sink
     """
   expect shown(lines, ["pressure:"]) == "pressure:sink dry"
-  expect shown("{lines}\ntank top 20\npipe fill 20mm 20 top low", ["pressure:"])
-    == "pressure:sink ok 6.80"
+  expect shown("{lines}\ntank top 30\npipe fill 20mm 25 top low", ["pressure:"])
+    == "pressure:sink dry"
+}
+
+test "a tap above its own tank takes no water from the others, though a higher tank fills that" {
+  lines = """
+    tank top 20
+    tank low 8
+    tap sink 6 6 1
+    tap attic 15 24 1
+    pipe fill 20mm 20 top low
+    pipe kitchen 20mm 5 low sink
+    pipe up 20mm 10 sink attic
+    """
+  expect shown(lines, ["pressure:"]) == "pressure:sink ok 1.75\npressure:attic dry"
 }
 
 test "tanks at different levels with no pipe between them are marked" {
