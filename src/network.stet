@@ -130,10 +130,12 @@ pub spec fn Stretch.joins(self, a: Name, b: Name) -> Bool {
   (@from == a and @to == b) or (@from == b and @to == a)
 }
 
-// Water runs from a tank by way of open stretches, and never rises above the water in that tank.
+// Water runs from a tank by way of open stretches, and never rises above the water in that tank. It
+// can't carry its pressure through another tank, which is open to the air.
 spec fn is_course(stops: [Name], plan: Plan, stretches: [Stretch]) -> Bool {
   stops.size > 0 and plan.has_tank(stops[0]) and every i in 1..stops.size {
-    plan.millimetres_up(stops[i]) <= plan.millimetres_up(stops[0])
+    not plan.has_tank(stops[i])
+      and plan.millimetres_up(stops[i]) <= plan.millimetres_up(stops[0])
       and any stretch in stretches { stretch.is_open and stretch.joins(stops[i - 1], stops[i]) }
   }
 }

@@ -91,9 +91,14 @@ fn tanks_of(plan: Plan) -> List<Text> {
 fn wet_points(plan: Plan, runs: [Run]) -> Set<Text> {
   var wet = Set<Text>()
   for tank in tanks_of(plan) {
-    level = height_of(plan, tank)
+    barriers = plan.parts.keys().filter(name => {
+      name.starts_with("n")
+        and name != tank
+        and (plan.parts[name] is :tank(_) or height_of(plan, name) > height_of(plan, tank))
+    })
+
     passable = runs.filter(run => {
-      run.is_open and height_of(plan, run.from) <= level and height_of(plan, run.to) <= level
+      run.is_open and not barriers.any(name => name == run.from or name == run.to)
     })
 
     wet.add_all(spread(tank, passable.map(run => (run.from, run.to))))
