@@ -8,10 +8,8 @@
 - **How much does an open tap draw, and when is it weak?** Each tap is entered with the flow that it
   should give and the pressure that it needs, as when pipes are sized by hand. It's weak if less
   pressure is left when every open tap draws its flow.
-- **Should a tap be dry if its pipe rises above a tank that a higher tank fills?** Today only the
-  highest tank's level counts. With water at 8 m and a ridge at 15 m, the tap beyond is `dry`. Once
-  a tank at 20 m fills the first, it's shown as `ok`, though the water would have to siphon. The
-  same goes for a ridge that the water can't reach only because of friction.
+- **Should a tap be dry beyond a ridge that the water can't reach only because of friction?** Today
+  it can be shown as `ok`, though the water would have to siphon.
 - **Who is a member?** Whoever has one of the tokens that the server was started with. Any member
   may change any part of any plan.
 
@@ -36,7 +34,8 @@
   name that sorts first.
 - Tanks may be joined, and that isn't a loop. Each holds its level, so they share the flow, and a
   higher one fills a lower one. There are no float valves or non-return valves.
-- Water doesn't siphon. It stops at a point that's above the water in the highest tank that feeds it.
+- Water stops at a point that's above the water in the last tank on its way, even if a higher tank
+  fills that one.
 - A pipe's loose end counts as capped.
 - A bend or a valve at the same spot as a point is on the side toward the pipe's start. At the start
   itself, it comes after the point.

@@ -23,6 +23,10 @@ pub fn Stretch.loss(self, flow: F64) -> F64 {
   if flow < 0.0 { -loss } else { loss }
 }
 
+fn Stretch.other_end(self, point: Name) -> Name {
+  if @from == point { @to } else { @from }
+}
+
 // A point that water reaches, by the stretch at `inlet`, from the node at `parent`. A tree is a
 // list of nodes in depth-first order. The first is its highest tank, which has no inlet.
 pub data Node { point: Name, parent: Size, inlet: Size? }
@@ -167,14 +171,14 @@ pub spec fn has_point(tree: [Node], point: Name) -> Bool {
   any node in tree { node.point == point }
 }
 
-// Whether an open stretch leads to this node from its parent, and the tree's tank is high enough.
+// Whether water reaches this node, and an open stretch leads to it from its parent.
 spec fn Node.hangs_from(self, tree: [Node], plan: Plan, stretches: [Stretch]) -> Bool {
   @parent < tree.size
     and @inlet is some(index)
     and index < stretches.size
     and stretches[index].is_open
     and stretches[index].joins(tree[@parent].point, @point)
-    and plan.millimetres_up(@point) <= plan.millimetres_up(tree[0].point)
+    and is_reached(@point, plan, stretches)
 }
 
 pub spec fn is_tree(tree: [Node], plan: Plan, stretches: [Stretch]) -> Bool {
@@ -189,7 +193,7 @@ pub spec fn is_tree(tree: [Node], plan: Plan, stretches: [Stretch]) -> Bool {
     }
 }
 
-// Water stops at a closed valve, and at a point that's higher than the water in the tank.
+// Returns the points that water reaches, with a tree for each group that open stretches join.
 pub fn wet_trees(plan: Plan, stretches: [Stretch]) -> List<List<Node>> {
   // The trees have each point that water reaches just once, and have no other.
   claim every tree in result { is_tree(tree, plan, stretches) }
@@ -205,11 +209,12 @@ pub fn wet_trees(plan: Plan, stretches: [Stretch]) -> List<List<Node>> {
 
   open_stretches = open_stretches_of(stretches)
   tanks = plan.tanks().sorted_by(name => -plan.height_of(name))
-  var trees = List<List<Node>>(), wet = Set<Name>()
+  wet = wet_points(tanks, plan, stretches, open_stretches)
+  var trees = List<List<Node>>(), placed = Set<Name>()
   for at, tank in tanks {
     invariant every tree in trees { is_tree(tree, plan, stretches) }
     invariant every point: Name {
-      wet.has(point) == any tree in trees { has_point(tree, point) }
+      placed.has(point) == any tree in trees { has_point(tree, point) }
     }
 
     invariant every j in 0..trees.size {
@@ -218,25 +223,67 @@ pub fn wet_trees(plan: Plan, stretches: [Stretch]) -> List<List<Node>> {
       }
     }
 
-    // The highest tanks come first, so a lower one can't push water any further from a wet point.
-    invariant every later in at..tanks.size {
-      is_settled(wet, plan.millimetres_up(tanks[later]), plan, stretches)
-    }
+    invariant has_wet_neighbors(placed, [], wet, stretches)
+    invariant every done in tanks[..at] { placed.has(done) }
 
+    if not placed.has(tank) {
+      trees.push(tree_from(tank, plan, stretches, open_stretches, wet, edit placed))
+    }
+  }
+
+  prove every course: Course {
+    if is_course(course.stops, plan, stretches) { placed.has(course.stops[course.stops.size - 1]) }
+  } by {
+    course_is_placed(course.stops, placed, wet, plan, stretches)
+  }
+
+  prove every tree in trees { is_reached(tree[0].point, plan, stretches) } by {
+    tank_is_reached(tree[0].point, plan, stretches)
+  }
+
+  prove every point: Name {
+    if is_reached(point, plan, stretches) { placed.has(point) }
+  }
+
+  trees
+}
+
+// Water stops at a closed valve, and at a point that's above the water in the last tank on its way.
+fn wet_points(
+  tanks: [Name],
+  plan: Plan,
+  stretches: [Stretch],
+  open_stretches: Map<Name, List<Size>>,
+) -> Set<Name> {
+  proved require every name: Name { tanks.has(name) == plan.has_tank(name) }
+  proved require every j in 0..tanks.size {
+    every i in 0..j {
+      plan.millimetres_up(tanks[j]) <= plan.millimetres_up(tanks[i])
+    }
+  }
+
+  proved require lists_open(open_stretches, stretches)
+  claim every point: Name { result.has(point) == is_reached(point, plan, stretches) }
+
+  // Every tank is wet from the start, so no other tank's water spreads through it.
+  var wet = Set.of(tanks)
+  for at, tank in tanks {
+    invariant every other in tanks { wet.has(other) }
+    invariant every point in wet { plan.has_tank(point) or is_reached(point, plan, stretches) }
     invariant every course: Course {
       if is_course(course.stops, plan, stretches) and tanks[..at].has(course.stops[0]) {
         wet.has(course.stops[course.stops.size - 1])
       }
     }
 
-    prove every later in at..tanks.size {
-      plan.millimetres_up(tanks[later]) <= plan.millimetres_up(tank)
+    // The highest tanks come first, so a lower one can't push water any further from a wet point.
+    invariant every later in at..tanks.size {
+      every point in wet {
+        plan.has_tank(point) or has_spread(point, wet, tanks[later], plan, stretches)
+      }
     }
 
-    if not wet.has(tank) {
-      trees.push(tree_from(tank, plan, stretches, open_stretches, edit wet))
-    }
-
+    spread_from(tank, plan, stretches, open_stretches, edit wet)
     prove every course: Course {
       if is_course(course.stops, plan, stretches) and course.stops[0] == tank {
         wet.has(course.stops[course.stops.size - 1])
@@ -246,17 +293,55 @@ pub fn wet_trees(plan: Plan, stretches: [Stretch]) -> List<List<Node>> {
     }
   }
 
-  prove every tree in trees {
-    every at in 0..tree.size { is_reached(tree[at].point, plan, stretches) }
-  } by {
-    node_is_reached(tree, at, plan, stretches)
+  prove every tank in tanks { is_reached(tank, plan, stretches) } by {
+    tank_is_reached(tank, plan, stretches)
   }
 
   prove every point: Name {
     if is_reached(point, plan, stretches) { wet.has(point) }
   }
 
-  trees
+  wet
+}
+
+// Adds the points that this tank's water gets to, without passing any that's wet already.
+fn spread_from(
+  tank: Name,
+  plan: Plan,
+  stretches: [Stretch],
+  open_stretches: Map<Name, List<Size>>,
+  edit wet: Set<Name>,
+) {
+  proved require plan.has_tank(tank) and lists_open(open_stretches, stretches)
+  proved require every name: Name {
+    if plan.has_tank(name) { wet.has(name) }
+  }
+
+  claim is_spreading(wet, old wet, [], tank, plan, stretches)
+  claim every point in wet { (old wet).has(point) or is_reached(point, plan, stretches) }
+
+  level = plan.height_of(tank)
+  var pending: List<Name> = [tank]
+  prove Course { stops: [tank] }.leads_to(tank, plan, stretches)
+  prove is_fed_by(tank, tank, plan, stretches)
+  while pending.pop() is some(point) {
+    invariant is_spreading(wet, old wet, pending, tank, plan, stretches)
+
+    indexes = open_stretches.get(point) else continue
+    for at, index in indexes {
+      invariant is_spreading(wet, old wet, pending + [point], tank, plan, stretches)
+      invariant every done in indexes[..at] {
+        is_seen_to(stretches[done].from, wet, tank, plan)
+          and is_seen_to(stretches[done].to, wet, tank, plan)
+      }
+
+      next = stretches[index].other_end(point)
+      if plan.height_of(next) <= level and wet.add(next) {
+        proof next_is_fed(tank, point, next, plan, stretches)
+        pending.push(next)
+      }
+    }
+  }
 }
 
 // Returns the indexes of the open stretches that end at each point.
@@ -275,27 +360,28 @@ fn open_stretches_of(stretches: [Stretch]) -> Map<Name, List<Size>> {
   open_stretches
 }
 
-// Adds the tree's points to `wet`. A plan has no loop, so none of them should be there already, but
-// with that test the claims needn't rely on it.
+// Adds the tree's points to `placed`. A plan has no loop, so none of them should be there already,
+// but with that test the claims needn't rely on it.
 fn tree_from(
   tank: Name,
   plan: Plan,
   stretches: [Stretch],
   open_stretches: Map<Name, List<Size>>,
-  edit wet: Set<Name>,
+  wet: Set<Name>,
+  edit placed: Set<Name>,
 ) -> List<Node> {
-  proved require plan.has_tank(tank) and not wet.has(tank)
+  proved require plan.has_tank(tank) and not placed.has(tank)
   proved require lists_open(open_stretches, stretches)
-  proved require is_settled(wet, plan.millimetres_up(tank), plan, stretches)
+  proved require every point in wet { is_reached(point, plan, stretches) }
+  proved require has_wet_neighbors(placed, [], wet, stretches)
   claim is_tree(result, plan, stretches) and result[0].point == tank
-  claim every node in result { not (old wet).has(node.point) }
+  claim every node in result { not (old placed).has(node.point) }
   claim every point: Name {
-    wet.has(point) == ((old wet).has(point) or has_point(result, point))
+    placed.has(point) == ((old placed).has(point) or has_point(result, point))
   }
 
-  claim is_settled(wet, plan.millimetres_up(tank), plan, stretches)
+  claim has_wet_neighbors(placed, [], wet, stretches)
 
-  level = plan.height_of(tank)
   var tree = List<Node>(), pending: List<Node> = [Node { point: tank, parent: 0, inlet: none }]
   while pending.pop() is some(node) {
     invariant if tree.size == 0 {
@@ -306,14 +392,14 @@ fn tree_from(
         and every waiting in pending { waiting.hangs_from(tree, plan, stretches) }
     }
 
-    invariant every found in tree { not (old wet).has(found.point) }
+    invariant every found in tree { not (old placed).has(found.point) }
     invariant every point: Name {
-      wet.has(point) == ((old wet).has(point) or has_point(tree, point))
+      placed.has(point) == ((old placed).has(point) or has_point(tree, point))
     }
 
-    invariant has_only_pending(wet, pending, level.units, plan, stretches)
+    invariant has_wet_neighbors(placed, pending, wet, stretches)
 
-    if not wet.add(node.point) { continue }
+    if not placed.add(node.point) { continue }
     parent = tree.size
     tree.push(node)
     spec waited = pending
@@ -322,14 +408,13 @@ fn tree_from(
       invariant every waiting in pending { waiting.hangs_from(tree, plan, stretches) }
       invariant waited.is_prefix_of(pending)
       invariant every done in indexes[..at] {
-        is_seen_to(stretches[done].from, wet, pending, level.units, plan)
-          and is_seen_to(stretches[done].to, wet, pending, level.units, plan)
+        is_found(stretches[done].from, placed, pending, wet)
+          and is_found(stretches[done].to, placed, pending, wet)
       }
 
       if node.inlet == index { continue }
-      stretch = stretches[index]
-      point = if stretch.from == node.point { stretch.to } else { stretch.from }
-      if plan.height_of(point) <= level { pending.push(Node { point, parent, inlet: index }) }
+      point = stretches[index].other_end(node.point)
+      if wet.has(point) { pending.push(Node { point, parent, inlet: index }) }
     }
   }
 
