@@ -271,6 +271,12 @@ test "tanks at different levels with no pipe between them are marked" {
     == shown(house, ["pressure:"])
 }
 
+test "tanks with no pipe between them are marked even if their levels are a millimetre apart" {
+  level = each("11.99", "11.995", "11.999")
+  expect shown("{house}\ntank other {level}\nconnect other riser 0", ["supply:other"])
+    .ends_with(" unsettled")
+}
+
 test "the parts list adds up each size, whether or not it's connected" {
   lines = "bend a riser 1\nbend b bath 1\nbend c kitchen 1\nvalve d riser 0\ndisconnect lower riser"
   expect shown("{house}\n{lines}", ["parts:"]) == """
