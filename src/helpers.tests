@@ -37,6 +37,9 @@ pub fn plan_of(lines: Str) -> Plan {
   plan
 }
 
+// Two tanks are often level, or just a millimetre apart.
+pub fn random_level(edit rng: random.Rng) -> Text { "{9 + rng.below(4)}.00{rng.below(2)}" }
+
 // Points sit at whole metres, so they often share a spot with each other or with a fitting.
 pub fn random_line(edit rng: random.Rng) -> Text {
   (a, b, pipe, fitting) =
@@ -45,7 +48,7 @@ pub fn random_line(edit rng: random.Rng) -> Text {
   (size, half) = (["20mm", "25mm"][rng.below(2)], [".0", ".5"][rng.below(2)])
   demand = "{1 + rng.below(12)}.{rng.below(1000).zero_pad(3)} {rng.below(5)}"
   match rng.below(26) {
-    0..=1 => "tank {a} {9 + rng.below(4)}"
+    0..=1 => "tank {a} {random_level(edit rng)}"
     2..=4 => "tap {a} {height} {demand}"
     5 => "junction {a} {height}"
     6..=7 => "branch {a} {height} {pipe} {at}"

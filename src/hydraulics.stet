@@ -51,7 +51,7 @@ spec fn Solution.has_heads(
 }
 
 // Another tank may give or take any flow, but it's unsettled if that doesn't bring the head to
-// within a centimetre of its level.
+// within 0.4 mm of its level. So no head can settle two tanks whose levels differ.
 spec fn Solution.has_head(
   self,
   at: Int,
@@ -72,7 +72,7 @@ spec fn Solution.has_head(
   flow = flows.get(at) else return false
   left = upstream - inlet.loss(flow)
   if part is :tank(level) {
-    identical(head, F64(level)) and @unsettled.has(node.point) == ((left - head).abs() > 0.01)
+    identical(head, F64(level)) and @unsettled.has(node.point) == ((left - head).abs() > 0.000_4)
   } else {
     draw = if part is :tap(tap) and tap.is_open { F64(tap.flow) } else { F64(Flow(0)) }
     identical(head, left)

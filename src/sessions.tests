@@ -1,7 +1,7 @@
 // Plays random sessions, and after each edit checks the rows against a slow, plain model. The model
 // reads the plan's parts and links, and calls none of the code that works out the rows.
 import random
-import ./helpers { apply_lines, loss_table, random_line, try_line }
+import ./helpers { apply_lines, loss_table, random_level, random_line, try_line }
 import ./mirror { Mirror }
 import ./plan { Plan }
 import ./view { Rows }
@@ -338,7 +338,7 @@ fn crowded_building(edit rng: random.Rng) -> List<Text> {
   for i in 1..14 {
     (name, height) = ("n{i}", rng.below(11))
     lines.push(match rng.below(6) {
-      0 => "tank {name} {9 + rng.below(4)}"
+      0 => "tank {name} {random_level(edit rng)}"
       1 => "junction {name} {height}"
       else => "tap {name} {height} {1 + rng.below(6)} 1"
     })
