@@ -7,7 +7,7 @@ import ./plan { Part, Plan }
 import ./sharing { Site, with_outflow }
 import ./units { Flow, Name }
 
-const level_tolerance = 0.01  // How many metres the losses between two tanks may be off.
+const level_tolerance = 0.000_4  // How many metres the losses between two tanks may be off.
 
 pub data Solution {
   flows: List<Flow>,                  // For each stretch. It's negative toward the pipe's start.

@@ -8,8 +8,11 @@ import ./units { Flow }
 
 const max_rounds = 200  // Hundreds of tanks and an awkward table can take over 100.
 const max_halvings = 60
-const precision = 1e-6       // In litres a minute, and far finer than a Flow.
-const min_tank_inlet = 1e-6  // With no pipe at all between two tanks, no flow would be enough.
+const precision = 1e-6  // In litres a minute, and far finer than a Flow.
+
+// With no pipe at all between two tanks, no flow would be enough. What these metres lose counts
+// against hydraulics.level_tolerance, but with far fewer, a flow could overflow.
+const min_tank_inlet = 4e-8
 
 // A node of a tree, as network.Node describes. `level` is set if it's a tank.
 pub data Site { parent: Size, inlet: read Stretch?, level: F64? }
