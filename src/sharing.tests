@@ -84,3 +84,19 @@ test "the widest pipe and the greatest fall that are allowed don't overflow" {
   rows = view.rows_of(plan, friction.parse("size,wide\nbend,0\nvalve,0\n10000,0.001"))
   expect rows["supply:t0"].ends_with(" unsettled")
 }
+
+test "tanks share the flow in the same way when heights are measured from the sea" {
+  street: Metres = each(0, 900, 9_000)
+  var plan = Plan.new()
+  plan.add("fill", :pipe(Pipe { size: "16mm", length: 100 }))
+  plan.add("main", :pipe(Pipe { size: "50mm", length: 10 }))
+  plan.add_on_pipe("top", :tank(Height(street + 13)), "fill", 0)
+  plan.add_on_pipe("tee", :junction(Height(street)), "fill", 100)
+  plan.connect("tee", "main", 0)
+  plan.add_on_pipe("low", :tank(Height(street + 12)), "main", 0)
+  plan.add_on_pipe("sink", :tap(Tap { height: Height(street), flow: 12, need: 1 }), "main", 10)
+
+  // The fill pipe loses the metre between the tanks at 2 / 1.15 litres a minute.
+  rows = view.rows_of(plan, friction.parse("size,16mm,50mm\nbend,0,0\nvalve,0,0\n2,1.15,0.01"))
+  expect (rows["supply:top"], rows["supply:low"]) == ("flow=1.739", "flow=10.261")
+}
