@@ -1,6 +1,8 @@
 import random
 import ./flows
 import ./friction
+import ./hydraulics
+import ./network
 import ./plan { Pipe, Plan, Tap }
 import ./units { Draw, Height, Length, Metres }
 import ./view
@@ -99,4 +101,33 @@ test "tanks share the flow in the same way when heights are measured from the se
   // The fill pipe loses the metre between the tanks at 2 / 1.15 litres a minute.
   rows = view.rows_of(plan, friction.parse("size,16mm,50mm\nbend,0,0\nvalve,0,0\n2,1.15,0.01"))
   expect (rows["supply:top"], rows["supply:low"]) == ("flow=1.739", "flow=10.261")
+}
+
+// Puts a tank right beside some of the taps, with no length of pipe between them.
+fn add_tanks_at_taps(edit plan: Plan, edit rng: random.Rng) {
+  for link in plan.links.filter(link => link.at > 0 and plan.parts[link.part] is :tap(_)) {
+    level = Height(Metres.units(20_000 + rng.below(2_000)))
+    if rng.below(3) == 0 {
+      plan.add_on_pipe("by-{link.part}", :tank(level), link.pipe, link.at)
+    }
+  }
+}
+
+test "raising or lowering a whole building changes no flow and no pressure" (seed: u32) {
+  set_time_limit(120s)
+  var rng = random.new(seed), plan = tank_farm(seed, 20)
+  add_tanks_at_taps(edit plan, edit rng)
+
+  rise = Metres.units(rng.below(19_000_000) - 9_500_000)
+  var raised = copy plan
+  for name, part in plan.parts {
+    if part.height() is some(height) { raised.set_height(name, Height(height + rise)) }
+  }
+
+  losses = friction.parse(awkward_table)
+  before = hydraulics.solve(plan, network.stretches_of(plan, losses))
+  after = hydraulics.solve(raised, network.stretches_of(raised, losses))
+  expect before.unsettled.is_empty() and after.unsettled.is_empty()
+  for index, flow in before.flows { expect (after.flows[index] - flow).abs().units <= 1 }
+  for point, head in before.heads { expect (after.heads[point] - F64(rise) - head).abs() < 1e-4 }
 }
