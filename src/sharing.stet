@@ -109,38 +109,54 @@ fn Site.resistance(self, flow: F64) -> F64 {
   (@loss(flow.abs() + nudge) - @loss(flow.abs())) / nudge
 }
 
-// Seen from upstream, all that's beyond a spot acts like a single tank at `level`. For each metre
-// that the head at the spot is above that, it takes in `conductance` more litres a minute.
-data Beyond { conductance: F64 = 0.0, level: F64 = 0.0 }
+// Returns how far each tank's level is above the head that these flows bring to it.
+fn gaps_of(sites: [Site], flows: [F64]) -> List<F64> {
+  var heads = sites.map(site => site.level else 0.0), gaps = List.filled(sites.size, 0.0)
+  for node in 1..sites.size {
+    site = sites[node]
+    if site.level is some(level) {
+      gaps[node] = (level - heads[site.parent]) + site.loss(flows[node])
+    } else {
+      heads[node] = heads[site.parent] - site.loss(flows[node])
+    }
+  }
+
+  gaps
+}
+
+// Seen from upstream, all that's beyond a spot acts like a single tank, whose level is `gap` above
+// the head there now. For each metre that the head is above that level, it takes in `conductance`
+// more litres a minute. That can be huge, and would magnify the rounding error in a whole head.
+data Beyond { conductance: F64 = 0.0, gap: F64 = 0.0 }
 
 fn Beyond.add(edit self, other: Beyond) {
   if other.conductance == 0.0 { return }
   @conductance += other.conductance
-  @level += (other.level - @level) * (other.conductance / @conductance)
+  @gap += (other.gap - @gap) * (other.conductance / @conductance)
 }
 
 // Returns the change in each node's draw that would be right if losses were straight lines.
 fn newton_step(sites: [Site], flows: [F64]) -> List<F64> {
+  gaps = gaps_of(sites, flows)
   var at_node = List.filled(sites.size, Beyond {}), at_inlet = List.filled(sites.size, Beyond {})
   for node in reverse 1..sites.size {
-    (site, flow, beyond) = (sites[node], flows[node], at_node[node])
-    resistance = site.resistance(flow)
-    at_inlet[node] = if site.level is some(level) {
-      Beyond { conductance: 1.0 / resistance, level: level + site.loss(flow) }
+    (site, beyond) = (sites[node], at_node[node])
+    resistance = site.resistance(flows[node])
+    at_inlet[node] = if site.level is not none {
+      Beyond { conductance: 1.0 / resistance, gap: gaps[node] }
     } else {
-      conductance = beyond.conductance / (1.0 + beyond.conductance * resistance)
-      Beyond { conductance, level: beyond.level + site.loss(flow) }
+      Beyond { ..beyond, conductance: beyond.conductance / (1.0 + beyond.conductance * resistance) }
     }
 
     at_node[site.parent].add(at_inlet[node])
   }
 
-  var heads = sites.map(site => site.level else 0.0), step = List.filled(sites.size, 0.0)
+  var head_rises = List.filled(sites.size, 0.0), step = List.filled(sites.size, 0.0)
   for node in 1..sites.size {
-    (site, flow) = (sites[node], flows[node])
-    extra = at_inlet[node].conductance * (heads[site.parent] - at_inlet[node].level)
+    site = sites[node]
+    extra = at_inlet[node].conductance * (head_rises[site.parent] - at_inlet[node].gap)
     if site.level is none {
-      heads[node] = heads[site.parent] - site.loss(flow) - site.resistance(flow) * extra
+      head_rises[node] = head_rises[site.parent] - site.resistance(flows[node]) * extra
     } else {
       step[node] += extra
     }
