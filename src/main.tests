@@ -217,6 +217,14 @@ test "a phone has a minute to join, and to go on with a line that it has begun" 
   })
 }
 
+test "a stranger can't stay connected by sending a byte now and then" {
+  with_server(() => {
+    for _ in 0..5 { expect send("stranger", "j") == "" }  // Each takes 10 s.
+    wait(5s)
+    expect send("stranger", "j") == "bye idle\n"
+  })
+}
+
 test "a phone that has joined may stay silent, and is still sent changes" {
   with_server(() => {
     _ = join("watching", "huda")
