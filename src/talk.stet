@@ -2,6 +2,7 @@
 // safely on disk.
 import error
 import net
+import tasks
 import server/auth_throttle
 import server/config
 import server/listener
@@ -16,6 +17,7 @@ import ./units { Name }
 import ./view
 
 const max_line_size = 1_024
+const join_timeout = 60s
 
 pub const options: listener.Options = listener.Options {
   shutdown_timeout: 4s,
@@ -43,7 +45,7 @@ pub fn handle_connection(
   ]
 
   connection.mark_idle()  // A shutdown doesn't wait for a connection that is between requests.
-  first_line = connection.read_line(max_line_size)
+  first_line = tasks.limit_waits(join_timeout, () => connection.read_line(max_line_size))
   session = sign_in(connection.socket, first_line, tokens) catch reason {
     return connection.send(refusal_line(reason))
   }
