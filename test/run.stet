@@ -104,10 +104,47 @@ fn branch_at_once(port: net.Port) {
   if roof.rows["supply:roof"] != "flow=100" { panic("a branch is missing") }
 }
 
+// Returns the least time that it took, in a few tries, for every phone to show an edit.
+fn time_an_edit(edit phones: List<Phone>) -> Duration {
+  var least = forever
+  for _ in 0..3 {
+    start = Clock.monotonic()
+    phones[0].do("open n0")
+    for edit phone in phones { _ = phone.ask("remove nothing") }
+    least = min(least, Clock.monotonic() - start)
+  }
+
+  least
+}
+
+// With many tanks and a long table, working out the rows takes far longer than sending them.
+fn watch_a_slow_plan(port: net.Port) {
+  readings = List.filled_by(5_000, i => "{i + 1}e-3,{i + 1}e-3")
+  io.save("friction.csv", "size,25mm\nbend,1\nvalve,1\n{readings.join("\n")}")
+  server = start_server(port)
+
+  var phones: List<Phone> = [Phone.join(port, "slow")]
+  for line in ["tank roof 20", "tap n0 0 6 1", "pipe main 25mm 200 roof n0"] { phones[0].do(line) }
+  for i in 1..100 {
+    phones[0].do("tank t{i} 2{i % 7}")
+    phones[0].do("connect t{i} main {i}")
+  }
+
+  alone = time_an_edit(edit phones)
+  while phones.size < 100 { phones.push(Phone.join(port, "slow")) }
+  watched = time_an_edit(edit phones)
+  if watched > alone * 20 {
+    panic("an edit took {alone} with one phone, and {watched} with 100")
+  }
+
+  _ = exec.stop(server, :kill, 10s)
+}
+
 fn main() {
   port = settings.port("PORT") else panic("PORT isn't set")
-  io.save("friction.csv", sample_table)
+  watch_a_slow_plan(port)
 
+  io.save("friction.csv", sample_table)
   first = start_server(port)
   branch_at_once(port)
   var builder = Phone.join(port, "largest")
