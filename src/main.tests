@@ -97,6 +97,14 @@ test "each building has its own plan" {
   })
 }
 
+test "two plans that have the same version aren't taken for each other" {
+  with_server(() => {
+    for plan in ["house", "school"] { _ = join(plan, "rana", plan) }
+    expect send("house", "junction a 1\n") == "set junction:a height=1\nversion 1 rana\nok 1\n"
+    expect send("school", "junction b 2\n") == "set junction:b height=2\nversion 1 rana\nok 1\n"
+  })
+}
+
 test "phones that edit at once all end up with what a newcomer is sent" {
   with_server(() => {
     joined = List.filled_by(3, i => join("phone {i}", "rana"))

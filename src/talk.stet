@@ -9,12 +9,12 @@ import server/listener
 import server/rules
 import server/saved_state
 import ./friction { LossTable }
+import ./latest
 import ./mirror { Mirror }
 import ./protocol
 import ./refusal { Refusal }
 import ./state { State, database }
 import ./units { Name }
-import ./view
 
 const max_line_size = 1_024
 const join_timeout = 60s
@@ -91,7 +91,8 @@ fn catch_up(
   if mirror.version == database.state().version(plan) { return }
 
   survey = database.state().survey(plan)
-  connection.send(mirror.update(view.rows_of(survey.plan, losses), survey.version, survey.editor))
+  rows = latest.rows_of(plan, survey, losses)
+  connection.send(mirror.update(rows, survey.version, survey.editor))
 }
 
 // Returns the phone's next line, or none if the plan changes from the version that it shows first.

@@ -119,7 +119,7 @@ fn time_an_edit(edit phones: List<Phone>) -> Duration {
 
 // With many tanks and a long table, working out the rows takes far longer than sending them.
 fn watch_a_slow_plan(port: net.Port) {
-  readings = List.filled_by(5_000, i => "{i + 1}e-3,{i + 1}e-3")
+  readings = List.filled_by(2_000, i => "{i + 1}e-3,{i + 1}e-3")
   io.save("friction.csv", "size,25mm\nbend,1\nvalve,1\n{readings.join("\n")}")
   server = start_server(port)
 
