@@ -346,6 +346,19 @@ test "a confirmed edit survives a power failure, and one that can't be saved isn
   })
 }
 
+test "edits are saved again once a full disk has room" {
+  with_server(() => {
+    _ = join("before", "rana")
+    set_disk_fault(:full)
+    expect send("before", "tank west 12\n") == "bye down\n"
+
+    set_disk_fault(:ok)
+    wait(1m)
+    expect last_line(join("after", "rana")) == "ok 0"
+    expect ask("after", "tank west 12") == "ok 1"
+  })
+}
+
 // This runs many times, each with a different fault inside `simulate`: a crash, a power loss, a
 // full disk or a failed sync, at each write and sync in turn.
 test "whatever fails, a pipe is laid whole or not at all, and one that a phone saw is kept" {

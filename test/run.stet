@@ -18,10 +18,14 @@ unique type Phone {
   rows: Map<Text, Text> = Map(),
 }
 
-fn Phone.join(port: net.Port, plan: Str) -> Phone {
+fn Phone.connect(port: net.Port) -> Phone {
   socket = net.connect("127.0.0.1", port)
   connection = listener.wrap_outgoing(socket.id(), 60s)
-  var phone = Phone { socket, connection }
+  Phone { socket, connection }
+}
+
+fn Phone.join(port: net.Port, plan: Str) -> Phone {
+  var phone = Phone.connect(port)
   phone.do("join {plan} {token}")
   phone
 }
@@ -48,11 +52,12 @@ fn Phone.do(edit self, request: Str) {
   if not reply.starts_with("ok ") { panic("{request}: {reply}") }
 }
 
-fn start_server(port: net.Port) -> exec.Child {
+fn start_server(port: net.Port, memory: Str = "2G") -> exec.Child {
   program = Env.get("PROGRAM") else panic("PROGRAM isn't set")
   command = exec.any_program(program, ["--listen", "127.0.0.1:{port}", "--table", "friction.csv"])
   tokens = exec.Variable { name: "TOKENS", value: "rana:{token}" }
-  how = exec.Start { output: :pipe, error: :inherit, env: [tokens] }
+  limit = exec.Variable { name: "STET_MEMORY", value: memory }
+  how = exec.Start { output: :pipe, error: :inherit, env: [tokens, limit] }
   :started(server) = exec.start(command, how) else panic("the server didn't start")
   if Exec.stream(server, :output)?.next() is none { panic("the server didn't start") }
   server
@@ -140,11 +145,24 @@ fn watch_a_slow_plan(port: net.Port) {
   _ = exec.stop(server, :kill, 10s)
 }
 
+// Half of the memory is for connections, at 4 MB each.
+fn fill_the_server(port: net.Port) {
+  server = start_server(port, memory: "200M")
+  var phones = List.filled_by(25, _ => Phone.join(port, "crowded"))
+  var late = Phone.connect(port)
+  if late.ask("join crowded {token}") != "bye full" { panic("the server wasn't full") }
+
+  for i in 0..phones.size { phones[i].do("junction j{i} 0") }
+  _ = exec.stop(server, :kill, 10s)
+}
+
 fn main() {
   port = settings.port("PORT") else panic("PORT isn't set")
   watch_a_slow_plan(port)
 
   io.save("friction.csv", sample_table)
+  fill_the_server(port)
+
   first = start_server(port)
   branch_at_once(port)
   var builder = Phone.join(port, "largest")
