@@ -8,10 +8,20 @@
 - **How much does an open tap draw, and when is it weak?** Each tap is entered with the flow that it
   should give and the pressure that it needs, as when pipes are sized by hand. It's weak if less
   pressure is left when every open tap draws its flow.
-- **Should a tap be dry beyond a ridge that the water can't reach only because of friction?** Today
-  it can be shown as `ok`, though the water would have to siphon.
+- **Should a tap be `ok` if the pressure is negative somewhere on the way to it?** Today only the
+  pressure at the tap counts. From a tank at 12 m, 10 m of pipe along the roof at 11.9 m may lose
+  2 m, and a tap at the street is still `ok`, though its water has to siphon. At worst, a low tank
+  is shown as feeding a junction far above it, which a higher tank only reaches by a thin pipe. Such
+  a tap could be marked, or called weak, but so would many that work under a flat roof.
+- **Should a branch go back to its spot when a wrong length is put right?** If a 15 m pipe is made
+  9 m long, a branch at exactly 9 m is then at its end. So making it 15 m again moves the branch to
+  15 m. The alternative is to refuse the first change.
 - **Who is a member?** Whoever has one of the tokens that the server was started with. Any member
   may change any part of any plan.
+- **Should a short token be refused?** One under 16 bytes only gets a warning in the log. On a
+  private network nothing limits wrong guesses, and the server answers some 30,000 a second.
+- **Should a plan ever be deleted?** Today even an emptied one counts toward the 10,000 for good, so
+  a faulty client with a token could use them all up in seconds.
 
 ## Rules that must always hold
 1. As much water flows out of a junction as flows into it.
@@ -26,7 +36,8 @@
 ## Other rules
 - A pressure can be negative. The tap can't give its flow then, and the other taps would really do
   better than is shown.
-- A pressure is rounded to the centimetre before it's compared with what the tap needs.
+- A pressure is rounded to the centimetre before it's compared with what the tap needs. So a tap
+  that needs 0.404 m and has just that is weak, with `short=0.00`.
 - Between two rows of the table, the loss follows a straight line, as it does from zero to the first
   row. Past the last row, it grows with the square of the flow.
 - A junction loses nothing. To allow for a tee's loss, add a bend beside it.

@@ -70,6 +70,11 @@ test "a measurement can be corrected, and the end of a pipe takes its tap along"
     """
 }
 
+// NOTES.md asks whether this is right.
+test "a branch that a pipe is shortened to is at its end from then on" {
+  expect shown("{drop}\nlength drop 9\nlength drop 15", ["on:drop:spare"]) == "on:drop:spare at=15"
+}
+
 test "removing a pipe removes its fittings, and leaves its points" {
   expect shown("{drop}\nremove drop", ["tank:", "pipe:", "junction:", "bend:", "on:"])
     == "tank:roof height=12\njunction:spare height=3"
@@ -262,6 +267,12 @@ test "a tap above its own tank takes no water from the others, though a higher t
     pipe up 20mm 10 sink attic
     """
   expect shown(lines, ["pressure:"]) == "pressure:sink ok 1.75\npressure:attic dry"
+}
+
+// NOTES.md asks whether this is right. The head at the ridge is 10 m, so the water has to siphon.
+test "water is taken to cross a ridge that only friction would keep it from" {
+  lines = "tank roof 12\ntap sink 0 12 1\npipe p 20mm 22 roof sink\nbranch ridge 11.9 p 10"
+  expect shown(lines, ["pressure:"]) == "pressure:sink ok 7.60"
 }
 
 test "tanks at different levels with no pipe between them are marked" {
