@@ -126,9 +126,6 @@ proof fn course_is_placed(
   claim placed.has(stops[stops.size - 1])
   decreases stops.size
 
-  prove Course { stops }.leads_to(stops[stops.size - 1], plan, stretches)
-  prove is_reached(stops[stops.size - 1], plan, stretches)
-
   if stops.size > 1 {
     course_is_placed(stops[..stops.size - 1], placed, wet, plan, stretches)
   }
