@@ -1,4 +1,4 @@
-import ./helpers { loss_table, plan_of }
+import ./helpers { loss_table, plan_of, refusal_of }
 import ./units { Metres }
 
 // Returns the rows whose keys begin with any of the prefixes, one to a line.
@@ -70,9 +70,14 @@ test "a measurement can be corrected, and the end of a pipe takes its tap along"
     """
 }
 
-// NOTES.md asks whether this is right.
-test "a branch that a pipe is shortened to is at its end from then on" {
-  expect shown("{drop}\nlength drop 9\nlength drop 15", ["on:drop:spare"]) == "on:drop:spare at=15"
+test "putting a wrong length right leaves a branch where it was" {
+  riser = "tank a 16\njunction foot 0\npipe r 25mm 15 a foot\nbranch b 7 r 9"
+  expect refusal_of(plan_of(riser), "length r 9") == "beyond"
+
+  corrected = "{riser}\nlength r 9.001\nlength r 15"
+  expect shown(corrected, ["on:"]) == "on:r:a at=0\non:r:foot at=15\non:r:b at=9"
+  expect shown("{corrected}\nvalve v r 15\nlength r 15\nlength r 12", ["on:"])
+    == "on:r:a at=0\non:r:foot at=12\non:r:b at=9\non:r:v at=12"
 }
 
 test "removing a pipe removes its fittings, and leaves its points" {
