@@ -30,7 +30,7 @@ pub fn Part.height(self) -> Height? {
 }
 
 pub type Plan { pub readonly parts: Map<Name, Part> = Map(), pub readonly links: List<Link> = [] }
-  claim every link in @links { @parts.has(link.part) and @parts.has(link.pipe) }
+  claim every link in @links { @parts.has(link.part) and @has_spot(link.pipe, link.at) }
   // **Loops.** No edit makes one.
   claim every method {
     if is_loop_free(old @links) { is_loop_free(@links) }

@@ -112,6 +112,11 @@ fn check_no_loop(plan: Plan) {
   for i, (a, b) in pairs { expect not spread(a, pairs[..i] + pairs[i + 1..]).has(b) }
 }
 
+fn check_length_goes_back(before: Plan, take plan: Plan, pipe: Text) {
+  expect try_line(edit plan, "length {pipe} {before.pipe(pipe).length}") == "accepted"
+  expect plan.links == before.links and plan.parts.entry_list() == before.parts.entry_list()
+}
+
 fn check_flows_balance(plan: Plan, rows: Rows, runs: [Run], wet: Set<Text>) {
   for name, part in plan.parts {
     arriving = runs.sum(run => if run.to == name { run.flow } else { 0 })
@@ -313,6 +318,8 @@ fn play(edit rng: random.Rng, lines: [Text]) {
 
     if outcome == "accepted" {
       check_no_loop(plan)
+      if line.words().list() is ["length", pipe, _] { check_length_goes_back(before, plan, pipe) }
+
       rows = view.rows_of(plan, loss_table())
       check_rows(plan, rows)
 

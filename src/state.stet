@@ -8,7 +8,7 @@ import ./friction { LossTable }
 import ./links { Link, is_loop_free }
 import ./plan { Plan, max_parts }
 import ./refusal { Refusal }
-import ./units { Distance, Height, Name }
+import ./units { Distance, Height, Length, Name }
 
 const max_plans = 10_000
 

@@ -1,4 +1,4 @@
-// A rule about two edits in a row. Nothing calls this, and it's only here to be proved.
+// Rules about two edits in a row. Nothing calls these, and they're only here to be proved.
 part of state
 
 pub data Branch { member: Text, name: Name, height: Height, pipe: Name, at: Distance }
@@ -28,4 +28,22 @@ pub fn both_branches_succeed(
 
   _ = state.apply(name, first.member, first.command(), losses)
   _ = state.apply(name, second.member, second.command(), losses)
+}
+
+// **Lengths.** If a change to a pipe's length is accepted, so is changing it straight back, and the
+// plan is then exactly as it was.
+pub fn length_can_be_put_back(
+  edit state: State,
+  name: Name,
+  member: Text,
+  pipe: Name,
+  length: Length,
+  losses: LossTable,
+) {
+  claim succeeds
+  claim state.survey(name).plan == (old state).survey(name).plan
+
+  before = state.survey(name).plan.pipe(pipe) catch _ { return }
+  _ = state.apply(name, member, :set_length(pipe, length), losses) catch _ { return }
+  _ = state.apply(name, member, :set_length(pipe, before.length), losses)
 }
