@@ -13,9 +13,6 @@
   2 m, and a tap at the street is still `ok`, though its water has to siphon. At worst, a low tank
   is shown as feeding a junction far above it, which a higher tank only reaches by a thin pipe. Such
   a tap could be marked, or called weak, but so would many that work under a flat roof.
-- **Should a branch go back to its spot when a wrong length is put right?** If a 15 m pipe is made
-  9 m long, a branch at exactly 9 m is then at its end. So making it 15 m again moves the branch to
-  15 m. The alternative is to refuse the first change.
 - **Who is a member?** Whoever has one of the tokens that the server was started with. Any member
   may change any part of any plan.
 - **Should a short token be refused?** One under 16 bytes only gets a warning in the log. On a
@@ -32,6 +29,8 @@
    pipes, bends and valves on the way lose.
 6. Every phone ends up showing the same plan, weak taps and parts list.
 7. An edit that was confirmed is never lost, and one that was refused changes nothing.
+8. If a change to a pipe's length is accepted, changing it straight back is accepted too, and leaves
+   the plan exactly as it was.
 
 ## Other rules
 - A pressure can be negative. The tap can't give its flow then, and the other taps would really do
@@ -51,8 +50,8 @@
 - A bend or a valve at the same spot as a point is on the side toward the pipe's start. At the start
   itself, it comes after the point.
 - A pipe's length isn't checked against the heights of its points, so a rough figure blocks nobody.
-- When a pipe's length is corrected, whatever is at its far end moves with that end. It can't be made
-  too short for anything else that's on it.
+- When a pipe's length is corrected, whatever is at its far end moves with that end. The new length
+  has to be more than the spot of everything else on the pipe, or it's `refused beyond`.
 - Removing a pipe removes its bends and valves, and leaves its points. Removing a point leaves its
   pipes.
 - If two members correct the same measurement, the later one wins.

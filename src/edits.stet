@@ -37,7 +37,7 @@ pub spec fn Edit.fits(self, plan: Plan, losses: LossTable) -> Bool {
     :set_demand(tap, _, _) => plan.parts.get(tap) is some(:tap(_))
     :set_size(pipe, size) => plan.has_spot(pipe, 0) and losses.columns.has(size)
     :set_length(name, length) => plan.parts.get(name) is some(:pipe(pipe))
-      and not any link in plan.links { link.pipe == name and length < link.at < pipe.length }
+      and not any link in plan.links { link.pipe == name and length <= link.at < pipe.length }
   }
 }
 

@@ -90,9 +90,10 @@ test "once two pieces are parted, they can be joined another way" {
 }
 
 test "a pipe can't be made too short for what's on it" {
-  plan = plan_of("{two_pieces}\n{each("bend b", "branch b 3")} riser 9")
+  plan = plan_of("{two_pieces}\n{each("bend b", "valve b", "branch b 3")} riser 9")
   expect refusal_of(plan, "length riser 8.999") == "beyond"
-  expect refusal_of(plan, "length riser 9") == "accepted"
+  expect refusal_of(plan, "length riser 9") == "beyond"
+  expect refusal_of(plan, "length riser 9.001") == "accepted"
 }
 
 test "a pipe can't be laid from itself" {

@@ -253,8 +253,9 @@ pub spec fn Plan.is_resized(self, before: Plan, name: Name, length: Length) -> B
 pub fn Plan.set_length(edit self, name: Name, length: Length) {
   claim if succeeds { @is_resized(old self, name, length) }
 
+  // A part that was left right at the new end would move with it when the length was put back.
   pipe = @pipe(name)
-  if @links.any(link => link.pipe == name and length < link.at < pipe.length) {
+  if @links.any(link => link.pipe == name and length <= link.at < pipe.length) {
     fail Refusal.beyond
   }
 

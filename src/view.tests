@@ -310,6 +310,7 @@ test "the parts list adds up each size, whether or not it's connected" {
 
 test "the parts list follows a removal, a new size and a new length" {
   fitted = "{house}\nbend a bath 1\nvalve b bath 2"
+  shortened = "disconnect yard riser\ndisconnect lower riser\nlength riser 6\nconnect lower riser 6"
   for (line, rows) in [
     ("remove bath", "pipe:25mm 10, pipe:20mm 5, tee 1"),
     ("remove lower\nremove a", "pipe:25mm 10, pipe:20mm 9, valve:20mm 1, tee 1"),
@@ -317,13 +318,10 @@ test "the parts list follows a removal, a new size and a new length" {
     ("length riser 12.5", "pipe:25mm 12.5, pipe:20mm 9, bend:20mm 1, valve:20mm 1, tee 2"),
     // The riser then ends at the branch to the kitchen, and runs through the yard's tap.
     (
-      "disconnect yard riser\nlength riser 6\nconnect yard riser 6",
+      "{shortened}\nconnect yard riser 6",
       "pipe:25mm 6, pipe:20mm 9, bend:20mm 1, valve:20mm 1, tee 2",
     ),
-    (
-      "disconnect yard riser\nlength riser 6",
-      "pipe:25mm 6, pipe:20mm 9, bend:20mm 1, valve:20mm 1, tee 1",
-    ),
+    (shortened, "pipe:25mm 6, pipe:20mm 9, bend:20mm 1, valve:20mm 1, tee 1"),
   ] {
     listed = shown("{fitted}\n{line}", ["parts:pipe", "parts:bend", "parts:valve", "parts:tee"])
     expect listed.replace("parts:", "").replace("length=", "").replace("count=", "")
