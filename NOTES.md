@@ -1,24 +1,7 @@
 # Notes
 
 ## Open questions about the spec
-- **What is the cooperative's table of friction losses?** The spec doesn't give it, so the server
-  reads it from a file.
-- **Does "which pipe costs the most" mean pressure or money?** The spec gives friction losses and no
-  prices, so it's the pipe that loses the most pressure.
-- **How much does an open tap draw, and when is it weak?** Each tap is entered with the flow that it
-  should give and the pressure that it needs, as when pipes are sized by hand. It's weak if less
-  pressure is left when every open tap draws its flow.
-- **Should a tap be `ok` if the pressure is negative somewhere on the way to it?** Today only the
-  pressure at the tap counts. From a tank at 12 m, 10 m of pipe along the roof at 11.9 m may lose
-  2 m, and a tap at the street is still `ok`, though its water has to siphon. At worst, a low tank
-  is shown as feeding a junction far above it, which a higher tank only reaches by a thin pipe. Such
-  a tap could be marked, or called weak, but so would many that work under a flat roof.
-- **Who is a member?** Whoever has one of the tokens that the server was started with. Any member
-  may change any part of any plan.
-- **Should a short token be refused?** One under 16 bytes only gets a warning in the log. On a
-  private network nothing limits wrong guesses, and the server answers some 30,000 a second.
-- **Should a plan ever be deleted?** Today even an emptied one counts toward the 10,000 for good, so
-  a faulty client with a token could use them all up in seconds.
+None.
 
 ## Rules that must always hold
 1. As much water flows out of a junction as flows into it.
@@ -31,8 +14,28 @@
 7. An edit that was confirmed is never lost, and one that was refused changes nothing.
 8. If a change to a pipe's length is accepted, changing it straight back is accepted too, and leaves
    the plan exactly as it was.
+9. An open tap whose water passes a point with pressure below zero always has a warning, and no other
+   tap has one.
 
 ## Other rules
+- The friction table comes from a file, which the server reads as it starts.
+- The costliest pipe is the one that loses the most pressure. Money doesn't come into it.
+- Each tap has a stated flow and need. It's weak if less pressure than it needs is left when every
+  open tap draws its flow.
+- A member is whoever has one of the tokens that the server was started with. Any member may change
+  any part of any plan.
+- Plans are never deleted, and an emptied one counts toward the 10,000.
+- The points on a tap's way are found by walking from it against the flows that the stretches show,
+  up every stretch that brings water in. The walk stops at any tank, and doesn't follow a stretch
+  whose flow is 0. Other taps on the way count, open or closed, and the tap itself doesn't.
+- A point's pressure is its head less its height, rounded to the centimetre as a tap's is. So -0.004
+  isn't below zero, and -1.001 ties with -1.004. A tie goes to the name that sorts first.
+- A siphon is only a warning, and changes no other row, however low its pressure is.
+- If any member's token is under 16 bytes, the server exits with 2 before it listens or touches the
+  data. It doesn't say whose, since a token may have been written in a name's place.
+- Only the letters A to Z have their case ignored in a command's word. A token is exact.
+- Arabic digits are only taken as 0 to 9 in the numbers that a phone sends. So `t١` and `t1` are
+  different names, `٢٠mm` isn't `20mm`, and the friction table's numbers need plain digits.
 - A pressure can be negative. The tap can't give its flow then, and the other taps would really do
   better than is shown.
 - A pressure is rounded to the centimetre before it's compared with what the tap needs. So a tap
