@@ -87,6 +87,23 @@ test "the roof sees a tap get its pressure when a floor is joined to the riser" 
   })
 }
 
+test "every phone is warned of a siphon, until it's gone" {
+  with_server(() => {
+    for member in ["rana", "huda"] { _ = join(member, member) }
+    expect ask("rana", "tank a 12\njunction edge 11.9\ntap t 0 12 1\npipe roof 20mm 10 a edge")
+      == "ok 4"
+    for (line, update) in [
+      ("pipe down 25mm 12 edge t", "set siphon:t edge pressure=-1.90\n"),
+      ("height edge 10", "drop siphon:t\n"),
+      ("height edge 10.01", "set siphon:t edge pressure=-0.01\n"),
+      ("close t", "drop siphon:t\n"),
+    ] {
+      expect send("rana", "{line}\n").contains(update)
+      expect send("huda", "").contains(update)
+    }
+  })
+}
+
 test "each building has its own plan" {
   with_server(() => {
     _ = join("roof", "rana")

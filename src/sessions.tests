@@ -190,6 +190,40 @@ fn check_taps(plan: Plan, rows: Rows, heads: Map<Text, F64>) {
   }
 }
 
+// Walks against the flows, up every stretch that brings water in, as far as a tank.
+fn points_on_way(plan: Plan, runs: [Run], point: Text) -> List<Text> {
+  var points = List<Text>()
+  if plan.parts[point] is :tank(_) { return points }
+  for run in runs {
+    if run.to == point and run.flow > 0 { points.push(run.from) }
+    if run.from == point and run.flow < 0 { points.push(run.to) }
+  }
+
+  points + points.flat_map(above => points_on_way(plan, runs, above))
+}
+
+// The model's heads come from the rounded flows, so as for a tap, a pressure may be a centimetre
+// off.
+fn check_siphons(plan: Plan, rows: Rows, runs: [Run], heads: Map<Text, F64>) {
+  pressures = Map.of_pairs(heads.map((point, head) => (point, head - height_of(plan, point))))
+  for name, part in plan.parts {
+    way: List<Text> = if part is :tap(tap) and tap.is_open {
+      points_on_way(plan, runs, name)
+    } else {
+      []
+    }
+
+    var lowest = 0.0
+    if rows.get("siphon:{name}") is some(row) {
+      point = row.cut(' ').0
+      lowest = F64(field(row, "pressure")) / 1000.0
+      expect way.has(point) and lowest < 0.0 and (pressures[point] - lowest).abs() < 0.01
+    }
+
+    for point in way { expect pressures[point] > lowest - 0.01 }
+  }
+}
+
 fn check_costliest(rows: Rows, runs: [Run]) {
   var losses = Map<Text, F64>()
   for run in runs { losses.get_or_insert(run.pipe, 0.0) += run.loss.abs() }
@@ -236,6 +270,8 @@ fn check_no_stray_rows(plan: Plan, rows: Rows) {
   expect kinds.count(kind => kind == "supply") == tanks_of(plan).size
   expect kinds.count(kind => kind == "pressure") == plan.parts.count((_, part) => part is :tap(_))
   expect kinds.count(kind => kind == "weak") == rows.count((_, row) => row.starts_with("weak "))
+  expect kinds.count(kind => kind == "siphon")
+    == plan.parts.count((name, _) => rows.has("siphon:{name}"))
 }
 
 // Counts the directions in which water could leave a point, with a tap or a tank as one of them.
@@ -300,7 +336,11 @@ fn check_rows(plan: Plan, rows: Rows) {
 
   is_unsettled = rows.any((_, row) => row.ends_with(" unsettled"))
   expect is_unsettled == has_tanks_at_odds(plan, runs, wet)
-  if not is_unsettled { check_taps(plan, rows, plain_heads(plan, runs, wet)) }
+  if is_unsettled { return }
+
+  heads = plain_heads(plan, runs, wet)
+  check_taps(plan, rows, heads)
+  check_siphons(plan, rows, runs, heads)
 }
 
 fn play(edit rng: random.Rng, lines: [Text]) {

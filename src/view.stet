@@ -4,6 +4,7 @@ import ./hydraulics { Solution }
 import ./network { Stretch }
 import ./parts_list { PartsList }
 import ./plan { Plan }
+import ./siphons { Siphon }
 import ./taps
 import ./units { Name, show, show_head }
 
@@ -31,6 +32,7 @@ pub fn rows_of(plan: Plan, losses: LossTable) -> Rows {
   solution = hydraulics.solve(plan, stretches)
   add_flows(edit rows, stretches, solution)
   add_pressures(edit rows, plan, solution)
+  add_siphons(edit rows, siphons.warnings(plan, stretches, solution))
   add_parts_list(edit rows, parts_list.of(plan))
   rows
 }
@@ -95,6 +97,16 @@ fn add_pressures(edit rows: Rows, plan: Plan, solution: Solution) {
     }
 
     if service is :weak(_, shortfall) { rows["weak:{name}"] = "short={show_head(shortfall)}" }
+  }
+}
+
+fn add_siphons(edit rows: Rows, warnings: Map<Name, Siphon>) {
+  claim every name: Name {
+    rows.get("pressure:{name}") == (old rows).get("pressure:{name}")
+  }
+
+  for tap, siphon in warnings {
+    rows["siphon:{tap}"] = "{siphon.point} pressure={show_head(siphon.pressure)}"
   }
 }
 

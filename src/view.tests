@@ -274,10 +274,11 @@ test "a tap above its own tank takes no water from the others, though a higher t
   expect shown(lines, ["pressure:"]) == "pressure:sink ok 1.75\npressure:attic dry"
 }
 
-// NOTES.md asks whether this is right. The head at the ridge is 10 m, so the water has to siphon.
-test "water is taken to cross a ridge that only friction would keep it from" {
+// The head at the ridge is 10 m, so the water has to siphon.
+test "water is taken to cross a ridge that only friction would keep it from, with a warning" {
   lines = "tank roof 12\ntap sink 0 12 1\npipe p 20mm 22 roof sink\nbranch ridge 11.9 p 10"
-  expect shown(lines, ["pressure:"]) == "pressure:sink ok 7.60"
+  expect shown(lines, ["pressure:", "siphon:"])
+    == "pressure:sink ok 7.60\nsiphon:sink ridge pressure=-1.90"
 }
 
 test "tanks at different levels with no pipe between them are marked" {
