@@ -10,6 +10,7 @@ import server/config
 import server/listener
 import server/saved_state
 import ./friction { LossTable }
+import ./members
 import ./state { database }
 import ./talk
 
@@ -42,7 +43,7 @@ fn run_listener(address: net.Address, tokens: config.Tokens, losses: LossTable) 
 fn main() {
   system.private_file_modes()  // so that this machine's other users can't read what it saves
   options = cli.read<Options>("pipework")
-  tokens = config.tokens_from_env("TOKENS")
+  tokens = members.read_tokens()
   losses = read_table(options.table.path())
   data: Path = options.data?.path() else "data"
   with saved_state.Store = database.open_in(data, saved_state.Options {}) {

@@ -10,9 +10,10 @@ import ./view
 
 with scenarios
 
-fn with_server(scenario: fn()) {
+fn with_server(autostart: Bool = true, scenario: fn()) {
   scenarios.run(
     main,
+    autostart,
     settings: [
       "--listen",
       "127.0.0.1:8090",
@@ -346,6 +347,42 @@ test "the server won't start with a bad table, or one that lacks a size that's i
     since = checkpoint()
     start(["--listen", "127.0.0.1:8090", "--table", each("small.csv", "absent.csv")])
     expect since.exit_codes() == [2]
+  })
+}
+
+test "the server won't start if any token is under 16 bytes, and prints none of them" {
+  with_server(autostart: false, () => {
+    tokens = each(
+      "rana:rana-0123456789abcdef,huda:huda-0123456789",
+      "huda:huda-0123456789,huda:huda-0123456789abcdef",
+      "huda-0123456789abcdef:huda",
+      `{"rana-0123456789abcdef":"rana","huda-0123456789":"huda"}`,
+      ` {"huda": "huda-0123456789abcdef"}`,
+      `{"huda-012345678\u0039":"huda"}`,
+    )
+    since = checkpoint()
+    start([
+      "--listen",
+      "127.0.0.1:8090",
+      "--table",
+      "friction.csv",
+      "--data",
+      "plans",
+      "TOKENS={tokens}",
+    ])
+    expect since.exit_codes() == [2]
+    expect since.output() == ""
+    expect scenarios.main_host().edit_disk(disk => not disk.folders.has("plans"))
+    expect since.was_logged("TOKENS: a token is under 16 bytes, so it could be guessed")
+    expect not since.was_logged("rana") and not since.was_logged("huda")
+  })
+}
+
+test "a token of 16 bytes is enough" {
+  with_server(autostart: false, () => {
+    token = each("huda-0123456789a", "huda:0123456789:", "ب".repeat(8))
+    start(["TOKENS={each("rana:rana-0123456789abcdef,huda:{token}", "\{\"{token}\":\"huda\"}")}"])
+    expect ask("roof", "join house {token}") == "ok 0"
   })
 }
 
