@@ -8,8 +8,7 @@ pub data Join { plan: Name, token: Text }
 
 // Parses a connection's first line.
 pub fn parse_join(line: [u8]) -> Join {
-  text = line.utf8() else fail Refusal.unknown
-  match text.words().list() {
+  match words_of(line) {
     ["join", plan, token] => Join { plan: parse_name(plan), token }
     ["join", ..] => fail Refusal.arguments
     else => fail Refusal.unknown
@@ -18,8 +17,7 @@ pub fn parse_join(line: [u8]) -> Join {
 
 // Parses any later line.
 pub fn parse_edit(line: [u8]) -> Edit {
-  text = line.utf8() else fail Refusal.unknown
-  match text.words().list() {
+  match words_of(line) {
     ["tank", name, height] => :add(parse_name(name), :tank(parse_height(height)))
     ["junction", name, height] => :add(parse_name(name), :junction(parse_height(height)))
     ["tap", name, height, flow, need] => {
@@ -46,6 +44,14 @@ pub fn parse_edit(line: [u8]) -> Edit {
     [word, ..] if is_command(word) => fail Refusal.arguments
     else => fail Refusal.unknown
   }
+}
+
+// A phone's keyboard often adds a capital, so the command's word is put in lower case.
+fn words_of(line: [u8]) -> List<Text> {
+  text = line.utf8() else fail Refusal.unknown
+  var words = text.words().map(word => Text(word))
+  if not words.is_empty() { words[0] = words[0].lower_ascii() }
+  words
 }
 
 fn is_command(word: Str) -> Bool {
