@@ -292,6 +292,24 @@ test "a line that isn't a command, or is too long, closes the connection" {
   })
 }
 
+test "a member may type capitals and Arabic digits, and stays connected" {
+  with_server(() => {
+    expect ask("roof", "Join house rana-0123456789abcdef") == "ok 0"
+    expect send("roof", "Tank a ١٢٫٥\n").contains("set tank:a height=12.5\n")
+    expect send("roof", "TAP t١ -١ ٦ 1.٥\n").contains("set tap:t١ height=-1 flow=6 need=1.5 open\n")
+    for (line, refusal) in [
+      ("close t1", "missing"),
+      ("tank b ١٫٠٠٠١", "number"),
+      ("Tank", "arguments"),
+      ("tnak a 1", "unknown"),
+    ] {
+      reply = write_bytes("roof", "{line}\n", 1s)
+      expect reply.bytes().starts_with("refused {refusal} ")
+      expect reply.is_closed() == (refusal == "unknown")
+    }
+  })
+}
+
 test "when two members add the same name at once, only one succeeds" {
   with_server(() => {
     for member in ["rana", "huda"] { _ = join(member, member) }

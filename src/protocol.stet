@@ -65,7 +65,23 @@ fn on_pipe(name: Str, part: Part, pipe: Str, at: Str) -> Edit {
 
 fn parse_name(word: Str) -> Name { units.parse_name(word) else fail Refusal.name }
 
-fn parse_metres(word: Str) -> Metres { Metres.read(word) else fail Refusal.number }
+// Turns Arabic-Indic digits into 0 to 9, and the Arabic decimal separator into a full stop.
+fn with_plain_digits(number: Str) -> Text {
+  var plain = ""
+  for c in number.chars {
+    match c {
+      '\u{660}'..='\u{669}' => plain.add_int(Int(c) - 0x660)
+      '\u{66b}' => plain.push('.')
+      else => plain.push_char(c)
+    }
+  }
+
+  plain
+}
+
+fn parse_metres(word: Str) -> Metres {
+  Metres.read(with_plain_digits(word)) else fail Refusal.number
+}
 
 fn parse_height(word: Str) -> Height { Height.of(parse_metres(word)) else fail Refusal.number }
 
@@ -78,6 +94,6 @@ fn parse_length(word: Str) -> Length { Length.of(parse_metres(word)) else fail R
 fn parse_head(word: Str) -> Head { Head.of(parse_metres(word)) else fail Refusal.number }
 
 fn parse_draw(word: Str) -> Draw {
-  flow = Flow.read(word) else fail Refusal.number
+  flow = Flow.read(with_plain_digits(word)) else fail Refusal.number
   Draw.of(flow) else fail Refusal.number
 }

@@ -1,3 +1,5 @@
+import random
+
 // One line for each edit. No name or size has a digit.
 const commands = """
   tank a 12.5
@@ -37,4 +39,33 @@ test "the case of join is ignored, and its token's is kept" {
 
 test "only A to Z count as capitals in a command's word" {
   expect parse_edit("tan\u{212a} a 1") fails Refusal.unknown  // The Kelvin sign's lower case is k.
+}
+
+test "any mix of Arabic and plain digits is the same number" (seed: u32) {
+  var rng = random.new(seed)
+  arabic = "٠١٢٣٤٥٦٧٨٩٫".char_list()
+  for line in commands.lines() {
+    var typed = ""
+    for byte in line.bytes {
+      typed.push_char(
+        if "0123456789.".bytes.find(byte) is some(at) and rng.below(2) == 0 {
+          arabic[at]
+        } else {
+          Char(byte)
+        }
+      )
+    }
+
+    expect parse_edit(typed) == parse_edit(line)
+  }
+}
+
+test "an Arabic number has the same limits, and no other script's digits or marks are taken" {
+  // The last three are a Persian 1, and the Arabic signs for thousands and for percent.
+  number = each("١٫٠٠٠١", "١٠٠٠٠٫٠٠١", "١٫٢.٣", "٫", "\u{6f1}", "1\u{66c}000", "1\u{66a}")
+  expect parse_edit("tank a {number}") fails Refusal.number
+}
+
+test "names and sizes keep their Arabic digits" {
+  expect parse_edit("size p١٫٥ ٢٠mm") == :set_size("p١٫٥", "٢٠mm")
 }
