@@ -1,4 +1,6 @@
 // Finds the taps whose water has to siphon, because the pressure is below zero on the way to them.
+part proofs/siphons
+
 import ./hydraulics { Solution }
 import ./network { Stretch }
 import ./plan { Plan }
@@ -7,19 +9,127 @@ import ./units { Flow, Name }
 // A point whose pressure is below zero. That's in metres of head, to the nearest centimetre.
 pub data Siphon { point: Name, pressure: F64 }
 
+// The points that each point's water flows straight on to.
+type Outlets = Map<Name, List<Name>>
+
+// Whether a stretch brings water from one point to the other, and that isn't a tank.
+spec fn feeds(from: Name, to: Name, plan: Plan, stretches: [Stretch], flows: [Flow]) -> Bool {
+  not plan.has_tank(to) and any index, stretch in stretches {
+    index < flows.size
+      and ((flows[index] > 0 and stretch.from == from and stretch.to == to)
+        or (flows[index] < 0 and stretch.from == to and stretch.to == from))
+  }
+}
+
+// Water passes these points in turn, and only the first of them may be a tank.
+spec fn is_way(stops: [Name], plan: Plan, stretches: [Stretch], flows: [Flow]) -> Bool {
+  stops.size >= 2
+    and every i in 1..stops.size { feeds(stops[i - 1], stops[i], plan, stretches, flows) }
+}
+
+spec data Way { stops: List<Name> }
+
+spec fn is_on_way(point: Name, tap: Name, plan: Plan, stretches: [Stretch], flows: [Flow]) -> Bool {
+  opaque
+  any way: Way {
+    is_way(way.stops, plan, stretches, flows)
+      and way.stops[0] == point
+      and way.stops[way.stops.size - 1] == tap
+  }
+}
+
+spec fn pressure_at(point: Name, plan: Plan, heads: Map<Name, F64>) -> F64 {
+  head = heads.get(point) else return 0.0
+  height = plan.parts.get(point)?.height() else return 0.0
+  units.round_head(head - F64(height))
+}
+
+spec fn is_open_tap(name: Name, plan: Plan) -> Bool {
+  plan.parts.get(name) is some(:tap(tap)) and tap.is_open
+}
+
+// Whether this is an open tap whose water passes a point with pressure below zero.
+pub spec fn needs_warning(tap: Name, plan: Plan, stretches: [Stretch], solution: Solution) -> Bool {
+  is_open_tap(tap, plan) and any point: Name {
+    is_on_way(point, tap, plan, stretches, solution.flows)
+      and pressure_at(point, plan, solution.heads) < 0.0
+  }
+}
+
+spec fn Siphon.is_real(self, plan: Plan, heads: Map<Name, F64>) -> Bool {
+  identical(@pressure, pressure_at(@point, plan, heads)) and @pressure < 0.0
+}
+
+// A tie goes to the name that sorts first.
+spec fn Siphon.loses_to(self, point: Name, pressure: F64) -> Bool {
+  pressure < @pressure or (pressure == @pressure and point < @point)
+}
+
 // Returns the worst siphon on the way to each open tap that has any.
 pub fn warnings(plan: Plan, stretches: [Stretch], solution: Solution) -> Map<Name, Siphon> {
+  claim every tap: Name {
+    result.has(tap) == needs_warning(tap, plan, stretches, solution)
+  }
+
+  // A warning gives a point on the tap's way, with its pressure, and no other there is worse.
+  claim every tap, siphon in result {
+    is_on_way(siphon.point, tap, plan, stretches, solution.flows)
+      and siphon.is_real(plan, solution.heads)
+  }
+
+  claim every tap, siphon in result {
+    not any point: Name {
+      is_on_way(point, tap, plan, stretches, solution.flows)
+        and siphon.loses_to(point, pressure_at(point, plan, solution.heads))
+    }
+  }
+
   outlets = outlets_of(plan, stretches, solution.flows)
+  proof ways_follow_outlets(outlets, plan, stretches, solution.flows)
+  siphons = worst_first(plan, solution.heads)
   var worst = Map<Name, Siphon>()
-  for siphon in worst_first(plan, solution.heads) { mark_downstream(siphon, outlets, edit worst) }
+  for at, siphon in siphons {
+    invariant has_spread(worst, [], outlets)
+    invariant every point: Name {
+      worst.has(point) or not any done in 0..at { leads_to(siphons[done].point, point, outlets) }
+    }
+
+    invariant every point, mark in worst {
+      any first in 0..at {
+        identical(mark, siphons[first])
+          and leads_to(mark.point, point, outlets)
+          and not any done in 0..first { leads_to(siphons[done].point, point, outlets) }
+      }
+    }
+
+    mark_downstream(siphon, outlets, edit worst)
+  }
 
   worst.retain((point, _) => plan.parts[point] is :tap(tap) and tap.is_open)
   worst
 }
 
 fn worst_first(plan: Plan, heads: Map<Name, F64>) -> List<Siphon> {
+  claim every siphon in result { siphon.is_real(plan, heads) }
+  claim every point: Name {
+    if pressure_at(point, plan, heads) < 0.0 {
+      any siphon in result { siphon.point == point }
+    }
+  }
+
+  claim every j in 0..result.size {
+    every i in 0..j { not result[i].loses_to(result[j].point, result[j].pressure) }
+  }
+
   var siphons = List<Siphon>()
   for point, head in heads {
+    invariant every siphon in siphons { siphon.is_real(plan, heads) }
+    invariant every done: Name {
+      if not _rest.has(done) and pressure_at(done, plan, heads) < 0.0 {
+        any siphon in siphons { siphon.point == done }
+      }
+    }
+
     pressure = units.round_head(head - F64(plan.height_of(point)))
     if pressure < 0.0 { siphons.push(Siphon { point, pressure }) }
   }
@@ -27,11 +137,14 @@ fn worst_first(plan: Plan, heads: Map<Name, F64>) -> List<Siphon> {
   siphons.sorted_by(siphon => (siphon.pressure, siphon.point[..]))
 }
 
-// Returns the points that each point's water flows straight on to. Tanks are left out, since
-// water's way begins again at each.
-fn outlets_of(plan: Plan, stretches: [Stretch], flows: [Flow]) -> Map<Name, List<Name>> {
-  var outlets = Map<Name, List<Name>>()
+// No tank is an outlet, since the water's way begins again there.
+fn outlets_of(plan: Plan, stretches: [Stretch], flows: [Flow]) -> Outlets {
+  claim lists_outlets(result, plan, stretches, flows)
+
+  var outlets = Outlets()
   for index, stretch in stretches {
+    invariant lists_outlets(outlets, plan, stretches[..index], flows)
+
     if flows[index] == 0 { continue }
     (from, to) = if flows[index] > 0 {
       (stretch.from, stretch.to)
@@ -47,14 +160,37 @@ fn outlets_of(plan: Plan, stretches: [Stretch], flows: [Flow]) -> Map<Name, List
 
 // A point that's marked already has a worse siphon, and so has everything beyond it. Stopping there
 // means that each point is marked once, however many siphons there are.
-fn mark_downstream(siphon: Siphon, outlets: Map<Name, List<Name>>, edit worst: Map<Name, Siphon>) {
+fn mark_downstream(siphon: Siphon, outlets: Outlets, edit worst: Map<Name, Siphon>) {
+  proved require has_spread(worst, [], outlets)
+  claim has_spread(worst, [], outlets)
+  claim is_marking(worst, old worst, [], siphon, outlets)
+  claim every point: Name {
+    if leads_to(siphon.point, point, outlets) { worst.has(point) }
+  }
+
   var pending: List<Name> = [siphon.point]
   while pending.pop() is some(point) {
+    invariant has_spread(worst, pending, outlets)
+    invariant is_marking(worst, old worst, pending, siphon, outlets)
+
     nexts = outlets.get(point) else continue
-    for next in nexts {
+    for at, next in nexts {
+      invariant has_spread(worst, pending + [point], outlets)
+      invariant is_marking(worst, old worst, pending + [point], siphon, outlets)
+      invariant every done in nexts[..at] { worst.has(done) }
+
       if worst.has(next) { continue }
+      proof leads_on(siphon.point, point, next, outlets)
       worst[next] = siphon
       pending.push(next)
     }
+  }
+
+  prove every way: Way {
+    if follows(way.stops, outlets) and way.stops[0] == siphon.point {
+      worst.has(way.stops[way.stops.size - 1])
+    }
+  } by {
+    way_is_marked(way.stops, worst, outlets)
   }
 }

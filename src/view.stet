@@ -21,8 +21,22 @@ spec fn shows_unfed_taps(rows: Rows, plan: Plan) -> Bool {
   }
 }
 
+spec fn has_siphon(rows: Rows, tap: Name) -> Bool { rows.has("siphon:{tap}") }
+
+spec fn keeps_siphons(rows: Rows, before: Rows) -> Bool {
+  every tap: Name { has_siphon(rows, tap) == has_siphon(before, tap) }
+}
+
 pub fn rows_of(plan: Plan, losses: LossTable) -> Rows {
   claim shows_unfed_taps(result, plan)
+
+  // **Siphons.** An open tap whose water passes a point with pressure below zero always has a
+  // warning, and no other tap has one.
+  spec pipework = network.stretches_of(plan, losses)
+  spec water = hydraulics.solve(plan, pipework)
+  claim every tap: Name {
+    has_siphon(result, tap) == siphons.needs_warning(tap, plan, pipework, water)
+  }
 
   var rows = Rows()
   rows["sizes"] = losses.columns.keys().join(" ")
@@ -38,6 +52,8 @@ pub fn rows_of(plan: Plan, losses: LossTable) -> Rows {
 }
 
 fn add_plan(edit rows: Rows, plan: Plan) {
+  claim keeps_siphons(rows, old rows)
+
   for name, part in plan.parts {
     match part {
       :tank(height) => rows["tank:{name}"] = "height={show(height)}"
@@ -60,6 +76,8 @@ fn position(is_open: Bool) -> Str {
 }
 
 fn add_flows(edit rows: Rows, stretches: [Stretch], solution: Solution) {
+  claim keeps_siphons(rows, old rows)
+
   for tank, flow in solution.supplies {
     warning = if solution.unsettled.has(tank) { " unsettled" } else { "" }
     rows["supply:{tank}"] = "flow={show(flow)}{warning}"
@@ -80,6 +98,7 @@ fn add_flows(edit rows: Rows, stretches: [Stretch], solution: Solution) {
 
 fn add_pressures(edit rows: Rows, plan: Plan, solution: Solution) {
   claim shows_unfed_taps(rows, plan)
+  claim keeps_siphons(rows, old rows)
 
   services = taps.services(plan, solution.heads)
   for name, service in services {
@@ -101,6 +120,10 @@ fn add_pressures(edit rows: Rows, plan: Plan, solution: Solution) {
 }
 
 fn add_siphons(edit rows: Rows, warnings: Map<Name, Siphon>) {
+  claim every tap: Name {
+    has_siphon(rows, tap) == (has_siphon(old rows, tap) or warnings.has(tap))
+  }
+
   claim every name: Name {
     rows.get("pressure:{name}") == (old rows).get("pressure:{name}")
   }
@@ -111,6 +134,7 @@ fn add_siphons(edit rows: Rows, warnings: Map<Name, Siphon>) {
 }
 
 fn add_parts_list(edit rows: Rows, list: PartsList) {
+  claim keeps_siphons(rows, old rows)
   claim every name: Name {
     rows.get("pressure:{name}") == (old rows).get("pressure:{name}")
   }
