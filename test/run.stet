@@ -90,6 +90,23 @@ fn build_largest_plan(edit phone: Phone) {
   if phone.rows.count((_, row) => row.starts_with("ok ")) != 950 { panic("a tap isn't served") }
 }
 
+// With just its first tank, which is between taps 4 and 5, every tap from 5 on is below zero.
+fn starve_largest_plan(port: net.Port) {
+  var phone = Phone.join(port, "largest")
+  for i in 1..100 { phone.do("remove {long_name("t", i)}") }
+
+  for i in 0..950 {
+    warning = phone.rows.get("siphon:{long_name("n", i)}")
+    is_right = if warning is some(row) {
+      i > 5 and row.cut(' ').0 == long_name("n", i - 1)
+    } else {
+      i <= 5
+    }
+
+    if not is_right { panic("tap {i} has the wrong warning") }
+  }
+}
+
 fn branch_at_once(port: net.Port) {
   var roof = Phone.join(port, "tower")
   for line in ["tank roof 60", "junction ground 0", "pipe riser 50mm 60 roof ground"] {
@@ -171,5 +188,6 @@ fn main() {
 
   second = start_server(port)
   if Phone.join(port, "largest").rows != builder.rows { panic("the plan changed in a restart") }
+  starve_largest_plan(port)
   if exec.stop(second, :term, 10s) is not :exited(0) { panic("the server didn't stop cleanly") }
 }
