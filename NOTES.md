@@ -14,8 +14,8 @@ None.
 7. An edit that was confirmed is never lost, and one that was refused changes nothing.
 8. If a change to a pipe's length is accepted, changing it straight back is accepted too, and leaves
    the plan exactly as it was.
-9. An open tap whose water passes a point with pressure below zero always has a warning, and no other
-   tap has one.
+9. An open tap whose water passes a point with pressure below zero always has a warning, and no
+   other tap has one.
 
 ## Other rules
 - The friction table comes from a file, which the server reads as it starts.

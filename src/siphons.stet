@@ -65,7 +65,8 @@ spec fn Siphon.loses_to(self, point: Name, pressure: F64) -> Bool {
   pressure < @pressure or (pressure == @pressure and point < @point)
 }
 
-// Returns the worst siphon on the way to each open tap that has any.
+// Returns the worst siphon on the way to each open tap that has any. A dry or unfed tap has none,
+// since nothing flows to it.
 pub fn warnings(plan: Plan, stretches: [Stretch], solution: Solution) -> Map<Name, Siphon> {
   claim every tap: Name {
     result.has(tap) == needs_warning(tap, plan, stretches, solution)
