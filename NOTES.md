@@ -16,12 +16,18 @@ None.
    the plan exactly as it was.
 9. An open tap whose water passes a point with pressure below zero always has a warning, and no
    other tap has one.
+10. Under `flows real`, a tap never gives less than nothing or more than its FLOW, and it gives what
+    its own pressure allows unless it or a tank joined to it is marked `unsettled`.
+11. Under either setting, the flows that are shown balance exactly at every point, to the last
+    digit, counting what each tap and tank is shown to give.
 
 ## Other rules
 - The friction table comes from a file, which the server reads as it starts.
 - The costliest pipe is the one that loses the most pressure. Money doesn't come into it.
 - Each tap has a stated flow and need. It's weak if less pressure than it needs is left when every
-  open tap draws its flow.
+  open tap draws its stated flow, or under `flows real` its real one.
+- Under `flows real`, what's lost in rounding one short tap's flow is carried to the next, so that
+  it doesn't add up in a shared pipe. So two taps that are just alike may be shown 0.001 apart.
 - A member is whoever has one of the tokens that the server was started with. Any member may change
   any part of any plan.
 - Plans are never deleted, and an emptied one counts toward the 10,000.
@@ -33,11 +39,12 @@ None.
 - A siphon is only a warning, and changes no other row, however low its pressure is.
 - If any member's token is under 16 bytes, the server exits with 2 before it listens or touches the
   data. It doesn't say whose, since a token may have been written in a name's place.
-- Only the letters A to Z have their case ignored in a command's word. A token is exact.
+- Only the letters A to Z have their case ignored in a command's word, and in `real` and `stated`. A
+  token is exact.
 - Arabic digits are only taken as 0 to 9 in the numbers that a phone sends. So `t١` and `t1` are
   different names, `٢٠mm` isn't `20mm`, and the friction table's numbers need plain digits.
-- A pressure can be negative. The tap can't give its flow then, and the other taps would really do
-  better than is shown.
+- A pressure can be negative. The tap can't give its flow then, and under `flows stated` the other
+  taps would really do better than is shown.
 - A pressure is rounded to the centimetre before it's compared with what the tap needs. So a tap
   that needs 0.404 m and has just that is weak, with `short=0.00`.
 - Between two rows of the table, the loss follows a straight line, as it does from zero to the first
