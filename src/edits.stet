@@ -1,7 +1,7 @@
 // The edits that a member can make to a plan.
 import ./friction { LossTable }
 import ./links { Link, are_joined, is_loop_free }
-import ./plan { Part, Pipe, Plan, Tap }
+import ./plan { Flows, Part, Pipe, Plan, Tap }
 import ./refusal { Refusal }
 import ./units { Distance, Draw, Head, Height, Length, Name }
 
@@ -17,6 +17,7 @@ pub type Edit =
   | set_demand(tap: Name, flow: Draw, need: Head)
   | set_size(pipe: Name, size: Name)
   | set_length(pipe: Name, length: Length)
+  | set_flows(Flows)
 
 // Whether the edit names the right kinds of part, and its measurements fit them.
 pub spec fn Edit.fits(self, plan: Plan, losses: LossTable) -> Bool {
@@ -38,6 +39,7 @@ pub spec fn Edit.fits(self, plan: Plan, losses: LossTable) -> Bool {
     :set_size(pipe, size) => plan.has_spot(pipe, 0) and losses.columns.has(size)
     :set_length(name, length) => plan.parts.get(name) is some(:pipe(pipe))
       and not any link in plan.links { link.pipe == name and length <= link.at < pipe.length }
+    :set_flows(_) => true
   }
 }
 
@@ -49,6 +51,7 @@ pub spec fn Edit.makes_loop(self, plan: Plan) -> Bool {
 // Whether `after` is `before` with this edit made, and nothing else changed.
 pub spec fn Edit.is_made(self, before: Plan, after: Plan) -> Bool {
   (parts, links) = (before.parts, before.links)
+  if self is not :set_flows(_) and after.flows != before.flows { return false }
   match self {
     :add(name, part) => after.is_with(before, name, part) and after.links == links
     :add_on_pipe(name, part, pipe, at) =>
@@ -80,6 +83,8 @@ pub spec fn Edit.is_made(self, before: Plan, after: Plan) -> Bool {
       and after.is_with(before, name, :pipe(Pipe { ..pipe, size }))
       and after.links == links
     :set_length(name, length) => after.is_resized(before, name, length)
+    :set_flows(flows) =>
+      after.flows == flows and identical(after.parts, parts) and after.links == links
   }
 }
 
@@ -114,6 +119,7 @@ pub fn apply(edit plan: Plan, change: Edit, losses: LossTable) {
       plan.set_size(pipe, size)
     }
     :set_length(pipe, length) => plan.set_length(pipe, length)
+    :set_flows(flows) => plan.set_flows(flows)
   }
 }
 

@@ -124,4 +124,5 @@ test "a plan has room for 2,000 parts, and a full one can still be corrected" {
   plan.add("last", :junction(0))
   expect refusal_of(plan, line) == "full"
   expect refusal_of(plan, "connect floor1 riser 9") == "accepted"
+  expect refusal_of(plan, "flows real") == "accepted"
 }

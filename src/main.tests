@@ -105,6 +105,24 @@ test "every phone is warned of a siphon, until it's gone" {
   })
 }
 
+test "how flows are worked out is an edit like any other, to just one plan" {
+  with_server(() => {
+    _ = join("roof", "rana")
+    expect send("roof", "Flows REAL\n") == "set flows real\nversion 1 rana\nok 1\n"
+    expect send("roof", "flows real\n") == "version 2 rana\nok 2\n"
+    for line in ["flows", "flows on", "flows real real"] {
+      reply = write_bytes("roof", "{line}\n", 1s)
+      expect reply.bytes().starts_with("refused arguments ") and not reply.is_closed()
+    }
+
+    power_loss()
+    start([])
+    expect join("after", "huda") == "set sizes 20mm 25mm\nset flows real\nversion 2 rana\nok 2\n"
+    expect not join("next door", "huda", "school").contains("flows")
+    expect send("after", "flows Stated\n") == "drop flows\nversion 3 huda\nok 3\n"
+  })
+}
+
 test "each building has its own plan" {
   with_server(() => {
     _ = join("roof", "rana")

@@ -29,7 +29,16 @@ pub fn Part.height(self) -> Height? {
   }
 }
 
-pub type Plan { pub readonly parts: Map<Name, Part> = Map(), pub readonly links: List<Link> = [] }
+// How a plan's water is worked out.
+pub type Flows =
+  | stated  // Every open tap draws its whole flow, whatever pressure it has.
+  | real    // Each gives what its pressure allows.
+
+pub type Plan {
+  pub readonly parts: Map<Name, Part> = Map(),
+  pub readonly links: List<Link> = [],
+  pub readonly flows: Flows = :stated,
+}
   claim every link in @links { @parts.has(link.part) and @has_spot(link.pipe, link.at) }
   // **Loops.** No edit makes one.
   claim every method {
@@ -208,6 +217,8 @@ pub fn Plan.remove(edit self, name: Name) {
 }
 
 // ## Changing
+
+pub fn Plan.set_flows(edit self, flows: Flows) { @flows = flows }
 
 pub fn Plan.set_open(edit self, name: Name, is_open: Bool) {
   @parts[name] = match @part(name) {

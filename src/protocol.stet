@@ -1,6 +1,6 @@
 // Parses the lines that a phone sends. README.md lists the commands.
 import ./edits { Edit }
-import ./plan { Part, Pipe, Tap }
+import ./plan { Flows, Part, Pipe, Tap }
 import ./refusal { Refusal }
 import ./units { Distance, Draw, Flow, Head, Height, Length, Metres, Name }
 
@@ -41,6 +41,8 @@ pub fn parse_edit(line: [u8]) -> Edit {
     ["demand", tap, flow, need] => :set_demand(parse_name(tap), parse_draw(flow), parse_head(need))
     ["size", pipe, size] => :set_size(parse_name(pipe), parse_name(size))
     ["length", pipe, length] => :set_length(parse_name(pipe), parse_length(length))
+    ["flows", setting] =>
+      :set_flows(Flows.from_name(setting.lower_ascii()) else fail Refusal.arguments)
     [word, ..] if is_command(word) => fail Refusal.arguments
     else => fail Refusal.unknown
   }
@@ -56,7 +58,7 @@ fn words_of(line: [u8]) -> List<Text> {
 
 fn is_command(word: Str) -> Bool {
   word is "join" | "tank" | "junction" | "tap" | "pipe" | "branch" | "bend" | "valve" | "connect"
-    | "disconnect" | "remove" | "open" | "close" | "height" | "demand" | "size" | "length"
+    | "disconnect" | "remove" | "open" | "close" | "height" | "demand" | "size" | "length" | "flows"
 }
 
 fn on_pipe(name: Str, part: Part, pipe: Str, at: Str) -> Edit {

@@ -18,6 +18,8 @@ const commands = """
   demand c 4.5 0.6
   size p thin
   length p 18.9
+  flows real
+  flows stated
   """
 
 test "the case of a command's word is ignored" {

@@ -54,6 +54,8 @@ pub fn rows_of(plan: Plan, losses: LossTable) -> Rows {
 fn add_plan(edit rows: Rows, plan: Plan) {
   claim keeps_siphons(rows, old rows)
 
+  if plan.flows is :real { rows["flows"] = "real" }
+
   for name, part in plan.parts {
     match part {
       :tank(height) => rows["tank:{name}"] = "height={show(height)}"
