@@ -43,6 +43,14 @@ pub fn Column.loss_per_metre(self, flow: F64) -> F64 {
   low_loss * (flow / low_flow).powi(2)
 }
 
+// Returns how much more a metre of pipe loses for each extra litre a minute, at `flow`.
+pub fn Column.slope_per_metre(self, flow: F64) -> F64 {
+  at = @readings.find_where(reading => flow <= F64(reading.flow))
+    else return 2.0 * @loss_per_metre(flow) / flow
+  (low, high) = (@readings.get(at - 1) else Reading { flow: 0, loss: 0 }, @readings[at])
+  F64(high.loss - low.loss) / F64(high.flow - low.flow) / 100.0
+}
+
 // Returns the largest flow that the table has a loss for.
 pub fn Column.last_flow(self) -> Flow { @readings[@readings.size - 1].flow }
 

@@ -26,6 +26,13 @@ test "more flow always loses more" (flow: u16, extra: u16) {
   expect column.loss_per_metre(less) < column.loss_per_metre(less + (F64(extra) + 1.0) / 1000.0)
 }
 
+test "the slope is how fast the loss grows, between the table's rows and beyond them" (flow: u16) {
+  column = loss_table().columns["20mm"]
+  at = (F64(flow) + 0.5) / 1000.0
+  growth = (column.loss_per_metre(at + 1e-4) - column.loss_per_metre(at - 1e-4)) / 2e-4
+  expect (column.slope_per_metre(at) - growth).abs() < 1e-9
+}
+
 test "a spreadsheet's export is read, with its blank cells" {
   losses = parse("\u{feff}Size,1/2, 2IN\r\nBend,1,2\r\nValve,0,3\r\n,,\r\n5, 4 ,\r\n50,,1\r\n")
   expect losses.columns.keys() == ["1/2", "2in"]

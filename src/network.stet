@@ -23,6 +23,11 @@ pub fn Stretch.loss(self, flow: F64) -> F64 {
   if flow < 0.0 { -loss } else { loss }
 }
 
+// Returns how much more head the stretch loses for each extra litre a minute.
+pub fn Stretch.slope(self, flow: F64) -> F64 {
+  F64(@length + @fittings) * @column.slope_per_metre(flow.abs())
+}
+
 fn Stretch.other_end(self, point: Name) -> Name {
   if @from == point { @to } else { @from }
 }

@@ -6,8 +6,9 @@ import ./refusal { Refusal }
 import ./units { Distance, Draw, Head, Height, Length, Name }
 
 pub const max_parts = 2_000
+const least_real_need: Head = 0.1
 
-// An open tap draws `flow`, and is weak if it has less pressure than it needs.
+// An open tap draws up to `flow`, and is weak if it has less pressure than it needs.
 pub data Tap { height: Height, flow: Draw, need: Head, is_open: Bool = true }
 pub data Pipe { size: Name, length: Length }
 
@@ -33,6 +34,10 @@ pub fn Part.height(self) -> Height? {
 pub type Flows =
   | stated  // Every open tap draws its whole flow, whatever pressure it has.
   | real    // Each gives what its pressure allows.
+
+pub fn Tap.need_under(self, flows: Flows) -> Head {
+  if flows is :real and @need < least_real_need { least_real_need } else { @need }
+}
 
 pub type Plan {
   pub readonly parts: Map<Name, Part> = Map(),

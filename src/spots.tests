@@ -1,0 +1,45 @@
+import ./helpers { loss_table, plan_of }
+
+test "a tap gives all, nothing or a share that goes by the root of its pressure" {
+  outlet = Outlet { flow: 12.0, need: 4.0 }
+  expect [-1.0, 0.0, 1.0, 4.0, 9.0].map(pressure => outlet.gives(pressure))
+    == [0.0, 0.0, 6.0, 12.0, 12.0]
+  expect outlet.pressure_for(6.0) == 1.0
+}
+
+test "a need below 0.1 counts as 0.1" {
+  (need, counted) = each(("0", 0.1), ("0.099", 0.1), ("0.101", 0.101))
+  expect outlet_of(plan_of("tap t 0 6 {need}").part("t"))?.need == counted
+}
+
+test "a tank holds the pressure of whatever is at the same spot, on either side of it" {
+  plan = plan_of("""
+    tank high 12
+    junction end 0
+    pipe p 20mm 20 high end
+    branch before 7 p 10
+    tank low 10
+    connect low p 10
+    branch after 6 p 10
+    """)
+  losses = loss_table()
+  stretches = network.stretches_of(plan, losses)
+  expect of(network.wet_trees(plan, stretches)[0], plan, stretches).map(spot => spot.held)
+    == [some(0.0), some(3.0), some(0.0), some(4.0), none]
+}
+
+// Below 6 litres a minute, each pipe loses a metre for each. With 7 m at the tap, the tanks give 5
+// and 2.
+test "one step is enough where losses are straight lines" {
+  plan = plan_of("tank a 12\ntap t 0 9 1\ntank b 9\npipe p 20mm 120 a t\npipe q 20mm 120 t b")
+  losses = loss_table()
+  stretches = network.stretches_of(plan, losses)
+  spots = of(network.wet_trees(plan, stretches)[0], plan, stretches)
+  still = water_of(spots, [0.0, 0.0, 0.0])
+  step = newton_step(spots, still, [Response {}, Response(still.pressures[1], 1.0), Response {}])
+
+  water = water_of(spots, step)
+  expect water.flows[1..].map(flow => flow.to_fixed(6)) == ["5.000000", "-2.000000"]
+  expect water.pressures[1].to_fixed(6) == "7.000000" and water.pressures[2].abs() < 1e-9
+  expect conductances_of(spots, water)[1].to_fixed(6) == "2.000000"
+}
