@@ -17,6 +17,23 @@ pub const table_text = """
 
 pub fn loss_table() -> LossTable { friction.parse(table_text) }
 
+// Its losses rise steeply and then hardly at all, which makes a plain Newton's method go in
+// circles.
+pub const awkward_table = """
+  size,thin,wide
+  bend,1,1
+  valve,1,1
+  1,0.1,0.001
+  5,0.2,0.002
+  6,30,0.5
+  40,31,0.6
+  50,90,2
+  """
+
+const sample_file: [u8] = embed "../sample-friction.csv"
+
+pub fn sample_table() -> LossTable { friction.parse(sample_file.utf8_lossy()) }
+
 // Runs one line, and returns "accepted" or the refusal's name. A refused line changes nothing.
 pub fn try_line(edit plan: Plan, line: Str) -> Text {
   losses = loss_table()

@@ -39,7 +39,8 @@ pub fn share(sites: [Site], tap_draws: [Flow]) -> List<F64> {
     step = newton_step(sites, flows)
     if step.all(change => change.abs() < precision) { break }
 
-    fraction = best_fraction(sites, flows, inflows_of(sites, step))
+    changes = inflows_of(sites, step)
+    fraction = best_fraction(part => overshoots(sites, flows, changes, part))
     if fraction == 0.0 { break }
     for node, site in sites {
       if site.level is not none { draws[node] += fraction * step[node] }
@@ -168,13 +169,13 @@ fn newton_step(sites: [Site], flows: [F64]) -> List<F64> {
 }
 
 // Returns how much of a step to take, which is about as much as can be without overshooting.
-fn best_fraction(sites: [Site], flows: [F64], changes: [F64]) -> F64 {
-  if not overshoots(sites, flows, changes, 1.0) { return 1.0 }
+pub fn best_fraction(is_too_far: fn(F64) -> Bool) -> F64 {
+  if not is_too_far(1.0) { return 1.0 }
 
   var low = 0.0, high = 1.0
   for _ in 0..max_halvings {
     middle = (low + high) / 2.0
-    if overshoots(sites, flows, changes, middle) { high = middle } else { low = middle }
+    if is_too_far(middle) { high = middle } else { low = middle }
     if low > 0.99 * high { break }
   }
 

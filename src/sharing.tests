@@ -1,24 +1,12 @@
 import random
 import ./flows
 import ./friction
+import ./helpers { awkward_table }
 import ./hydraulics
 import ./network
 import ./plan { Pipe, Plan, Tap }
 import ./units { Draw, Height, Length, Metres }
 import ./view
-
-// Its losses rise steeply and then hardly at all, which makes a plain Newton's method go in
-// circles.
-const awkward_table = """
-  size,thin,wide
-  bend,1,1
-  valve,1,1
-  1,0.1,0.001
-  5,0.2,0.002
-  6,30,0.5
-  40,31,0.6
-  50,90,2
-  """
 
 // A random tree in which about every fourth point is a tank, and the others are taps.
 fn tank_farm(seed: u32, points: Int) -> Plan {

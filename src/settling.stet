@@ -1,0 +1,198 @@
+// Finds what a tree's taps really give, when each gives what its pressure allows.
+//
+// A tap's flow stops dead at nothing and at its whole flow, and Newton's method can't see past such
+// a corner. So this is a primal-dual interior-point method. A *barrier* pushes each flow away from
+// both ends, and is lowered as the flows settle, until it makes no difference.
+//
+// Flows are in litres a minute, and pressures in metres.
+import ./network { Node, Stretch }
+import ./plan { Plan }
+import ./sharing
+import ./spots { Outlet, Response, Spot, Water }
+import ./units { Name }
+
+const max_rounds = 300  // 1,000 taps take about 40, or up to 200 with an awkward table.
+const first_barrier = 10.0
+const last_barrier = 1e-34  // Below this, a round only chases the noise of floating point.
+const negligible_flow = 1e-10
+
+// What an open tap gives. If it's settled, that's within 0.0005 of the exact answer, which leaves
+// room for rounding it.
+pub data Outflow { flow: F64, is_settled: Bool }
+
+// Returns what each of the tree's open taps gives.
+pub fn settle(
+  tree: [Node],
+  plan: Plan,
+  stretches: [Stretch],
+  rounds: Int = max_rounds,
+) -> Map<Name, Outflow> {
+  all_spots = spots.of(tree, plan, stretches)
+  var search = Search.new(all_spots)
+  for _ in 0..rounds {
+    water = spots.water_of(all_spots, search.draws())
+    is_done = search.are_within(water, pressure: 1e-9, flow: 1e-4).all(is_near => is_near)
+    if is_done or search.barrier < last_barrier { break }
+    search.improve(water)
+  }
+
+  var found = Map<Name, Outflow>()
+  for node, spot in all_spots {
+    if spot.held is some(pressure) and spot.outlet is some(outlet) {
+      found[tree[node].point] = Outflow { flow: outlet.gives(pressure), is_settled: true }
+    }
+  }
+
+  water = spots.water_of(all_spots, search.draws())
+  are_settled = search.are_within(water, pressure: 1e-4, flow: 5e-4)
+  for at, tap in search.taps {
+    // The barrier keeps a flow a hair from nothing, or from the whole. This closes that gap.
+    allowed = tap.outlet.gives(water.pressures[tap.node])
+    flow = if (allowed - tap.flow()).abs() <= negligible_flow { allowed } else { tap.flow() }
+    found[tree[tap.node].point] = Outflow { flow, is_settled: are_settled[at] }
+  }
+
+  found
+}
+
+// ## One tap
+
+// How far a tap's flow is from one end of its range, and the pressure that holds it off that end.
+// Each round brings their product nearer to the barrier.
+data Margin { room: F64, push: F64 }
+
+fn Margin.new(room: F64) -> Margin { Margin { room, push: first_barrier / room } }
+
+fn Margin.advance(edit self, change: F64, fraction: F64, barrier: F64) {
+  @push = max((barrier - @push * change) / @room, @push / 100.0)
+  @room += fraction * change
+}
+
+// Both margins are kept, since either can be far too small to find by subtracting the other.
+data TapGuess { node: Size, outlet: Outlet, above_nothing: Margin, below_whole: Margin }
+
+fn TapGuess.flow(self) -> F64 { @above_nothing.room }
+
+// Returns the pressure at which the tap would give `change` more, with the barrier in place.
+fn TapGuess.wanted(self, change: F64, barrier: F64) -> F64 {
+  flow = @flow() + change
+  @outlet.pressure_for(flow) - barrier / flow + barrier / (@below_whole.room - change)
+}
+
+fn TapGuess.response(self, pressure: F64, barrier: F64) -> Response {
+  slope = (2.0 * @outlet.pressure_for(@flow()) + @above_nothing.push) / @flow()
+    + @below_whole.push / @below_whole.room
+
+  // Near zero pressure a tap has almost no slope, which would magnify the noise in its pressure.
+  Response.new(pressure - @wanted(0.0, barrier), slope + 1e-11)
+}
+
+// Returns how far a pressure is from one at which the tap would give its present flow.
+fn TapGuess.mismatch(self, pressure: F64) -> F64 {
+  if (@outlet.gives(pressure) - @flow()).abs() <= negligible_flow { return 0.0 }
+  (@outlet.pressure_for(@flow()) - pressure).abs()
+}
+
+// ## The whole tree
+
+// The flow into a spot that a tank holds, from a parent that no tank does.
+data TankGuess { node: Size, held: F64, flow: F64 = 0.0 }
+
+type Search {
+  spots: [Spot],
+  taps: List<TapGuess> = [],
+  tanks: List<TankGuess> = [],
+  barrier: F64 = first_barrier,
+}
+
+fn Search.new(all_spots: [Spot]) -> Search {
+  var search = Search { spots: all_spots }
+  for node, spot in all_spots {
+    if spot.held is some(held) {
+      if all_spots[spot.parent].held is none { search.tanks.push(TankGuess { node, held }) }
+    } else if spot.outlet is some(outlet) {
+      flow = min(outlet.flow / 2.0, 1.0)
+      search.taps.push(TapGuess {
+        node,
+        outlet,
+        above_nothing: Margin(flow),
+        below_whole: Margin(outlet.flow - flow),
+      })
+    }
+  }
+
+  search
+}
+
+fn Search.draws(self) -> List<F64> {
+  var draws = List.filled(@spots.size, 0.0)
+  for tap in @taps { draws[tap.node] = tap.flow() }
+  for tank in @tanks { draws[tank.node] = tank.flow }
+  draws
+}
+
+// Takes as much of a step of Newton's method as it can without overshooting.
+fn Search.improve(edit self, water: Water) {
+  barrier = @barrier
+  var responses = List.filled(@spots.size, Response {})
+  for tap in @taps {
+    responses[tap.node] = tap.response(water.pressures[tap.node], barrier)
+  }
+
+  step = spots.newton_step(@spots, water, responses)
+
+  var most = 1.0
+  for tap in @taps {
+    margin = if step[tap.node] < 0.0 { tap.above_nothing } else { tap.below_whole }
+    most = min(most, 0.99 * margin.room / step[tap.node].abs())
+  }
+
+  // Lowering the barrier before the flows have caught up with it would jam them against their ends.
+  // The last term is for a pull that's only noise.
+  has_caught_up = @pull(step, 0.0) <= 10.0 * barrier * F64(@taps.size) + 1e-18
+  fraction = most * sharing.best_fraction(part => @pull(step, most * part) < 0.0)
+  for edit tap in @taps {
+    tap.above_nothing.advance(step[tap.node], fraction, barrier)
+    tap.below_whole.advance(-step[tap.node], fraction, barrier)
+  }
+
+  for edit tank in @tanks { tank.flow += fraction * step[tank.node] }
+  if has_caught_up { @barrier /= 10.0 }
+}
+
+// Returns how hard the water would pull on along a step, once that fraction of it had been taken.
+fn Search.pull(self, step: [F64], fraction: F64) -> F64 {
+  var draws = @draws()
+  for node, change in step { draws[node] += fraction * change }
+
+  pressures = spots.water_of(@spots, draws).pressures
+  var pull = @tanks.sum(tank => (pressures[tank.node] - tank.held) * step[tank.node])
+  for tap in @taps {
+    change = step[tap.node]
+    pull += (pressures[tap.node] - tap.wanted(fraction * change, @barrier)) * change
+  }
+
+  pull
+}
+
+// Returns whether each tap is sure to be that near to its exact pressure and flow.
+//
+// These flows would be exact if each tap and tank were moved up or down by its mismatch. That moves
+// no pressure by more than the largest of them, so that's the most that any pressure is out. A
+// tap's flow is then out by no more than such an error could change it, or the flows in its pipes.
+fn Search.are_within(self, water: Water, pressure: F64, flow: F64) -> List<Bool> {
+  var error = 0.0
+  for tap in @taps { error = max(error, tap.mismatch(water.pressures[tap.node])) }
+  for tank in @tanks {
+    error = max(error, (tank.held - water.pressures[tank.node]).abs())
+  }
+
+  if error > pressure { return List.filled(@taps.size, false) }
+
+  conductances = spots.conductances_of(@spots, water)
+  @taps.map(tap => {
+    left = water.pressures[tap.node]
+    tap.outlet.gives(left + error) - tap.outlet.gives(left - error) <= flow
+      or 2.0 * error * conductances[tap.node] <= flow
+  })
+}

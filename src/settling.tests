@@ -1,0 +1,96 @@
+import random
+import ./friction { LossTable }
+import ./helpers { awkward_table, sample_table }
+import ./plan { Pipe, Tap }
+import ./units { Draw, Flow, Head, Height, Length, Metres }
+
+// Each point hangs from one of the `reach` before it, and about one in `tank_odds` is a tank. Many
+// taps are on one floor, which leaves them all just at zero pressure once the water runs out.
+fn building(seed: u32, losses: LossTable, points: Int, reach: Int, tank_odds: Int) -> Plan {
+  var rng = random.new(seed), plan = Plan.new()
+  (street, floors) = (900_000 * rng.below(2), 1 + rng.below(4))
+  sizes = losses.columns.keys()
+  for i in 0..points {
+    level = Height(Metres.units(street + 12_000 + 500 * rng.below(4)))
+    tap = Tap {
+      height: Height(Metres.units(street + 3_000 * rng.below(floors))),
+      flow: Draw(Flow.units(1 + rng.below(30_000))),
+      need: Head(Metres.units(rng.below(2) * rng.below(10_000))),
+    }
+
+    plan.add("n{i}", if i == 0 or rng.below(tank_odds) == 0 { :tank(level) } else { :tap(tap) })
+    if i == 0 { continue }
+
+    length = Length(Metres.units(100 + rng.below(20_000)))
+    plan.add("p{i}", :pipe(Pipe { size: sizes[rng.below(sizes.size)], length }))
+    plan.connect("n{i - 1 - rng.below(min(i, reach))}", "p{i}", 0)
+    plan.connect("n{i}", "p{i}", if rng.below(10) == 0 { 0 } else { length })
+  }
+
+  plan
+}
+
+fn outflows(plan: Plan, losses: LossTable, rounds: Int = max_rounds) -> Map<Name, Outflow> {
+  stretches = network.stretches_of(plan, losses)
+  settle(network.wet_trees(plan, stretches)[0], plan, stretches, rounds)
+}
+
+// Returns what each tap of a chain would give, if its tank gave `supply`.
+fn walk_chain(plan: Plan, stretches: [Stretch], supply: F64) -> List<F64> {
+  var head = F64(plan.height_of("n0")), given = List<F64>()
+  for stretch in stretches {
+    :tap(tap) = plan.parts[stretch.to] else panic("not a tap")
+    head -= stretch.loss(supply - given.sum())
+    share = ((head - F64(tap.height)) / max(F64(tap.need), 0.1)).clamp(0.0, 1.0)
+    given.push(F64(tap.flow) * share.sqrt())
+  }
+
+  given
+}
+
+test "a chain's taps give what a plain search for its tank's flow finds" (seed: u32) {
+  losses = sample_table()
+  plan = building(seed, losses, points: 6, reach: 1, tank_odds: 1 << 60)
+  stretches = network.stretches_of(plan, losses)
+  var low = 0.0, high = 150.0
+  for _ in 0..70 {
+    supply = (low + high) / 2.0
+    if walk_chain(plan, stretches, supply).sum() > supply { low = supply } else { high = supply }
+  }
+
+  // The exact answer lies between these.
+  (least, most) = (walk_chain(plan, stretches, high), walk_chain(plan, stretches, low))
+  found = outflows(plan, losses)
+  for at, stretch in stretches {
+    expect least[at] - 0.000_5 < found[stretch.to].flow < most[at] + 0.000_5
+  }
+}
+
+test "an overloaded building settles, whatever its shape, its tanks and its table" (seed: u32) {
+  set_time_limit(120s)
+  for losses in [sample_table(), friction.parse(awkward_table)] {
+    for (reach, tank_odds) in [(1, 1_000), (3, 4), (60, 30)] {
+      expect outflows(building(seed, losses, 60, reach, tank_odds), losses)
+        .all((_, tap) => tap.is_settled)
+    }
+  }
+}
+
+test "so does the largest" {
+  set_time_limit(120s)
+  losses = if each(false, true) { sample_table() } else { friction.parse(awkward_table) }
+  plan = building(0, losses, 1_000, reach: each(1, 5, 1_000), tank_odds: each(4, 1_000))
+  expect outflows(plan, losses).all((_, tap) => tap.is_settled)
+}
+
+test "a search that's cut short calls no tap settled that's still off" (seed: u32) {
+  set_time_limit(120s)
+  losses = sample_table()
+  plan = building(seed, losses, points: 20, reach: 3, tank_odds: 10)
+  exact = outflows(plan, losses)
+  for rounds in 0..30 {
+    for name, tap in outflows(plan, losses, rounds) {
+      expect not tap.is_settled or (tap.flow - exact[name].flow).abs() <= 0.000_5
+    }
+  }
+}
