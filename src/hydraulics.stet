@@ -1,19 +1,29 @@
-// Works out what the water does when every open tap that it reaches draws its flow.
+// Works out what the water does when every open tap that it reaches draws its flow, or under
+// `flows real`, as much of that as its pressure allows.
 part proofs/hydraulics
 
 import ./flows { inflows, outflow }
 import ./network { Node, Stretch, has_point, is_reached, is_tree }
-import ./plan { Part, Plan }
+import ./plan { Part, Plan, Tap }
+import ./settling { Outflow }
 import ./sharing { Site, with_outflow }
-import ./units { Flow, Name }
+import ./spots
+import ./units { Flow, Metres, Name }
 
 const level_tolerance = 0.000_4  // How many metres the losses between two tanks may be off.
+
+// How many litres a minute a tap may be from what its pressure allows.
+const flow_tolerance = 0.002
+
+// What a tap is shown to give.
+pub data Given { flow: Flow, is_settled: Bool }
 
 pub data Solution {
   flows: List<Flow>,                  // For each stretch. It's negative toward the pipe's start.
   supplies: Map<Name, Flow> = Map(),  // What each tank gives. It's negative if another fills it.
   heads: Map<Name, F64> = Map(),      // How high water would rise at each point that it reaches.
   unsettled: Set<Name> = Set(),       // The tanks whose share of the flow wasn't found.
+  gives: Map<Name, Given> = Map(),    // Under `flows real`, each open tap that water reaches.
 }
 
 // The claims count flows in millilitres a minute. A stretch's flow runs from its `from` to its
@@ -34,20 +44,50 @@ spec fn Solution.arriving(self, point: Name, stretches: [Stretch]) -> Int {
   net_inflow(point, stretches, @flows) + (@supplies.get(point)?.units else 0)
 }
 
-spec fn drawn_at(point: Name, plan: Plan) -> Int {
+spec fn Solution.drawn_at(self, point: Name, plan: Plan) -> Int {
+  if plan.flows is :real { return @gives.get(point)?.flow.units else 0 }
   if plan.parts.get(point) is some(:tap(tap)) and tap.is_open { tap.flow.units } else { 0 }
 }
 
-// Whether a tree's heads follow from `flows`, which has the unrounded flow into each node.
+spec fn real_flow(tap: Tap, pressure: F64) -> F64 {
+  need = if tap.need < 0.1 { F64(Metres(0.1)) } else { F64(tap.need) }
+  if pressure >= need { return F64(tap.flow) }
+  if pressure <= 0.0 { 0.0 } else { F64(tap.flow) * (pressure / need).sqrt() }
+}
+
+// Whether this is between nothing and the tap's flow, and unless it's unsettled, is within 0.002 of
+// what the tap gives at a pressure within 0.4 mm of its own.
+spec fn Given.suits(self, tap: Tap, head: F64) -> Bool {
+  pressure = head - F64(tap.height)
+  0 <= @flow <= tap.flow
+    and if @is_settled {
+      real_flow(tap, pressure - 0.000_4) - 0.002
+        <= F64(@flow)
+        <= real_flow(tap, pressure + 0.000_4) + 0.002
+    }
+}
+
+spec fn Solution.gives_rightly(self, point: Name, plan: Plan) -> Bool {
+  if plan.flows is :real
+      and plan.parts.get(point) is some(:tap(tap))
+      and tap.is_open
+      and @heads.get(point) is some(head) {
+    @gives.get(point) is some(given) and given.suits(tap, head)
+  } else {
+    not @gives.has(point)
+  }
+}
+
+// Whether a tree's heads follow from these flows.
 spec fn Solution.has_heads(
   self,
   tree: [Node],
-  flows: [F64],
+  found: Unrounded,
   plan: Plan,
   stretches: [Stretch],
 ) -> Bool {
-  flows.size == tree.size
-    and every at in 0..tree.size { @has_head(at, tree, flows, plan, stretches) }
+  found.flows.size == tree.size
+    and every at in 0..tree.size { @has_head(at, tree, found, plan, stretches) }
 }
 
 // Another tank may give or take any flow, but it's unsettled if that doesn't bring the head to
@@ -56,7 +96,7 @@ spec fn Solution.has_head(
   self,
   at: Int,
   tree: [Node],
-  flows: [F64],
+  found: Unrounded,
   plan: Plan,
   stretches: [Stretch],
 ) -> Bool {
@@ -69,29 +109,41 @@ spec fn Solution.has_head(
   inlet = stretches.get(index) else return false
   parent = tree.get(node.parent) else return false
   upstream = @heads.get(parent.point) else return false
-  flow = flows.get(at) else return false
+  flow = found.flows.get(at) else return false
   left = upstream - inlet.loss(flow)
   if part is :tank(level) {
     identical(head, F64(level)) and @unsettled.has(node.point) == ((left - head).abs() > 0.000_4)
   } else {
-    draw = if part is :tap(tap) and tap.is_open { F64(tap.flow) } else { F64(Flow(0)) }
+    real = found.tap_draws.get(at) else return false
+    draw = if part is :tap(tap) and tap.is_open {
+      if plan.flows is :real { real } else { F64(tap.flow) }
+    } else {
+      F64(Flow(0))
+    }
+
     identical(head, left)
-      and identical(flow, with_outflow(draw, tree.map(each => each.parent), flows, at, 1))
+      and identical(flow, with_outflow(draw, tree.map(each => each.parent), found.flows, at, 1))
   }
 }
 
-spec data Unrounded { flows: List<F64> }
+// The flow into each node of a tree, and what the tap there draws under `flows real`.
+spec data Unrounded { flows: List<F64>, tap_draws: List<F64> }
 
 pub fn solve(plan: Plan, stretches: [Stretch]) -> Solution {
   // **Junctions.** As much flows out of each point as flows into it, apart from what a tank gives
-  // and what an open tap draws. One that water reaches draws all of its flow.
+  // and what an open tap draws. One that water reaches draws all of its flow, or under
+  // `flows real`, what it's shown to give.
   claim result.flows.size == stretches.size
   claim every point: Name {
     result.arriving(point, stretches)
-      == if is_reached(point, plan, stretches) { drawn_at(point, plan) } else { 0 }
+      == if is_reached(point, plan, stretches) { result.drawn_at(point, plan) } else { 0 }
   }
 
   claim every point: Name { result.supplies.has(point) == plan.has_tank(point) }
+
+  // **Real flows.** A tap never gives less than nothing or more than its flow, and it gives what
+  // its own pressure allows unless it's marked unsettled.
+  claim every point: Name { result.gives_rightly(point, plan) }
 
   // Nothing flows through a closed valve, or where water can't get to.
   claim every index, stretch in stretches {
@@ -108,7 +160,7 @@ pub fn solve(plan: Plan, stretches: [Stretch]) -> Solution {
   // **Pressures.** The head at a tank is its level. At any other point it's the head upstream, less
   // what the stretch between them loses at the flow that's drawn there and beyond.
   claim every tree in network.wet_trees(plan, stretches) {
-    any found: Unrounded { result.has_heads(tree, found.flows, plan, stretches) }
+    any found: Unrounded { result.has_heads(tree, found, plan, stretches) }
   }
 
   var solution = Solution { flows: List.filled(stretches.size, Flow(0)) }
@@ -116,22 +168,21 @@ pub fn solve(plan: Plan, stretches: [Stretch]) -> Solution {
   for at, tree in trees {
     // The trees share no point, so adding one leaves the others' flows and heads as they were.
     invariant solution.is_balanced(plan, stretches)
+    invariant every point: Name { solution.gives_rightly(point, plan) }
     invariant every point: Name {
       solution.heads.has(point) == any done in 0..at { has_point(trees[done], point) }
     }
 
     invariant every done in 0..at {
-      any found: Unrounded {
-        solution.has_heads(trees[done], found.flows, plan, stretches)
-      }
+      any found: Unrounded { solution.has_heads(trees[done], found, plan, stretches) }
     }
 
     spec before = solution
     solution.add_tree(tree, plan, stretches)
     prove every done in 0..at {
       every found: Unrounded {
-        if before.has_heads(trees[done], found.flows, plan, stretches) {
-          solution.has_heads(trees[done], found.flows, plan, stretches)
+        if before.has_heads(trees[done], found, plan, stretches) {
+          solution.has_heads(trees[done], found, plan, stretches)
         }
       }
     }
@@ -150,8 +201,10 @@ fn Solution.add_tree(edit self, tree: [Node], plan: Plan, stretches: [Stretch]) 
   proved require is_tree(tree, plan, stretches) and @is_balanced(plan, stretches)
   proved require every node in tree { not @heads.has(node.point) }
   proved require every point in @unsettled { @heads.has(point) }
+  proved require every point: Name { @gives_rightly(point, plan) }
   claim @is_balanced(plan, stretches)
-  claim any found: Unrounded { @has_heads(tree, found.flows, plan, stretches) }
+  claim every point: Name { @gives_rightly(point, plan) }
+  claim any found: Unrounded { @has_heads(tree, found, plan, stretches) }
   claim @keeps_heads(old self, tree)
   claim every point: Name {
     @heads.has(point) == ((old @heads).has(point) or has_point(tree, point))
@@ -164,28 +217,64 @@ fn Solution.add_tree(edit self, tree: [Node], plan: Plan, stretches: [Stretch]) 
   })
 
   prove are_sites_of(sites, tree, plan, stretches)
-  tap_draws = tree.map(node => draw_of(plan.parts[node.point]))
+  outflows = if plan.flows is :real {
+    settling.settle(tree, plan, stretches)
+  } else {
+    Map<Name, Outflow>()
+  }
+
+  wholes = tree.map(node => draw_of(plan.parts[node.point]))
+  tap_draws = List.filled_by(tree.size, at => {
+    if plan.flows is :real and wholes[at] > 0 {
+      outflows[tree[at].point].flow
+    } else {
+      F64(wholes[at])
+    }
+  })
+
   draws = sharing.share(sites, tap_draws)
-  @add_flows(tree, sharing.rounded(sites, draws, tap_draws), plan, stretches)
+  shown = sharing.rounded(sites, draws, wholes)
+  @add_flows(tree, shown, plan, stretches)
 
   // In a long, thin pipe, even a flow's last digit is worth a centimetre, so these aren't rounded.
   flows = sharing.inflows_of(sites, draws)
   @add_heads(tree, sites, flows)
+  if plan.flows is :real { @add_gives(tree, shown, outflows, plan) }
+
   prove sites.map(site => site.parent) == tree.map(each => each.parent)
-  prove every at in 0..tree.size { @has_head(at, tree, flows, plan, stretches) }
+  prove every at in 0..tree.size {
+    @has_head(at, tree, Unrounded { flows, tap_draws }, plan, stretches)
+  }
+}
+
+// The tanks' shares were found again since the taps settled, so this checks each tap against the
+// head that it's shown to have.
+fn Solution.add_gives(
+  edit self,
+  tree: [Node],
+  draws: [Flow],
+  outflows: Map<Name, Outflow>,
+  plan: Plan,
+) {
+  for at, node in tree {
+    :tap(tap) = plan.parts[node.point] else continue
+    outlet = spots.outlet_of(:tap(tap)) else continue
+    pressure = @heads[node.point] - F64(tap.height)
+    least = outlet.gives(pressure - level_tolerance) - flow_tolerance
+    most = outlet.gives(pressure + level_tolerance) + flow_tolerance
+    is_settled = outflows[node.point].is_settled and least <= F64(draws[at]) <= most
+    @gives[node.point] = Given { flow: draws[at], is_settled }
+  }
 }
 
 fn Solution.add_flows(edit self, tree: [Node], draws: [Flow], plan: Plan, stretches: [Stretch]) {
   proved require is_tree(tree, plan, stretches) and @is_balanced(plan, stretches)
   proved require every node in tree { not @heads.has(node.point) }
   proved require draws.size == tree.size and draws[0] == 0
-  proved require every at, node in tree {
-    plan.has_tank(node.point) or draws[at].units == drawn_at(node.point, plan)
-  }
 
   claim @flows.size == stretches.size
-  claim every node in tree {
-    @arriving(node.point, stretches) == drawn_at(node.point, plan)
+  claim every at, node in tree {
+    @arriving(node.point, stretches) == if plan.has_tank(node.point) { 0 } else { draws[at].units }
   }
 
   claim every point: Name {

@@ -23,15 +23,15 @@ spec fn is_in_order(sites: [Site]) -> Bool {
 
 // Given what the taps draw, returns what's drawn off at every node. That's negative at a tank that
 // gives water, and stays 0 at the root, which gives whatever else is needed.
-pub fn share(sites: [Site], tap_draws: [Flow]) -> List<F64> {
+pub fn share(sites: [Site], tap_draws: [F64]) -> List<F64> {
   proved require sites.size == tap_draws.size and is_in_order(sites)
 
   claim result.size == sites.size
   claim every node in 0..sites.size {
-    sites[node].level is not none or identical(result[node], F64(tap_draws[node]))
+    sites[node].level is not none or identical(result[node], tap_draws[node])
   }
 
-  var draws = tap_draws.map(draw => F64(draw))
+  var draws = copy tap_draws
   if sites.count(site => site.level is not none) == 1 { return draws }
 
   for _ in 0..max_rounds {
@@ -75,20 +75,32 @@ pub spec fn with_outflow(draw: F64, parents: [Size], flows: [F64], node: Int, fi
   if parents[first] == node { rest + flows[first] } else { rest }
 }
 
-// Rounds what `share` found. Each tank's error is carried to the next, so that they don't add up in
-// a shared pipe.
-pub fn rounded(sites: [Site], draws: [F64], tap_draws: [Flow]) -> List<Flow> {
-  // However the tanks' shares came out, each tap still draws exactly its flow.
-  claim result.size == tap_draws.size
-  claim every node in 0..min(sites.size, tap_draws.size) {
-    if node == 0 or sites[node].level is none { result[node] == tap_draws[node] }
+// Rounds what `share` found, given the taps' whole flows. The error at each tank, and at each tap
+// that goes short, is carried to the next, so that they don't add up in a shared pipe.
+pub fn rounded(sites: [Site], draws: [F64], wholes: [Flow]) -> List<Flow> {
+  proved require sites.size == draws.size == wholes.size
+  proved require every whole in wholes { whole >= 0 }
+
+  // However the rest came out, a tap that isn't short still draws exactly its flow.
+  claim result.size == wholes.size
+  claim every node, site in sites {
+    if node == 0 or (site.level is none and not (draws[node] < F64(wholes[node]))) {
+      result[node] == wholes[node]
+    }
   }
 
-  var exact = copy tap_draws, carried = 0.0
+  claim every node, site in sites { site.level is not none or 0 <= result[node] <= wholes[node] }
+
+  var exact = copy wholes, carried = 0.0
   for node in 1..sites.size {
-    if sites[node].level is none { continue }
+    is_tank = sites[node].level is not none
+    if not (is_tank or draws[node] < F64(wholes[node])) { continue }
     wanted = draws[node] + carried
-    exact[node] = Flow.from_float(wanted, :half_even) else panic("friction limits every flow")
+    nearest = Flow.from_float(wanted, :half_even) else panic("friction limits every flow")
+
+    // Half a digit that's carried mustn't tip a tap past either end, or start one that has stopped.
+    most = if draws[node] > 0.0 { wholes[node] } else { 0 }
+    exact[node] = if is_tank { nearest } else { nearest.clamp(0, most) }
     carried = wanted - F64(exact[node])
   }
 

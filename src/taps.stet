@@ -1,7 +1,7 @@
 // Decides how well each tap is served.
 import ./links { joined_to }
-import ./plan { Plan, Tap }
-import ./units { Name }
+import ./plan { Flows, Plan, Tap }
+import ./units { Metres, Name }
 
 // A pressure is in metres of head, to the nearest centimetre.
 pub type Service =
@@ -12,17 +12,18 @@ pub type Service =
   | ok(pressure: F64)
 
 // Whether this is the right service for a tap that's joined to a tank, and has that head.
-spec fn Service.suits(self, tap: Tap, head: F64?) -> Bool {
+spec fn Service.suits(self, tap: Tap, head: F64?, flows: Flows) -> Bool {
   metres = head else return self is :dry
   left = units.round_head(metres - F64(tap.height))
+  need = if flows is :real and tap.need < 0.1 { F64(Metres(0.1)) } else { F64(tap.need) }
   match self {
     :unfed | :dry => false
     :closed(pressure) => identical(pressure, left) and not tap.is_open
     :weak(pressure, shortfall) => identical(pressure, left)
       and tap.is_open
-      and left < F64(tap.need)
-      and identical(shortfall, F64(tap.need) - left)
-    :ok(pressure) => identical(pressure, left) and tap.is_open and not (left < F64(tap.need))
+      and left < need
+      and identical(shortfall, need - left)
+    :ok(pressure) => identical(pressure, left) and tap.is_open and not (left < need)
   }
 }
 
@@ -38,7 +39,7 @@ pub fn services(plan: Plan, heads: Map<Name, F64>) -> Map<Name, Service> {
   // Any other is dry if it has no head, and otherwise has that head less its own height.
   claim every name, part in plan.parts {
     if part is :tap(tap) and plan.is_joined_to_tank(name) {
-      result.has(name) and result[name].suits(tap, heads.get(name))
+      result.has(name) and result[name].suits(tap, heads.get(name), plan.flows)
     }
   }
 
@@ -49,7 +50,7 @@ pub fn services(plan: Plan, heads: Map<Name, F64>) -> Map<Name, Service> {
       if kind is :tap(tap) and not _rest.has(done) {
         found.has(done)
           and if fed.has(done) {
-            found[done].suits(tap, heads.get(done))
+            found[done].suits(tap, heads.get(done), plan.flows)
           } else {
             found[done] is :unfed
           }
@@ -57,7 +58,11 @@ pub fn services(plan: Plan, heads: Map<Name, F64>) -> Map<Name, Service> {
     }
 
     :tap(tap) = part else continue
-    found[name] = if fed.has(name) { service_when_fed(tap, heads.get(name)) } else { :unfed }
+    found[name] = if fed.has(name) {
+      service_when_fed(tap, heads.get(name), plan.flows)
+    } else {
+      :unfed
+    }
   }
 
   found
@@ -70,9 +75,9 @@ fn fed_parts(plan: Plan) -> Set<Name> {
 }
 
 // A tap is judged by its rounded pressure, so that the verdict agrees with the number beside it.
-fn service_when_fed(tap: Tap, head: F64?) -> Service {
+fn service_when_fed(tap: Tap, head: F64?, flows: Flows) -> Service {
   pressure = units.round_head((head else return :dry) - F64(tap.height))
-  need = F64(tap.need)
+  need = F64(tap.need_under(flows))
   if not tap.is_open { return :closed(pressure) }
   if pressure < need { :weak(pressure, need - pressure) } else { :ok(pressure) }
 }

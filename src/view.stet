@@ -85,6 +85,11 @@ fn add_flows(edit rows: Rows, stretches: [Stretch], solution: Solution) {
     rows["supply:{tank}"] = "flow={show(flow)}{warning}"
   }
 
+  for tap, given in solution.gives {
+    warning = if given.is_settled { "" } else { " unsettled" }
+    rows["gives:{tap}"] = "flow={show(given.flow)}{warning}"
+  }
+
   for index, stretch in stretches {
     flow = solution.flows[index]
     loss = show_head(stretch.loss(F64(flow.abs())))

@@ -5,7 +5,7 @@ part of hydraulics
 spec fn Solution.is_balanced(self, plan: Plan, stretches: [Stretch]) -> Bool {
   @flows.size == stretches.size
     and (every point: Name {
-      @arriving(point, stretches) == if @heads.has(point) { drawn_at(point, plan) } else { 0 }
+      @arriving(point, stretches) == if @heads.has(point) { @drawn_at(point, plan) } else { 0 }
     })
     and (every point: Name {
       @supplies.has(point) == (@heads.has(point) and plan.has_tank(point))
