@@ -193,7 +193,9 @@ fn check_updates(received: Str, history: [view.Rows]) -> Int {
 test "whatever phones send at once, each shows just the confirmed edits, in order" (seed: u32) {
   set_time_limit(120s)
   var rng = random.new(seed)
-  scripts = List.filled_by(3, _ => List.filled_by(30, _ => random_line(edit rng)))
+  var scripts = List.filled_by(3, _ => List.filled_by(30, _ => random_line(edit rng)))
+  scripts[0].insert(rng.below(30), "flows real")
+  scripts[1].insert(rng.below(30), "flows stated")
   with_server(() => {
     joined = List.filled_by(3, i => join("phone {i}", "rana"))
     edited = simulate(only: [], () => {

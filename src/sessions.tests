@@ -121,8 +121,19 @@ fn check_flows_balance(plan: Plan, rows: Rows, runs: [Run], wet: Set<Text>) {
   for name, part in plan.parts {
     arriving = runs.sum(run => if run.to == name { run.flow } else { 0 })
     leaving = runs.sum(run => if run.from == name { run.flow } else { 0 })
+    is_running = part is :tap(tap) and tap.is_open and wet.has(name)
+    expect rows.has("gives:{name}") == (is_running and plan.flows is :real)
     expect arriving - leaving == match part {
-      :tap(tap) if tap.is_open and wet.has(name) => tap.flow.units
+      :tap(tap) if is_running => {
+        given = if plan.flows is :real {
+          field(rows["gives:{name}"], "flow")
+        } else {
+          tap.flow.units
+        }
+
+        expect 0 <= given <= tap.flow.units
+        given
+      }
       :tank(_) => -field(rows["supply:{name}"], "flow")
       else => 0
     }
@@ -167,6 +178,8 @@ fn plain_heads(plan: Plan, runs: [Run], wet: Set<Text>) -> Map<Text, F64> {
   heads
 }
 
+fn plain_share(pressure: F64, need: F64) -> F64 { (pressure / need).clamp(0.0, 1.0).sqrt() }
+
 fn check_taps(plan: Plan, rows: Rows, heads: Map<Text, F64>) {
   for name, part in plan.parts {
     :tap(tap) = part else continue
@@ -178,11 +191,19 @@ fn check_taps(plan: Plan, rows: Rows, heads: Map<Text, F64>) {
       (verdict, number) = row.cut(' ')
       pressure = (number else "").to_float() else panic("no pressure")
       expect (pressure - (head - F64(tap.height))).abs() < 0.01
+      need = max(F64(tap.need), if plan.flows is :real { 0.1 } else { 0.0 })
+      if rows.get("gives:{name}") is some(gives) {
+        // The model's heads come from the rounded flows, so they may be 5 mm off.
+        least = F64(tap.flow) * plain_share(head - F64(tap.height) - 0.005, need)
+        most = F64(tap.flow) * plain_share(head - F64(tap.height) + 0.005, need)
+        expect least - 0.002 <= F64(field(gives, "flow")) / 1000.0 <= most + 0.002
+      }
+
       expect verdict
-        == if not tap.is_open { "closed" } else if pressure < F64(tap.need) { "weak" } else { "ok" }
+        == if not tap.is_open { "closed" } else if pressure < need { "weak" } else { "ok" }
       if verdict == "weak" {
         short = F64(field(rows["weak:{name}"], "short")) / 1000.0
-        expect (pressure + short - F64(tap.need)).abs() < 0.005_001
+        expect (pressure + short - need).abs() < 0.005_001
       }
     } else {
       expect row == "dry"
@@ -237,6 +258,7 @@ fn check_costliest(rows: Rows, runs: [Run]) {
 }
 
 fn check_plan_rows(plan: Plan, rows: Rows) {
+  expect rows.has("flows") == (plan.flows is :real)
   for name, part in plan.parts {
     match part {
       :tank(height) => expect field(rows["tank:{name}"], "height") == height.units
@@ -270,8 +292,10 @@ fn check_no_stray_rows(plan: Plan, rows: Rows) {
   expect kinds.count(kind => kind == "supply") == tanks_of(plan).size
   expect kinds.count(kind => kind == "pressure") == plan.parts.count((_, part) => part is :tap(_))
   expect kinds.count(kind => kind == "weak") == rows.count((_, row) => row.starts_with("weak "))
-  expect kinds.count(kind => kind == "siphon")
-    == plan.parts.count((name, _) => rows.has("siphon:{name}"))
+  for wanted in ["siphon", "gives"] {
+    expect kinds.count(kind => kind == wanted)
+      == plan.parts.count((name, _) => rows.has("{wanted}:{name}"))
+  }
 }
 
 // Counts the directions in which water could leave a point, with a tap or a tank as one of them.
@@ -336,6 +360,7 @@ fn check_rows(plan: Plan, rows: Rows) {
 
   is_unsettled = rows.any((_, row) => row.ends_with(" unsettled"))
   expect is_unsettled == has_tanks_at_odds(plan, runs, wet)
+  expect is_unsettled == tanks_of(plan).any(tank => rows["supply:{tank}"].ends_with(" unsettled"))
   if is_unsettled { return }
 
   heads = plain_heads(plan, runs, wet)
@@ -413,5 +438,12 @@ test "the rows agree with the model in a crowded building too" (seed: u32) {
   set_time_limit(120s)
   var rng = random.new(seed)
   lines = crowded_building(edit rng) + List.filled_by(40, _ => random_line(edit rng))
+  play(edit rng, lines)
+}
+
+test "they agree under real flows too" (seed: u32) {
+  set_time_limit(120s)
+  var rng = random.new(seed), lines: List<Text> = ["flows real"]
+  lines += crowded_building(edit rng) + List.filled_by(60, _ => random_line(edit rng))
   play(edit rng, lines)
 }
