@@ -11,6 +11,8 @@ import server/listener
 const sample_table: [u8] = embed "../sample-friction.csv"
 const token = "a-token-for-this-test-only"
 
+type Flow = Decimal(3)
+
 // A client as README.md describes one.
 unique type Phone {
   socket: net.Conn,
@@ -107,6 +109,41 @@ fn starve_largest_plan(port: net.Port) {
   }
 }
 
+// Returns a row's flow in millilitres a minute. An unsettled row isn't taken.
+fn flow_in(row: Str) -> Int {
+  (Flow.read(row.trim_prefix("flow=")) else panic("'{row}' isn't just a flow")).units
+}
+
+// Fills a plan with one chain of taps, most of which really get nothing.
+fn overload_a_chain(edit phone: Phone) {
+  phone.do("tank t0 12")
+  for i in 1..=999 {
+    phone.do("tap t{i} 0 6 1")
+    phone.do("pipe p{i} 50mm 1 t{i - 1} t{i}")
+  }
+
+  phone.do("junction spare 0")
+  var least = forever
+  for _ in 0..3 {
+    start = Clock.monotonic()
+    phone.do("flows real")
+    least = min(least, Clock.monotonic() - start)
+  }
+
+  if least > 500ms { panic("an edit under real flows took {least}") }
+
+  given = List.filled_by(999, i => flow_in(phone.rows["gives:t{i + 1}"]))
+  if given[..28].any(flow => flow != 6_000) or given[998] != 0 {
+    panic("the chain's ends are wrong")
+  }
+
+  for (tap, flow) in [(29, 5_919), (40, 3_139), (60, 941)] {
+    if (given[tap - 1] - flow).abs() > 2 { panic("tap {tap} gives {given[tap - 1]}") }
+  }
+
+  if flow_in(phone.rows["supply:t0"]) != given.sum() { panic("the flows don't balance") }
+}
+
 fn branch_at_once(port: net.Port) {
   var roof = Phone.join(port, "tower")
   for line in ["tank roof 60", "junction ground 0", "pipe riser 50mm 60 roof ground"] {
@@ -184,10 +221,16 @@ fn main() {
   branch_at_once(port)
   var builder = Phone.join(port, "largest")
   build_largest_plan(edit builder)
+  var surveyor = Phone.join(port, "overloaded")
+  overload_a_chain(edit surveyor)
   _ = exec.stop(first, :kill, 10s)
 
   second = start_server(port)
   if Phone.join(port, "largest").rows != builder.rows { panic("the plan changed in a restart") }
+  if Phone.join(port, "overloaded").rows != surveyor.rows {
+    panic("real flows changed in a restart")
+  }
+
   starve_largest_plan(port)
   if exec.stop(second, :term, 10s) is not :exited(0) { panic("the server didn't stop cleanly") }
 }
