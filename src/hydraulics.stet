@@ -256,7 +256,21 @@ fn Solution.add_gives(
   outflows: Map<Name, Outflow>,
   plan: Plan,
 ) {
+  proved require draws.size == tree.size and plan.flows is :real
+  proved require every j in 0..tree.size {
+    every i in 0..j { tree[i].point != tree[j].point }
+  }
+
+  proved require every at, node in tree {
+    not @gives.has(node.point)
+      and if plan.parts.get(node.point) is some(:tap(tap)) { 0 <= draws[at] <= tap.flow }
+  }
+
+  claim @has_added_gives(old self, tree, draws, plan)
+
   for at, node in tree {
+    invariant @has_added_gives(old self, tree[..at], draws, plan)
+
     :tap(tap) = plan.parts[node.point] else continue
     outlet = spots.outlet_of(:tap(tap)) else continue
     pressure = @heads[node.point] - F64(tap.height)

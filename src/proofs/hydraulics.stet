@@ -80,3 +80,21 @@ spec fn Solution.has_site_head(self, at: Int, tree: [Node], sites: [Site], flows
     identical(head, left)
   }
 }
+
+// Whether this tree's open taps are shown to give their draws, and other taps are as they were.
+spec fn Solution.has_added_gives(
+  self,
+  before: Solution,
+  tree: [Node],
+  draws: [Flow],
+  plan: Plan,
+) -> Bool {
+  tree.size <= draws.size
+    and (every at, node in tree {
+      @gives_rightly(node.point, plan)
+        and if @gives.get(node.point) is some(given) { given.flow == draws[at] }
+    })
+    and every point: Name {
+      has_point(tree, point) or @gives.get(point) == before.gives.get(point)
+    }
+}
