@@ -3,6 +3,7 @@ import ./friction { LossTable }
 import ./helpers { awkward_table, sample_table }
 import ./plan { Pipe, Tap }
 import ./units { Draw, Flow, Head, Height, Length, Metres }
+import ./view
 
 // Each point hangs from one of the `reach` before it, and about one in `tank_odds` is a tank. Many
 // taps are on one floor, which leaves them all just at zero pressure once the water runs out.
@@ -92,5 +93,38 @@ test "a search that's cut short calls no tap settled that's still off" (seed: u3
     for name, tap in outflows(plan, losses, rounds) {
       expect not tap.is_settled or (tap.flow - exact[name].flow).abs() <= 0.000_5
     }
+  }
+}
+
+// Returns a measurement in thousandths, which is as likely to be tiny as huge.
+fn extreme(edit rng: random.Rng, digits: Int) -> Int { 10.pow(rng.below(digits + 1)) }
+
+test "the most extreme plans and tables that are allowed still give numbers" (seed: u32) {
+  set_time_limit(120s)
+  steepest = "size,thin,wide\nbend,0,0\nvalve,0,0\n0.001,9999.999,0.001\n10000,10000,0.002"
+  flattest = "size,wide\nbend,0\nvalve,0\n10000,0.001"
+  shortest = "size,thin\nbend,0\nvalve,0\n0.001,10000"
+  var rng = random.new(seed)
+  for table in [steepest, flattest, shortest, awkward_table] {
+    losses = friction.parse(table)
+    var plan = building(seed, losses, points: 10, reach: 3, tank_odds: 5)
+    plan.set_flows(:real)
+    plan.set_height("n0", 10_000)
+    for name, part in copy plan.parts {
+      if part is :pipe(_) {
+        plan.set_length(name, Length(Metres.units(extreme(edit rng, 7))))
+      }
+
+      if part is not :tap(_) { continue }
+      plan.set_height(name, Height(Metres.units(10_000_001 - 2 * extreme(edit rng, 7))))
+      plan.set_demand(
+        name,
+        Draw(Flow.units(extreme(edit rng, 6))),
+        Head(Metres.units(extreme(edit rng, 7))),
+      )
+    }
+
+    expect view.rows_of(plan, losses)
+      .all((_, row) => not row.contains("NaN") and not row.contains("inf"))
   }
 }
