@@ -1,11 +1,16 @@
 # Notes
 
 ## Open questions about the spec
-None.
+- The ticket for `merge` doesn't say what happens if the two points are joined already. Unless
+  they're at the same spot on one pipe, merging them would make a loop, which rule 2 forbids. So
+  that's `refused loop`, even for two points a millimetre apart on one pipe. Is that what you want?
+- Its "anything but two names" is taken to be about how many there are. So `merge a:b c` is
+  `refused name`, as in every other command. Should it be `refused arguments`?
 
 ## Rules that must always hold
 1. As much water flows out of a junction as flows into it.
-2. A plan never has a loop, and a connection is refused as a loop only if it would make one.
+2. A plan never has a loop, and a connection or a merge is refused as a loop only if it would make
+   one.
 3. A tap that isn't connected to a tank is shown as unfed, and never with a pressure.
 4. Two people who add branches to the same pipe both succeed, and the pipe stays as long as it was.
 5. The pressure at a tap is the height of the water above it, less what our table says that the
@@ -20,6 +25,9 @@ None.
     its own pressure allows unless it or a tank joined to it is marked `unsettled`.
 11. Under either setting, the flows that are shown balance exactly at every point, to the last
     digit, counting what each tap and tank is shown to give.
+12. A merge removes only OTHER. It changes no pipe's size or length, and moves no bend, valve or
+    third point.
+13. After an accepted merge, KEEP is on every pipe that either point was on, and on no other.
 
 ## Other rules
 - The friction table comes from a file, which the server reads as it starts.
@@ -64,6 +72,10 @@ None.
   has to be more than the spot of everything else on the pipe, or it's `refused beyond`.
 - Removing a pipe removes its bends and valves, and leaves its points. Removing a point leaves its
   pipes.
+- In a merge, KEEP takes OTHER's place in the order of the points at a spot, as if it had been put
+  there when OTHER was. Where both are at the same spot, KEEP is there once, in its own place.
+- A merge of a name with itself is `refused arguments`, whether or not a part has it. Then KEEP is
+  checked for `missing` and `kind`, then OTHER is, and `loop` comes last.
 - If two members correct the same measurement, the later one wins.
 - The parts list counts unconnected parts too, and a tee for each way in or out of a point after the
   second. A tap or a tank is itself one of those ways. If several points are at one end of a pipe,
