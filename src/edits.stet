@@ -12,6 +12,7 @@ pub type Edit =
   | connect(point: Name, pipe: Name, at: Distance)
   | disconnect(point: Name, pipe: Name)
   | remove(name: Name)
+  | merge(keep: Name, other: Name)
   | set_open(name: Name, is_open: Bool)
   | set_height(point: Name, height: Height)
   | set_demand(tap: Name, flow: Draw, need: Head)
@@ -33,6 +34,7 @@ pub spec fn Edit.fits(self, plan: Plan, losses: LossTable) -> Bool {
       and plan.has_spot(pipe, 0)
       and any link in plan.links { link.part == point and link.pipe == pipe }
     :remove(name) => plan.parts.has(name)
+    :merge(keep, other) => plan.can_merge(keep, other)
     :set_open(name, _) => plan.parts.get(name) is some(:tap(_) | :valve(_))
     :set_height(point, _) => plan.has_point(point)
     :set_demand(tap, _, _) => plan.parts.get(tap) is some(:tap(_))
@@ -43,9 +45,14 @@ pub spec fn Edit.fits(self, plan: Plan, losses: LossTable) -> Bool {
   }
 }
 
-// Whether the edit would join two parts that are joined already.
+// Whether the edit would join two parts that are joined already. For a merge, it doesn't count that
+// they're at the same spot on a pipe.
 pub spec fn Edit.makes_loop(self, plan: Plan) -> Bool {
-  self is :lay_pipe(_, _, a, b) | :connect(a, b, _) and are_joined(plan.links, a, b)
+  match self {
+    :lay_pipe(_, _, a, b) | :connect(a, b, _) => are_joined(plan.links, a, b)
+    :merge(keep, other) => are_joined(plan.links_to_merge(keep, other), keep, other)
+    else => false
+  }
 }
 
 // Whether `after` is `before` with this edit made, and nothing else changed.
@@ -67,6 +74,7 @@ pub spec fn Edit.is_made(self, before: Plan, after: Plan) -> Bool {
       and links.find_where(link => link.part == point and link.pipe == pipe) is some(index)
       and after.links == links.without(index)
     :remove(name) => after.is_without(before, name)
+    :merge(keep, other) => after.is_merged(before, keep, other)
     :set_open(name, is_open) => after.links == links and match parts.get(name) {
       some(:tap(tap)) => after.is_with(before, name, :tap(Tap { ..tap, is_open }))
       else => after.is_with(before, name, :valve(is_open))
@@ -111,6 +119,7 @@ pub fn apply(edit plan: Plan, change: Edit, losses: LossTable) {
     :connect(point, pipe, at) => plan.connect(point, pipe, at)
     :disconnect(point, pipe) => plan.disconnect(point, pipe)
     :remove(name) => plan.remove(name)
+    :merge(keep, other) => plan.merge(keep, other)
     :set_open(name, is_open) => plan.set_open(name, is_open)
     :set_height(point, height) => plan.set_height(point, height)
     :set_demand(tap, flow, need) => plan.set_demand(tap, flow, need)

@@ -4,6 +4,7 @@ import ./edits
 import ./friction { LossTable }
 import ./plan { Plan }
 import ./protocol
+import ./view { Rows }
 
 // Round numbers, so that a test's answers can be worked out by hand.
 pub const table_text = """
@@ -52,6 +53,23 @@ pub fn plan_of(lines: Str) -> Plan {
   }
 
   plan
+}
+
+// Makes the edits, which have commas between them, and returns the sample table's rows.
+pub fn after(edit plan: Plan, lines: Str) -> Rows {
+  losses = sample_table()
+  for line in lines.split(',') { edits.apply(edit plan, protocol.parse_edit(line), losses) }
+  view.rows_of(plan, losses)
+}
+
+pub fn of_kind(rows: Rows, kind: Str) -> List<Text> {
+  rows
+    .filter_map((key, row) => if key.cut(':').0 == kind {
+      "{key.cut(':').1 else ""} {row}"
+    } else {
+      none
+    })
+    .sorted()
 }
 
 // Two tanks are often level, or just a millimetre apart.

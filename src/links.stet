@@ -30,6 +30,11 @@ pub spec fn is_loop_free(links: [Link]) -> Bool {
   is_loop_free(earlier) and not are_joined(earlier, last.part, last.pipe)
 }
 
+// The same links in the same order, but with `to` wherever the part `from` was.
+pub spec fn renamed(links: [Link], from: Name, to: Name) -> [Link] {
+  links.map(link => if link.part == from { Link { ..link, part: to } } else { link })
+}
+
 pub spec fn Link.is_between(self, a: Name, b: Name) -> Bool {
   (@part == a and @pipe == b) or (@part == b and @pipe == a)
 }

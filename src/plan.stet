@@ -221,6 +221,44 @@ pub fn Plan.remove(edit self, name: Name) {
   )
 }
 
+// ## Merging
+
+// The links, less any that has `other` at a spot where `keep` is too.
+pub spec fn Plan.links_to_merge(self, keep: Name, other: Name) -> [Link] {
+  @links.filter(link => link.part != other or not @links.has(Link { ..link, part: keep }))
+}
+
+pub spec fn Plan.can_merge(self, keep: Name, other: Name) -> Bool {
+  keep != other and @has_point(keep) and @parts.get(other) is some(:junction(_))
+}
+
+// Whether this is `before` less `other`, with `keep` in its place among the links.
+pub spec fn Plan.is_merged(self, before: Plan, keep: Name, other: Name) -> Bool {
+  @links == links.renamed(before.links_to_merge(keep, other), other, keep)
+    and @parts.size == before.parts.size - 1
+    and every name: Name {
+      @parts.get(name) == if name == other { none } else { before.parts.get(name) }
+    }
+}
+
+// Makes one point of two. The junction `other` goes, and `keep` takes its place on each pipe.
+pub fn Plan.merge(edit self, keep: Name, other: Name) {
+  if keep == other { fail Refusal.arguments }
+  if @part(keep).height() is none { fail Refusal.kind }
+  if @part(other) is not :junction(_) { fail Refusal.kind }
+
+  // A spot that the two share shrinks to a point. Any other way between them would become a loop.
+  own_links = Set.of(@links.filter(link => link.part == keep))
+  remaining =
+    @links.filter(link => link.part != other or not own_links.has(Link { ..link, part: keep }))
+  if joined_to(remaining, [keep]).has(other) { fail Refusal.loop }
+
+  // The links keep their order, since that's the order of the points at a spot.
+  @links =
+    remaining.map(link => if link.part == other { Link { ..link, part: keep } } else { link })
+  @parts.retain((name, _) => name != other)
+}
+
 // ## Changing
 
 pub fn Plan.set_flows(edit self, flows: Flows) { @flows = flows }

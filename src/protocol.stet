@@ -35,6 +35,7 @@ pub fn parse_edit(line: [u8]) -> Edit {
       :connect(parse_name(point), parse_name(pipe), parse_distance(at))
     ["disconnect", point, pipe] => :disconnect(parse_name(point), parse_name(pipe))
     ["remove", name] => :remove(parse_name(name))
+    ["merge", keep, other] => :merge(parse_name(keep), parse_name(other))
     ["open", name] => :set_open(parse_name(name), true)
     ["close", name] => :set_open(parse_name(name), false)
     ["height", point, height] => :set_height(parse_name(point), parse_height(height))
@@ -58,7 +59,8 @@ fn words_of(line: [u8]) -> List<Text> {
 
 fn is_command(word: Str) -> Bool {
   word is "join" | "tank" | "junction" | "tap" | "pipe" | "branch" | "bend" | "valve" | "connect"
-    | "disconnect" | "remove" | "open" | "close" | "height" | "demand" | "size" | "length" | "flows"
+    | "disconnect" | "remove" | "merge" | "open" | "close" | "height" | "demand" | "size" | "length"
+    | "flows"
 }
 
 fn on_pipe(name: Str, part: Part, pipe: Str, at: Str) -> Edit {

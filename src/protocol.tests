@@ -12,6 +12,7 @@ const commands = """
   connect c p 3.75
   disconnect c p
   remove e
+  merge b d
   open f
   close f
   height a 13.25

@@ -1,26 +1,6 @@
 // The owner's examples of `flows real`, which use the sample table, and some odd plans.
-import ./edits
-import ./helpers { sample_table }
+import ./helpers { after, of_kind, sample_table }
 import ./plan { Plan }
-import ./protocol
-import ./view { Rows }
-
-// Makes the edits, which have commas between them, and returns the rows.
-fn after(edit plan: Plan, lines: Str) -> Rows {
-  losses = sample_table()
-  for line in lines.split(',') { edits.apply(edit plan, protocol.parse_edit(line), losses) }
-  view.rows_of(plan, losses)
-}
-
-fn of_kind(rows: Rows, kind: Str) -> List<Text> {
-  rows
-    .filter_map((key, row) => if key.cut(':').0 == kind {
-      "{key.cut(':').1 else ""} {row}"
-    } else {
-      none
-    })
-    .sorted()
-}
 
 test "a tap gives what its pressure allows, and stated brings the old rows back" {
   var plan = Plan.new()

@@ -1,0 +1,150 @@
+// The owner's examples of `merge`, which use the sample table, and some odd plans.
+import ./helpers { after, of_kind, refusal_of }
+import ./plan { Plan }
+import ./view { Rows }
+import ./mirror
+
+const riser = "tank a 12, junction g 0, pipe r 25mm 12 a g"
+
+// The third floor's tee was surveyed both as tee3 and as floor3.
+fn house() -> Plan {
+  var plan = Plan.new()
+  _ = after(edit plan, "tank roof 12, junction ground 0, pipe riser 25mm 12 roof ground")
+  _ = after(edit plan, "branch tee3 9 riser 3, junction floor3 9.2, tap shower 11 6 1")
+  expect after(edit plan, "pipe bath 20mm 4 floor3 shower")["pressure:shower"] == "unfed"
+  plan
+}
+
+fn rows_after(lines: Str) -> Rows {
+  var plan = Plan.new()
+  after(edit plan, lines)
+}
+
+fn mentions(rows: Rows, name: Str) -> Bool {
+  rows.any((key, row) => key.split(':').has(name) or row.words().has(name))
+}
+
+test "merging a floor's junction into the riser's tee feeds the floor, and frees its name" {
+  var plan = house()
+  rows = after(edit plan, "merge tee3 floor3")
+  expect not mentions(rows, "floor3")
+  expect rows["junction:tee3"] == "height=9" and rows["on:bath:tee3"] == "at=0"
+  expect rows["stretch:bath:tee3:shower"] == "length=4 flow=6 loss=0.22"
+  expect rows["pressure:shower"] == "weak 0.72" and rows["parts:tee"] == "count=1"
+  expect refusal_of(plan, "junction floor3 0") == "accepted"
+}
+
+test "either of two junctions may be kept, with its own height" {
+  var plan = house()
+  rows = after(edit plan, "Merge FLOOR3 tee3")
+  expect not mentions(rows, "tee3")
+  expect rows["junction:floor3"] == "height=9.2" and rows["on:riser:floor3"] == "at=3"
+  expect rows["stretch:riser:roof:floor3"] == "length=3 flow=6 loss=0.05"
+  expect rows["pressure:shower"] == "weak 0.72" and rows["pipe:riser"] == "size=25mm length=12"
+}
+
+test "a tank and a tap take the places of a pipe's ends, and the tap then moves with its end" {
+  var plan = Plan.new()
+  _ = after(edit plan, "flows real, junction top 6, junction end 1, pipe p 20mm 100 top end")
+  rows = after(edit plan, "tank a 6.53, tap t 0 12 4, merge a top, merge t end")
+  expect of_kind(rows, "on") == ["p:a at=0", "p:t at=100"] and of_kind(rows, "junction") == []
+  expect rows["supply:a"] == "flow=6" and rows["gives:t"] == "flow=6"
+  expect rows["pressure:t"] == "weak 1.00"
+  expect after(edit plan, "length p 120")["on:p:t"] == "at=120"
+}
+
+test "two points at the same spot on a pipe become one" {
+  var plan = Plan.new()
+  _ = after(edit plan, "{riser}, branch x 9 r 3, branch y 9 r 3")
+  before = after(edit plan, "tap s 8 6 1, pipe b 20mm 4 y s, valve v b 1")
+  rows = after(edit plan, "merge x y")
+  expect not mentions(rows, "y")
+  expect rows["on:r:x"] == "at=3" and rows["on:b:x"] == "at=0"
+  expect rows["stretch:r:x:g"] == "length=9 flow=0 loss=0.00"
+  expect rows["stretch:b:x:s"] == "length=4 flow=6 loss=0.23"
+  for (key, row) in [("on:b:v", "at=1"), ("pressure:s", "ok 3.72"), ("parts:tee", "count=1")] {
+    expect before[key] == row and rows[key] == row
+  }
+}
+
+fn stretches_after(lines: Str) -> Text {
+  of_kind(rows_after("{riser}, {lines}"), "stretch").map(row => row.cut_text(" flow").0).join(", ")
+}
+
+test "the kept point takes the other's place in the order at a spot" {
+  expect stretches_after("branch x 9 r 3, branch y 9 r 3, junction z 9, merge z x")
+    == "r:a:z length=3, r:y:g length=9, r:z:y length=0"
+}
+
+test "where both are at a spot, the kept point stays in its own place in the order" {
+  three = "branch x 9 r 3, branch y 9 r 3, branch z 9 r 3"
+  expect stretches_after("{three}, merge x z") == "r:a:x length=3, r:x:y length=0, r:y:g length=9"
+  expect stretches_after("{three}, merge z x") == "r:a:y length=3, r:y:z length=0, r:z:g length=9"
+}
+
+test "either point may be on no pipe, and a closed tap stays as it was" {
+  start = "{riser}, tap t 1 6 2, close t"
+  expect rows_after("{start}, junction loose 5, merge {each("t", "g", "a")} loose")
+    == rows_after(start)
+  expect rows_after("{start}, merge t g")
+    == rows_after("tank a 12, tap t 1 6 2, close t, pipe r 25mm 12 a t")
+}
+
+test "a refused merge is told why, and the kept point is checked first" {
+  var plan = house()
+  _ = after(edit plan, "bend elbow riser 1, valve main riser 1")
+  for (line, refusal) in [
+    ("merge tee3", "arguments"),
+    ("merge tee3 floor3 ground", "arguments"),
+    ("merge tee3 TEE3", "arguments"),
+    ("merge nobody nobody", "arguments"),
+    ("merge riser riser", "arguments"),
+    ("merge tee3 a:b", "name"),
+    ("merge tee3 nobody", "missing"),
+    ("merge nobody shower", "missing"),
+    ("merge riser nobody", "kind"),
+    ("merge tee3 shower", "kind"),
+    ("merge floor3 roof", "kind"),
+    ("merge tee3 roof", "kind"),
+    ("merge riser floor3", "kind"),
+    ("merge floor3 riser", "kind"),
+    ("merge elbow floor3", "kind"),
+    ("merge floor3 main", "kind"),
+  ] {
+    expect (line, refusal_of(plan, line)) == (line, refusal)
+  }
+}
+
+test "a merge that would make a loop is refused" {
+  var plan = Plan.new()
+  other = each(
+    "branch y 9 r 3.001",
+    "junction y 9, pipe b 20mm 4 x y",
+    "junction y 9, pipe b 20mm 4 g y",
+    // There's no length of pipe between x and y, but r and b would meet at both x and w.
+    "branch w 9 r 3, tap t 1 6 1, pipe b 20mm 4 w t, branch y 9 b 0",
+    // A closed valve stops the water, but not the loop.
+    "branch y 9 r 5, valve v r 4, close v",
+  )
+  _ = after(edit plan, "{riser}, branch x 9 r 3, {other}")
+  expect refusal_of(plan, each("merge x y", "merge y x", "merge a y")) == "loop"
+}
+
+test "a merge may join two tanks' pipes" {
+  rows = rows_after(
+    "{riser}, tank b 12, junction h 0, pipe q 25mm 12 b h, tap t 0 12 1, merge t g, merge t h"
+  )
+  expect of_kind(rows, "supply") == ["a flow=6", "b flow=6"]
+}
+
+test "a full plan takes a merge, and then has room for one more part" {
+  var plan = Plan.new()
+  for i in 1..=1_999 { plan.add("j{i}", :junction(0)) }
+
+  var phone = mirror.Mirror.new()
+  _ = phone.update(after(edit plan, "junction j2000 0"), 2_000, "rana")
+  expect phone.update(after(edit plan, "merge j1 j2"), 2_001, "rana")
+    == "drop junction:j2\nversion 2001 rana\n"
+  _ = after(edit plan, "junction more 0")
+  expect refusal_of(plan, "junction most 0") == "full"
+}
