@@ -82,7 +82,7 @@ pub fn random_line(edit rng: random.Rng) -> Text {
   (height, at, length) = (rng.below(12), rng.below(6), 1 + rng.below(12))
   (size, half) = (["20mm", "25mm"][rng.below(2)], [".0", ".5"][rng.below(2)])
   demand = "{1 + rng.below(12)}.{rng.below(1000).zero_pad(3)} {rng.below(5)}"
-  match rng.below(26) {
+  match rng.below(28) {
     0..=1 => "tank {a} {random_level(edit rng)}"
     2..=4 => "tap {a} {height} {demand}"
     5 => "junction {a} {height}"
@@ -98,6 +98,7 @@ pub fn random_line(edit rng: random.Rng) -> Text {
     22 => "height {a} {height}"
     23 => "demand {a} {demand}"
     24 => "size {pipe} {size}"
+    25..=26 => "merge {a} {b}"
     else => "length {pipe} {length}"
   }
 }

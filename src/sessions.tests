@@ -107,9 +107,48 @@ fn wet_points(plan: Plan, runs: [Run]) -> Set<Text> {
   wet
 }
 
-fn check_no_loop(plan: Plan) {
-  pairs = linked_pairs(plan)
-  for i, (a, b) in pairs { expect not spread(a, pairs[..i] + pairs[i + 1..]).has(b) }
+fn has_loop(pairs: [(Text, Text)]) -> Bool {
+  for i, (a, b) in pairs {
+    if spread(a, pairs[..i] + pairs[i + 1..]).has(b) { return true }
+  }
+
+  false
+}
+
+// Returns the names at each spot on each pipe, in their order there.
+fn spots_of(plan: Plan) -> Map<(Text, Int), List<Text>> {
+  var spots = Map<(Text, Int), List<Text>>()
+  for link in plan.links {
+    spots.get_or_insert((link.pipe, link.at.units), []).push(link.part)
+  }
+
+  spots
+}
+
+// Makes the merge spot by spot, and only then looks for a loop.
+fn check_merge(before: Plan, plan: Plan, keep: Text, other: Text, outcome: Str) {
+  var spots = spots_of(before), pairs = List<(Text, Text)>()
+  for spot in spots.keys() {
+    edit names = spots[spot]
+    if names.find(other) is some(at) {
+      if names.has(keep) { _ = names.remove(at) } else { names[at] = keep }
+    }
+
+    for name in names { pairs.push((name, spot.0)) }
+  }
+
+  expect outcome == match (before.parts.get(keep), before.parts.get(other)) {
+    _ if keep == other => "arguments"
+    (none, _) => "missing"
+    (some(:pipe(_) | :bend | :valve(_)), _) => "kind"
+    (_, none) => "missing"
+    (_, some(:junction(_))) => if has_loop(pairs) { "loop" } else { "accepted" }
+    else => "kind"
+  }
+
+  if outcome != "accepted" { return }
+  expect spots_of(plan) == spots and plan.flows == before.flows
+  expect plan.parts.entry_list() == before.parts.entry_list().filter(entry => entry.key != other)
 }
 
 fn check_length_goes_back(before: Plan, take plan: Plan, pipe: Text) {
@@ -373,7 +412,9 @@ fn play(edit rng: random.Rng, lines: [Text]) {
   for version, line in lines {
     before = copy plan
     outcome = try_line(edit plan, line)
-    if outcome is "accepted" | "loop" {
+    if line.words().list() is ["merge", keep, other] {
+      check_merge(before, plan, keep, other, outcome)
+    } else if outcome is "accepted" | "loop" {
       match line.words().list() {
         ["connect", a, b, _] | ["pipe", _, _, _, a, b] =>
           expect (outcome == "loop") == spread(a, linked_pairs(before)).has(b)
@@ -382,7 +423,7 @@ fn play(edit rng: random.Rng, lines: [Text]) {
     }
 
     if outcome == "accepted" {
-      check_no_loop(plan)
+      expect not has_loop(linked_pairs(plan))
       if line.words().list() is ["length", pipe, _] { check_length_goes_back(before, plan, pipe) }
 
       rows = view.rows_of(plan, loss_table())
@@ -445,5 +486,34 @@ test "they agree under real flows too" (seed: u32) {
   set_time_limit(120s)
   var rng = random.new(seed), lines: List<Text> = ["flows real"]
   lines += crowded_building(edit rng) + List.filled_by(60, _ => random_line(edit rng))
+  play(edit rng, lines)
+}
+
+// Random merges are seldom accepted, so this has three short pipes with junctions crowded on them.
+fn twice_surveyed_building(edit rng: random.Rng) -> List<Text> {
+  var lines: List<Text> = ["flows {["real", "stated"][rng.below(2)]}"]
+  for i in 0..2 {
+    lines += ["tank n{i} {random_level(edit rng)}", "tap n{2 + i} {rng.below(11)} 6 1"]
+  }
+
+  for i in 4..10 { lines.push("junction n{i} {rng.below(11)}") }
+  for i in 0..3 {
+    lines.push("pipe p{i} 20mm 2 n{rng.below(10)} n{rng.below(10)}")
+    lines.push("{["bend", "valve"][rng.below(2)]} f{i} p{i} {rng.below(3)}")
+    lines.push("branch n{10 + i} {rng.below(11)} p{i} {rng.below(3)}")
+  }
+
+  lines + List.filled_by(4, _ => "connect n{rng.below(13)} p{rng.below(3)} {rng.below(3)}")
+}
+
+test "merges agree with the model, and are refused as loops only if they'd make one" (seed: u32) {
+  set_time_limit(120s)
+  var rng = random.new(seed)
+  var lines = twice_surveyed_building(edit rng)
+  for _ in 0..40 {
+    lines.push("merge n{rng.below(13)} n{4 + rng.below(9)}")
+    if rng.below(4) == 0 { lines.push(random_line(edit rng)) }
+  }
+
   play(edit rng, lines)
 }
