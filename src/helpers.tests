@@ -31,7 +31,7 @@ pub const awkward_table = """
   50,90,2
   """
 
-const sample_file: [u8] = embed "../sample-friction.csv"
+pub const sample_file: [u8] = embed "../sample-friction.csv"
 
 pub fn sample_table() -> LossTable { friction.parse(sample_file.utf8_lossy()) }
 

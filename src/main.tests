@@ -4,13 +4,13 @@ import tasks
 import server/scenarios {
   checkpoint, power_loss, send_sigterm, set_disk_fault, start, wait, write_bytes, write_bytes_until,
 }
-import ./helpers { apply_lines, loss_table, random_line, table_text, try_line }
+import ./helpers { apply_lines, loss_table, random_line, sample_file, table_text, try_line }
 import ./plan { Plan }
 import ./view
 
 with scenarios
 
-fn with_server(autostart: Bool = true, scenario: fn()) {
+fn with_server(autostart: Bool = true, losses: Str = table_text, scenario: fn()) {
   scenarios.run(
     main,
     autostart,
@@ -21,7 +21,7 @@ fn with_server(autostart: Bool = true, scenario: fn()) {
       "friction.csv",
       "TOKENS=rana:rana-0123456789abcdef,huda:huda-0123456789abcdef",
     ],
-    files: [("friction.csv", table_text), ("small.csv", "size,20mm\nbend,1\nvalve,1\n6,5")],
+    files: [("friction.csv", losses), ("small.csv", "size,20mm\nbend,1\nvalve,1\n6,5")],
     scenario,
   )
 }
@@ -120,6 +120,89 @@ test "how flows are worked out is an edit like any other, to just one plan" {
     expect join("after", "huda") == "set sizes 20mm 25mm\nset flows real\nversion 2 rana\nok 2\n"
     expect not join("next door", "huda", "school").contains("flows")
     expect send("after", "flows Stated\n") == "drop flows\nversion 3 huda\nok 3\n"
+  })
+}
+
+// Both members join, and survey the third floor's tee under different names.
+fn survey_a_tee_twice() {
+  for member in ["rana", "huda"] { _ = join(member, member) }
+  expect ask("rana", "tank roof 12\njunction ground 0\npipe riser 25mm 12 roof ground") == "ok 3"
+  expect ask("rana", "branch tee3 9 riser 3") == "ok 4"
+  expect ask("huda", "junction floor3 9.2\ntap shower 11 6 1\npipe bath 20mm 4 floor3 shower")
+    == "ok 7"
+  expect send("rana", "").contains("set pressure:shower unfed\n")
+}
+
+test "a merge is saved, and reaches every phone as one update" {
+  with_server(losses: sample_file.utf8_lossy(), () => {
+    survey_a_tee_twice()
+    var rows = view.Rows()
+    apply_lines(edit rows, join("before", "huda"))
+
+    received = send("rana", "merge tee3 floor3\n")
+    update = send("huda", "")
+    expect received == "{update}ok 8\n"
+    expect update.count("version ") == 1 and last_line(update) == "version 8 rana"
+    expect update.lines().filter_map(line => line.strip_prefix("drop "))
+      == ["junction:floor3", "on:bath:floor3", "stretch:bath:floor3:shower"]
+
+    apply_lines(edit rows, update)
+    expect rows["junction:tee3"] == "height=9" and rows["on:bath:tee3"] == "at=0"
+    expect rows["stretch:bath:tee3:shower"] == "length=4 flow=6 loss=0.22"
+    expect rows["pressure:shower"] == "weak 0.72" and rows["parts:tee"] == "count=1"
+
+    power_loss()
+    start([])
+    var reopened = view.Rows()
+    apply_lines(edit reopened, join("after", "huda"))
+    expect reopened == rows
+    expect ask("after", "junction floor3 0") == "ok 9"
+  })
+}
+
+test "a refused merge changes nothing, and the phone stays connected" {
+  with_server(() => {
+    survey_a_tee_twice()
+    before = join("before", "huda")
+    for (line, refusal) in [
+      ("merge tee3", "arguments"),
+      ("merge tee3 floor3 ground", "arguments"),
+      ("merge tee3 TEE3", "arguments"),
+      ("merge tee3 nobody", "missing"),
+      ("merge nobody shower", "missing"),
+      ("merge tee3 shower", "kind"),
+      ("merge floor3 roof", "kind"),
+      ("merge riser floor3", "kind"),
+      ("merge tee3 ground", "loop"),
+    ] {
+      reply = write_bytes("rana", "{line}\n", 1s)
+      expect reply.bytes().starts_with("refused {refusal} ") and not reply.is_closed()
+    }
+
+    expect send("huda", "") == ""
+    expect last_line(before) == "ok 7" and join("after", "huda") == before
+  })
+}
+
+test "when two members merge at once, and only one merge can stand, the other is refused" {
+  with_server(() => {
+    survey_a_tee_twice()
+    (rival, refusal) = each(
+      ("merge tee3 floor3", "missing"),
+      ("merge floor3 tee3", "missing"),
+      ("merge shower ground", "loop"),
+    )
+    lines = ["merge tee3 floor3", rival]
+    replies = simulate(only: [], () => {
+      tasks.map_index(2, i => send_edits(["rana", "huda"][i], "{lines[i]}\n"))
+    })
+
+    expect replies.count(reply => reply.ends_with("ok 8\n")) == 1
+    expect replies.count(reply => reply.contains("refused {refusal} ")) == 1
+
+    snapshot = join("newcomer", "rana")
+    expect last_line(snapshot) == "ok 8"
+    expect snapshot.count("set junction:") == 2 and snapshot.count("set on:") == 5
   })
 }
 
