@@ -144,6 +144,22 @@ fn overload_a_chain(edit phone: Phone) {
   if flow_in(phone.rows["supply:t0"]) != given.sum() { panic("the flows don't balance") }
 }
 
+// Hangs most of that chain from the spare junction, and then mends it with a merge.
+fn merge_in_a_full_plan(edit phone: Phone) {
+  var whole = copy phone.rows
+  _ = whole.swap_remove("junction:spare")
+  phone.do("disconnect t9 p10")
+  phone.do("connect spare p10 0")
+  if phone.rows["pressure:t10"] != "unfed" { panic("the chain wasn't cut") }
+  if not phone.ask("merge t999 spare").starts_with("refused loop") { panic("a loop was accepted") }
+
+  phone.do("merge t9 spare")
+  if phone.rows != whole { panic("the merge didn't mend the chain") }
+
+  phone.do("junction more 0")
+  if not phone.ask("junction most 0").starts_with("refused full") { panic("it wasn't full") }
+}
+
 fn branch_at_once(port: net.Port) {
   var roof = Phone.join(port, "tower")
   for line in ["tank roof 60", "junction ground 0", "pipe riser 50mm 60 roof ground"] {
@@ -223,6 +239,7 @@ fn main() {
   build_largest_plan(edit builder)
   var surveyor = Phone.join(port, "overloaded")
   overload_a_chain(edit surveyor)
+  merge_in_a_full_plan(edit surveyor)
   _ = exec.stop(first, :kill, 10s)
 
   second = start_server(port)
