@@ -241,8 +241,36 @@ pub spec fn Plan.is_merged(self, before: Plan, keep: Name, other: Name) -> Bool 
     }
 }
 
+spec fn Plan.links_of_others(self, a: Name, b: Name) -> [Link] {
+  @links.filter(link => link.part != a and link.part != b)
+}
+
+spec fn Plan.is_on(self, point: Name, pipe: Name) -> Bool {
+  any link in @links { link.part == point and link.pipe == pipe }
+}
+
 // Makes one point of two. The junction `other` goes, and `keep` takes its place on each pipe.
 pub fn Plan.merge(edit self, keep: Name, other: Name) {
+  // A merge that fits is refused exactly when the merged plan would have a loop.
+  spec fits = old @can_merge(keep, other)
+  spec merging = old @links_to_merge(keep, other)
+  claim succeeds == (fits and not are_joined(merging, keep, other))
+  claim (fails Refusal.loop) == (fits and are_joined(merging, keep, other))
+  claim if fits and is_loop_free(old @links) {
+    succeeds == is_loop_free(links.renamed(merging, other, keep))
+  }
+
+  claim if succeeds { @is_merged(old self, keep, other) } else { identical(self, old self) }
+  claim @flows == old @flows
+
+  // **Merges.** Nothing else moves, and `keep` is on just the pipes that either point was on.
+  claim @links_of_others(keep, other) == old @links_of_others(keep, other)
+  claim if succeeds {
+    every pipe: Name {
+      @is_on(keep, pipe) == (old @is_on(keep, pipe) or old @is_on(other, pipe))
+    }
+  }
+
   if keep == other { fail Refusal.arguments }
   if @part(keep).height() is none { fail Refusal.kind }
   if @part(other) is not :junction(_) { fail Refusal.kind }
@@ -251,12 +279,49 @@ pub fn Plan.merge(edit self, keep: Name, other: Name) {
   own_links = Set.of(@links.filter(link => link.part == keep))
   remaining =
     @links.filter(link => link.part != other or not own_links.has(Link { ..link, part: keep }))
+  proof filter_same(
+    @links,
+    link => link.part != other or not own_links.has(Link { ..link, part: keep }),
+    link => link.part != other or not @links.has(Link { ..link, part: keep }),
+  )
+  prove remaining == merging
+  proof links.filter_is_loop_free(
+    @links,
+    link => link.part != other or not own_links.has(Link { ..link, part: keep }),
+  )
+  proof links.renamed_is_loop_free(remaining, other, keep)
   if joined_to(remaining, [keep]).has(other) { fail Refusal.loop }
 
   // The links keep their order, since that's the order of the points at a spot.
   @links =
     remaining.map(link => if link.part == other { Link { ..link, part: keep } } else { link })
-  @parts.retain((name, _) => name != other)
+  remove_part(edit @parts, other)
+  prove @links == links.renamed(merging, other, keep)
+  prove every link in remaining { (old @links).has(link) }
+  prove every link in @links {
+    link.part != other and (link.part == keep or (old @parts).has(link.part))
+  }
+
+  prove every link in @links { old @has_spot(link.pipe, link.at) }
+  proof links.renaming_leaves_others(
+    old @links,
+    other,
+    keep,
+    link => link.part != other or not (old @links).has(Link { ..link, part: keep }),
+  )
+}
+
+// The other parts keep their order, which `swap_remove` would change.
+fn remove_part(edit parts: Map<Name, Part>, removed: Name) {
+  proved require parts.has(removed)
+  claim parts.size == old parts.size - 1
+  claim every name: Name {
+    parts.get(name) == if name == removed { none } else { (old parts).get(name) }
+  }
+
+  spec at = parts.position(removed) else 0
+  proof count_differs_at(parts.entry_list(), at, entry => entry.key != removed, _ => true)
+  parts.retain((name, _) => name != removed)
 }
 
 // ## Changing

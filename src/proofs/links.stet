@@ -95,3 +95,52 @@ pub proof fn distances_are_ignored(a: [Link], b: [Link]) {
 
   if a.size > 0 { distances_are_ignored(a[..a.size - 1], b[..b.size - 1]) }
 }
+
+// Renaming a part joins its piece to that of its new name, and joins nothing else.
+proof fn renaming_joins(links: [Link], from: Name, to: Name, a: Name, b: Name) {
+  require every link in links { link.pipe != from }
+  claim are_joined(
+    renamed(links, from, to),
+    if a == from { to } else { a },
+    if b == from { to } else { b },
+  )
+    == (are_joined(links, a, b)
+      or (are_joined(links, a, from) and are_joined(links, b, to))
+      or (are_joined(links, a, to) and are_joined(links, b, from)))
+  decreases links.size
+
+  if links.last() is some(last) {
+    earlier = links[..links.size - 1]
+    prove renamed(links, from, to)[..links.size - 1] == renamed(earlier, from, to)
+    renaming_joins(earlier, from, to, a, b)
+    renaming_joins(earlier, from, to, a, last.part)
+    renaming_joins(earlier, from, to, a, last.pipe)
+    renaming_joins(earlier, from, to, b, last.part)
+    renaming_joins(earlier, from, to, b, last.pipe)
+  }
+}
+
+pub proof fn renamed_is_loop_free(links: [Link], from: Name, to: Name) {
+  require from != to and every link in links { link.pipe != from }
+  claim is_loop_free(renamed(links, from, to))
+    == (is_loop_free(links) and not are_joined(links, from, to))
+  decreases links.size
+
+  if links.last() is some(last) {
+    earlier = links[..links.size - 1]
+    prove renamed(links, from, to)[..links.size - 1] == renamed(earlier, from, to)
+    renamed_is_loop_free(earlier, from, to)
+    renaming_joins(earlier, from, to, last.part, last.pipe)
+  }
+}
+
+pub proof fn renaming_leaves_others(links: [Link], from: Name, to: Name, keep: fn(Link) -> Bool) {
+  require every link in links { keep(link) or link.part == from }
+  claim renamed(links.filter(keep), from, to).filter(link => link.part != to and link.part != from)
+    == links.filter(link => link.part != to and link.part != from)
+  decreases links.size
+
+  if links.size > 0 {
+    renaming_leaves_others(links[..links.size - 1], from, to, keep)
+  }
+}
