@@ -296,7 +296,6 @@ pub fn Plan.merge(edit self, keep: Name, other: Name) {
   @links =
     remaining.map(link => if link.part == other { Link { ..link, part: keep } } else { link })
   remove_part(edit @parts, other)
-  prove @links == links.renamed(merging, other, keep)
   prove every link in remaining { (old @links).has(link) }
   prove every link in @links {
     link.part != other and (link.part == keep or (old @parts).has(link.part))

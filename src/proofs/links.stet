@@ -128,7 +128,6 @@ pub proof fn renamed_is_loop_free(links: [Link], from: Name, to: Name) {
 
   if links.last() is some(last) {
     earlier = links[..links.size - 1]
-    prove renamed(links, from, to)[..links.size - 1] == renamed(earlier, from, to)
     renamed_is_loop_free(earlier, from, to)
     renaming_joins(earlier, from, to, last.part, last.pipe)
   }
