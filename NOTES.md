@@ -1,11 +1,7 @@
 # Notes
 
 ## Open questions about the spec
-- The ticket for `merge` doesn't say what happens if the two points are joined already. Unless
-  they're at the same spot on one pipe, merging them would make a loop, which rule 2 forbids. So
-  that's `refused loop`, even for two points a millimetre apart on one pipe. Is that what you want?
-- Its "anything but two names" is taken to be about how many there are. So `merge a:b c` is
-  `refused name`, as in every other command. Should it be `refused arguments`?
+None.
 
 ## Rules that must always hold
 1. As much water flows out of a junction as flows into it.
@@ -74,6 +70,8 @@
   pipes.
 - In a merge, KEEP takes OTHER's place in the order of the points at a spot, as if it had been put
   there when OTHER was. Where both are at the same spot, KEEP is there once, in its own place.
+- Merging points that are joined already is `refused loop` however near they are, unless they're at
+  one spot. `merge a:b c` is `refused name`.
 - A merge of a name with itself is `refused arguments`, whether or not a part has it. Then KEEP is
   checked for `missing` and `kind`, then OTHER is, and `loop` comes last.
 - If two members correct the same measurement, the later one wins.
