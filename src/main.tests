@@ -4,7 +4,9 @@ import tasks
 import server/scenarios {
   checkpoint, power_loss, send_sigterm, set_disk_fault, start, wait, write_bytes, write_bytes_until,
 }
-import ./helpers { apply_lines, loss_table, random_line, sample_file, table_text, try_line }
+import ./helpers {
+  apply_lines, loss_table, of_kind, random_line, sample_file, table_text, try_line,
+}
 import ./plan { Plan }
 import ./view
 
@@ -102,6 +104,32 @@ test "every phone is warned of a siphon, until it's gone" {
       expect send("rana", "{line}\n").contains(update)
       expect send("huda", "").contains(update)
     }
+  })
+}
+
+test "every phone is warned of a height that can't be right, until it's corrected" {
+  with_server(losses: sample_file.utf8_lossy(), () => {
+    var roof = join("rana", "rana"), indoors = join("huda", "huda")
+    roof += send("rana", "tank roof 12\njunction ground 0\npipe riser 25mm 12 roof ground\n")
+    roof += send("rana", "branch floor3 9 riser 3\ntap shower 1 6 1\n")
+    roof += send("rana", "pipe bath 20mm 4 floor3 shower\n")
+    indoors += send("huda", "")
+    expect last_line(roof) == "ok 6"
+
+    power_loss()
+    start([])
+    var rows = view.Rows()
+    apply_lines(edit rows, join("after", "huda"))
+    expect rows["pressure:shower"] == "ok 10.72"
+    expect of_kind(rows, "too_short") == ["bath:floor3:shower by=4"]
+    for received in [roof, indoors] {
+      var earlier = view.Rows()
+      apply_lines(edit earlier, received)
+      expect earlier == rows
+    }
+
+    apply_lines(edit rows, send("after", "height shower 11\n"))
+    expect rows["pressure:shower"] == "weak 0.72" and of_kind(rows, "too_short") == []
   })
 }
 
