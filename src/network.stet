@@ -28,6 +28,14 @@ pub fn Stretch.slope(self, flow: F64) -> F64 {
   F64(@length + @fittings) * @column.slope_per_metre(flow.abs())
 }
 
+pub fn Stretch.name(self) -> Text { "{@pipe}:{@from}:{@to}" }
+
+// How many millimetres more its points differ in height than it's long.
+pub spec fn Stretch.millimetres_missing(self, plan: Plan) -> Int {
+  (from, to) = (plan.millimetres_up(@from), plan.millimetres_up(@to))
+  max(from, to) - min(from, to) - @length.units
+}
+
 fn Stretch.other_end(self, point: Name) -> Name {
   if @from == point { @to } else { @from }
 }

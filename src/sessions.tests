@@ -1,7 +1,7 @@
 // Plays random sessions, and after each edit checks the rows against a slow, plain model. The model
 // reads the plan's parts and links, and calls none of the code that works out the rows.
 import random
-import ./helpers { apply_lines, loss_table, random_level, random_line, try_line }
+import ./helpers { apply_lines, loss_table, of_kind, random_level, random_line, try_line }
 import ./mirror { Mirror }
 import ./plan { Plan }
 import ./view { Rows }
@@ -284,6 +284,18 @@ fn check_siphons(plan: Plan, rows: Rows, runs: [Run], heads: Map<Text, F64>) {
   }
 }
 
+fn check_too_short(plan: Plan, rows: Rows, runs: [Run]) {
+  var expected = List<Text>()
+  for run in runs {
+    name = "{run.pipe}:{run.from}:{run.to}"
+    rise = ((height_of(plan, run.from) - height_of(plan, run.to)).abs() * 1000.0).round()
+    missing = rise - F64(field(rows["stretch:{name}"], "length"))
+    if missing > 2000.0 { expected.push("{name} by={missing / 1000.0}") }
+  }
+
+  expect of_kind(rows, "too_short") == expected.sorted()
+}
+
 fn check_costliest(rows: Rows, runs: [Run]) {
   var losses = Map<Text, F64>()
   for run in runs { losses.get_or_insert(run.pipe, 0.0) += run.loss.abs() }
@@ -395,6 +407,7 @@ fn check_rows(plan: Plan, rows: Rows) {
   runs = runs_of(plan, rows)
   wet = wet_points(plan, runs)
   check_flows_balance(plan, rows, runs, wet)
+  check_too_short(plan, rows, runs)
   check_costliest(rows, runs)
 
   is_unsettled = rows.any((_, row) => row.ends_with(" unsettled"))

@@ -23,6 +23,8 @@ spec fn shows_unfed_taps(rows: Rows, plan: Plan) -> Bool {
 
 spec fn has_siphon(rows: Rows, tap: Name) -> Bool { rows.has("siphon:{tap}") }
 
+spec fn has_too_short(rows: Rows, stretch: Text) -> Bool { rows.has("too_short:{stretch}") }
+
 spec fn keeps_siphons(rows: Rows, before: Rows) -> Bool {
   every tap: Name { has_siphon(rows, tap) == has_siphon(before, tap) }
 }
@@ -36,6 +38,13 @@ pub fn rows_of(plan: Plan, losses: LossTable) -> Rows {
   spec water = hydraulics.solve(plan, pipework)
   claim every tap: Name {
     has_siphon(result, tap) == siphons.needs_warning(tap, plan, pipework, water)
+  }
+
+  // **Slips.** A stretch has a warning exactly when it's over 2 m shorter than the difference in its
+  // points' heights.
+  claim every name: Text {
+    has_too_short(result, name)
+      == any stretch in pipework { stretch.name() == name and stretch.millimetres_missing(plan) > 2_000 }
   }
 
   var rows = Rows()
@@ -94,7 +103,7 @@ fn add_flows(edit rows: Rows, stretches: [Stretch], solution: Solution) {
     flow = solution.flows[index]
     loss = show_head(stretch.loss(F64(flow.abs())))
     warning = if flow.abs() > stretch.column.last_flow() { " off_table" } else { "" }
-    rows["stretch:{stretch.pipe}:{stretch.from}:{stretch.to}"] =
+    rows["stretch:{stretch.name()}"] =
       "length={show(stretch.length)} flow={show(flow)} loss={loss}{warning}"
   }
 
