@@ -24,6 +24,8 @@ None.
 12. A merge removes only OTHER. It changes no pipe's size or length, and moves no bend, valve or
     third point.
 13. After an accepted merge, KEEP is on every pipe that either point was on, and on no other.
+14. A stretch has a `too_short` row exactly when it's over 2 m shorter than the difference in its
+    points' heights.
 
 ## Other rules
 - The friction table comes from a file, which the server reads as it starts.
@@ -63,7 +65,8 @@ None.
 - A pipe's loose end counts as capped.
 - A bend or a valve at the same spot as a point is on the side toward the pipe's start. At the start
   itself, it comes after the point.
-- A pipe's length isn't checked against the heights of its points, so a rough figure blocks nobody.
+- Two points at one spot on a pipe have a stretch of no length between them, which can be
+  `too_short` like any other.
 - When a pipe's length is corrected, whatever is at its far end moves with that end. The new length
   has to be more than the spot of everything else on the pipe, or it's `refused beyond`.
 - Removing a pipe removes its bends and valves, and leaves its points. Removing a point leaves its

@@ -6,6 +6,8 @@ import ./links { Link, are_joined, links_join }
 import ./plan { Plan }
 import ./units { Metres, Name }
 
+const height_allowance: Metres = 2  // For rough figures, and for a tank's depth.
+
 // The part of a pipe between one point on it and the next. `from` is nearer the pipe's start.
 pub data Stretch {
   pipe: Name,
@@ -34,6 +36,15 @@ pub fn Stretch.name(self) -> Text { "{@pipe}:{@from}:{@to}" }
 pub spec fn Stretch.millimetres_missing(self, plan: Plan) -> Int {
   (from, to) = (plan.millimetres_up(@from), plan.millimetres_up(@to))
   max(from, to) - min(from, to) - @length.units
+}
+
+// Returns all the length that it lacks for its points' heights, if that's more than is allowed.
+pub fn Stretch.too_short_by(self, plan: Plan) -> Metres? {
+  claim (result is not none) == (@millimetres_missing(plan) > 2_000)
+  claim if result is some(metres) { metres.units == @millimetres_missing(plan) }
+
+  missing = (plan.height_of(@from) - plan.height_of(@to)).abs() - @length
+  if missing > height_allowance { missing } else { none }
 }
 
 fn Stretch.other_end(self, point: Name) -> Name {

@@ -25,8 +25,20 @@ spec fn has_siphon(rows: Rows, tap: Name) -> Bool { rows.has("siphon:{tap}") }
 
 spec fn has_too_short(rows: Rows, stretch: Text) -> Bool { rows.has("too_short:{stretch}") }
 
+spec fn is_too_short(name: Text, plan: Plan, stretches: [Stretch]) -> Bool {
+  any stretch in stretches {
+    stretch.name() == name and stretch.millimetres_missing(plan) > 2_000
+  }
+}
+
 spec fn keeps_siphons(rows: Rows, before: Rows) -> Bool {
   every tap: Name { has_siphon(rows, tap) == has_siphon(before, tap) }
+}
+
+spec fn keeps_too_short(rows: Rows, before: Rows) -> Bool {
+  every stretch: Text {
+    has_too_short(rows, stretch) == has_too_short(before, stretch)
+  }
 }
 
 pub fn rows_of(plan: Plan, losses: LossTable) -> Rows {
@@ -40,11 +52,10 @@ pub fn rows_of(plan: Plan, losses: LossTable) -> Rows {
     has_siphon(result, tap) == siphons.needs_warning(tap, plan, pipework, water)
   }
 
-  // **Slips.** A stretch has a warning exactly when it's over 2 m shorter than the difference in its
-  // points' heights.
+  // **Slips.** A stretch has a warning exactly when it's over 2 m shorter than the difference in
+  // its points' heights.
   claim every name: Text {
-    has_too_short(result, name)
-      == any stretch in pipework { stretch.name() == name and stretch.millimetres_missing(plan) > 2_000 }
+    has_too_short(result, name) == is_too_short(name, plan, pipework)
   }
 
   var rows = Rows()
@@ -53,6 +64,7 @@ pub fn rows_of(plan: Plan, losses: LossTable) -> Rows {
 
   stretches = network.stretches_of(plan, losses)
   solution = hydraulics.solve(plan, stretches)
+  add_too_short(edit rows, plan, stretches)
   add_flows(edit rows, stretches, solution)
   add_pressures(edit rows, plan, solution)
   add_siphons(edit rows, siphons.warnings(plan, stretches, solution))
@@ -61,7 +73,7 @@ pub fn rows_of(plan: Plan, losses: LossTable) -> Rows {
 }
 
 fn add_plan(edit rows: Rows, plan: Plan) {
-  claim keeps_siphons(rows, old rows)
+  claim keeps_siphons(rows, old rows) and keeps_too_short(rows, old rows)
 
   if plan.flows is :real { rows["flows"] = "real" }
 
@@ -86,8 +98,21 @@ fn position(is_open: Bool) -> Str {
   if is_open { "open" } else { "closed" }
 }
 
-fn add_flows(edit rows: Rows, stretches: [Stretch], solution: Solution) {
+fn add_too_short(edit rows: Rows, plan: Plan, stretches: [Stretch]) {
   claim keeps_siphons(rows, old rows)
+  claim every name: Text {
+    has_too_short(rows, name)
+      == (has_too_short(old rows, name) or is_too_short(name, plan, stretches))
+  }
+
+  for stretch in stretches {
+    missing = stretch.too_short_by(plan) else continue
+    rows["too_short:{stretch.name()}"] = "by={show(missing)}"
+  }
+}
+
+fn add_flows(edit rows: Rows, stretches: [Stretch], solution: Solution) {
+  claim keeps_siphons(rows, old rows) and keeps_too_short(rows, old rows)
 
   for tank, flow in solution.supplies {
     warning = if solution.unsettled.has(tank) { " unsettled" } else { "" }
@@ -114,7 +139,7 @@ fn add_flows(edit rows: Rows, stretches: [Stretch], solution: Solution) {
 
 fn add_pressures(edit rows: Rows, plan: Plan, solution: Solution) {
   claim shows_unfed_taps(rows, plan)
-  claim keeps_siphons(rows, old rows)
+  claim keeps_siphons(rows, old rows) and keeps_too_short(rows, old rows)
 
   services = taps.services(plan, solution.heads)
   for name, service in services {
@@ -140,6 +165,7 @@ fn add_siphons(edit rows: Rows, warnings: Map<Name, Siphon>) {
     has_siphon(rows, tap) == (has_siphon(old rows, tap) or warnings.has(tap))
   }
 
+  claim keeps_too_short(rows, old rows)
   claim every name: Name {
     rows.get("pressure:{name}") == (old rows).get("pressure:{name}")
   }
@@ -150,7 +176,7 @@ fn add_siphons(edit rows: Rows, warnings: Map<Name, Siphon>) {
 }
 
 fn add_parts_list(edit rows: Rows, list: PartsList) {
-  claim keeps_siphons(rows, old rows)
+  claim keeps_siphons(rows, old rows) and keeps_too_short(rows, old rows)
   claim every name: Name {
     rows.get("pressure:{name}") == (old rows).get("pressure:{name}")
   }
