@@ -423,6 +423,50 @@ test "a line that isn't a command, or is too long, closes the connection" {
   })
 }
 
+const unknown_reply = "refused unknown there is no such command\n"
+
+test "a blank line or a direction mark doesn't cut a member off" {
+  with_server(() => {
+    _ = join("roof", "rana")
+    for line in ["", "   ", "\u{200f}"] { expect send("roof", "{line}\n") == unknown_reply }
+
+    tank = send("roof", "\u{200f}tank \u{2067}خزان\u{2069} \u{61c}١٢\n")
+    expect tank.contains("set tank:خزان height=12\n") and last_line(tank) == "ok 1"
+    expect send("roof", "height خزان\u{200f} \u{200e}-\u{200e}1\n")
+      == "set tank:خزان height=-1\nversion 2 rana\nok 2\n"
+
+    reply = write_bytes("roof", "tnak c 3\n", 1s)
+    expect reply.bytes() == unknown_reply and reply.is_closed()
+  })
+}
+
+test "a join's direction marks are ignored, but a zero-width space counts in its plan's name" {
+  with_server(() => {
+    _ = join("rana", "rana")
+    expect ask("rana", "tank a 12") == "ok 1"
+    received = send("huda", "\u{202b}join house\u{200f} huda-0123456789abcdef\u{202c}\n")
+    expect received.contains("set tank:a height=12\n") and last_line(received) == "ok 1"
+    expect last_line(join("other", "huda", "house\u{200b}")) == "ok 0"
+  })
+}
+
+test "a blank first line closes the connection" {
+  with_server(() => {
+    line = each("", "   ", "\u{200f}")
+    reply = write_bytes("roof", "{line}\njoin house rana-0123456789abcdef\n", 1s)
+    expect reply.bytes() == unknown_reply and reply.is_closed()
+  })
+}
+
+test "direction marks count toward a line's 1,024 bytes" {
+  with_server(() => {
+    _ = join("roof", "rana")
+    marks = "\u{200f}".repeat(337)
+    expect ask("roof", "{marks}junction a 12") == "ok 1"
+    expect ask("roof", "{marks}junction b 123") == "bye too_long"
+  })
+}
+
 test "a member may type capitals and Arabic digits, and stays connected" {
   with_server(() => {
     expect ask("roof", "Join house rana-0123456789abcdef") == "ok 0"
