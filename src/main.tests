@@ -440,6 +440,34 @@ test "a blank line or a direction mark doesn't cut a member off" {
   })
 }
 
+table Keystroke | typed: Str {
+  space         | " "
+  tab           | "\t"
+  carriage      | "\r"
+  arabic_mark   | "\u{61c}"
+  right_to_left | "\u{200f}"
+  isolate       | "\u{2067}"
+}
+
+type BlankLine = List<Keystroke> where it.size <= 8
+
+test "any blank line is refused and the next is run, unless something else is on it" (
+  keys: BlankLine,
+) {
+  blank = keys.map(key => key.typed).join("")
+  with_server(() => {
+    _ = join("roof", "rana")
+    expect send("roof", "{blank}\njunction a 1\n")
+      == "{unknown_reply}set junction:a height=1\nversion 1 rana\nok 1\n"
+
+    for other in ["x", "\u{200b}", "\u{a0}"] {
+      _ = join(other, "rana")
+      reply = write_bytes(other, "{blank}{other}{blank}\njunction b 1\n", 1s)
+      expect reply.bytes() == unknown_reply and reply.is_closed()
+    }
+  })
+}
+
 test "a join's direction marks are ignored, but a zero-width space counts in its plan's name" {
   with_server(() => {
     _ = join("rana", "rana")

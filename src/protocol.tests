@@ -72,3 +72,38 @@ test "an Arabic number has the same limits, and no other script's digits or mark
 test "names and sizes keep their Arabic digits" {
   expect parse_edit("size p١٫٥ ٢٠mm") == :set_size("p١٫٥", "٢٠mm")
 }
+
+const marks = "\u{61c}\u{200e}\u{200f}\u{202a}\u{202b}\u{202c}\u{202d}\u{202e}"
+  + "\u{2066}\u{2067}\u{2068}\u{2069}"
+
+fn with_marks(edit rng: random.Rng, line: Str) -> Text {
+  var typed = line.char_list()
+  for _ in 0..=rng.below(6) {
+    typed.insert(rng.below(typed.size + 1), marks.char_list()[rng.below(12)])
+  }
+
+  typed.map(c => "{c}").join("")
+}
+
+test "a line means the same with direction marks anywhere in it" (seed: u32) {
+  var rng = random.new(seed)
+  for line in "{commands}\nTank خزان -١٢٫٥\nremove e\u{301}".lines() {
+    expect parse_edit(with_marks(edit rng, line)) == parse_edit(line)
+  }
+
+  expect parse_join(with_marks(edit rng, "join house token")) == parse_join("join house token")
+  expect parse_edit(with_marks(edit rng, "tank a")) fails Refusal.arguments
+  expect parse_edit(with_marks(edit rng, "tnak a 1")) fails Refusal.unknown
+}
+
+test "no other character is ignored" {
+  for code in 0..0x1_0000 {
+    c = Char.of(u32(code)) else continue
+    is_ignored = (parse_edit("re{c}move a") == :remove("a")) catch _ { false }
+    expect is_ignored == marks.contains("{c}")
+  }
+}
+
+test "a mark in the middle of a character doesn't leave a line that's UTF-8" {
+  expect parse_edit(concat(["remove ", [0xd8], "\u{200f}", [0xa8]])) fails Refusal.unknown
+}
