@@ -45,6 +45,8 @@ None.
 - A siphon is only a warning, and changes no other row, however low its pressure is.
 - If any member's token is under 16 bytes, the server exits with 2 before it listens or touches the
   data. It doesn't say whose, since a token may have been written in a name's place.
+- In a line, a tab, a carriage return or a form feed counts as a space, so a line of those is blank
+  too. One that has a no-break or a zero-width space isn't, and closes the connection.
 - Only the letters A to Z have their case ignored in a command's word, and in `real` and `stated`. A
   token is exact.
 - Arabic digits are only taken as 0 to 9 in the numbers that a phone sends. So `t١` and `t1` are

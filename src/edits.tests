@@ -17,7 +17,8 @@ test "a refused line is told why" {
     ("tank t", "arguments"),
     ("join house token", "arguments"),
     ("tank a:b 1", "name"),
-    ("tank a\u{202e}b 1", "name"),
+    ("tank a\u{202e}b 1", "accepted"),
+    ("tank a\u{1b}b 1", "name"),
     ("tank {"a".repeat(65)} 1", "name"),
     ("tank t high", "number"),
     ("tank t 1.0001", "number"),

@@ -49,10 +49,28 @@ pub fn parse_edit(line: [u8]) -> Edit {
   }
 }
 
+pub fn is_blank(line: [u8]) -> Bool {
+  line.utf8() is some(text) and without_direction_marks(text).trim().is_empty()
+}
+
+// A phone may add these around Arabic text, where they can't be seen.
+fn is_direction_mark(c: Char) -> Bool {
+  c is '\u{61c}' | '\u{200e}' | '\u{200f}' | '\u{202a}'..='\u{202e}' | '\u{2066}'..='\u{2069}'
+}
+
+fn without_direction_marks(text: Str) -> Text {
+  var plain = ""
+  for c in text.chars {
+    if not is_direction_mark(c) { plain.push_char(c) }
+  }
+
+  plain
+}
+
 // A phone's keyboard often adds a capital, so the command's word is put in lower case.
 fn words_of(line: [u8]) -> List<Text> {
   text = line.utf8() else fail Refusal.unknown
-  var words = text.words().map(word => Text(word))
+  var words = without_direction_marks(text).words().map(word => Text(word))
   if not words.is_empty() { words[0] = words[0].lower_ascii() }
   words
 }

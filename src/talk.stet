@@ -62,7 +62,8 @@ pub fn handle_connection(
     reply = "ok {save_edit(session, line, losses)}\n" catch e {
       match e {
         // The client may be speaking another protocol, so its later lines mustn't run as commands.
-        Refusal(:unknown) => return connection.send(refusal_line(:unknown))
+        Refusal(:unknown) if not protocol.is_blank(line) =>
+          return connection.send(refusal_line(:unknown))
         Refusal(reason) => refusal_line(reason)
         error.Error(failure) => {
           Log.line("can't save an edit: {failure}")
