@@ -1,0 +1,22 @@
+import ./helpers { after }
+
+test "a tap with all that it needs isn't weak, though its pressure is rounded down" {
+  var plan = Plan.new()
+  var rows = after(edit plan, "tank a 12, tap w 10.893 6 1.052, pipe z 20mm 0.99 a w")
+  expect rows["pressure:w"] == "ok 1.05" and not rows.has("weak:w")
+  expect rows["tap:w"] == "height=10.893 flow=6 need=1.052 open"
+  expect after(edit plan, "demand w 6 1.054")["pressure:w"] == "ok 1.05"
+
+  rows = after(edit plan, "demand w 6 1.055")
+  expect rows["pressure:w"] == "weak 1.05" and rows["weak:w"] == "short=0.01"
+
+  rows = after(edit plan, "flows real, demand w 6 1.052")
+  expect rows["pressure:w"] == "ok 1.05" and rows["gives:w"] == "flow=6"
+}
+
+test "a real flow follows the unrounded need, so a tap that's ok may give a little less" {
+  var plan = Plan.new()
+  _ = after(edit plan, "flows real, tank a 1, junction end 0, pipe p 20mm 1 a end")
+  rows = after(edit plan, "tap t 0 6 1.004, connect t p 0")
+  expect rows["pressure:t"] == "ok 1.00" and rows["gives:t"] == "flow=5.988"
+}
