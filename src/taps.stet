@@ -27,6 +27,13 @@ spec fn Service.suits(self, tap: Tap, head: F64?, flows: Flows) -> Bool {
   }
 }
 
+spec fn Service.is_fair(self, tap: Tap, head: F64?, flows: Flows) -> Bool {
+  :weak(_, shortfall) = self else return true
+  head is some(metres)
+    and metres - F64(tap.height) < F64(tap.need_under(flows))
+    and units.round_head(shortfall) >= 0.01
+}
+
 // Returns each tap's service, given the head at each point that water reaches.
 pub fn services(plan: Plan, heads: Map<Name, F64>) -> Map<Name, Service> {
   // **Unfed taps.** Every tap has a service, which is unfed exactly if no tank is joined to it.
@@ -40,6 +47,14 @@ pub fn services(plan: Plan, heads: Map<Name, F64>) -> Map<Name, Service> {
   claim every name, part in plan.parts {
     if part is :tap(tap) and plan.is_joined_to_tank(name) {
       result.has(name) and result[name].suits(tap, heads.get(name), plan.flows)
+    }
+  }
+
+  // **Weak taps.** A tap with all the pressure that it needs is never weak, and a weak tap is short
+  // by at least 0.01.
+  claim every name, part in plan.parts {
+    if part is :tap(tap) {
+      result.has(name) and result[name].is_fair(tap, heads.get(name), plan.flows)
     }
   }
 

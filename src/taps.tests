@@ -1,4 +1,5 @@
 import ./helpers { after }
+import ./units { Head }
 
 test "a tap with all that it needs isn't weak, though its pressure is rounded down" {
   var plan = Plan.new()
@@ -19,4 +20,21 @@ test "a real flow follows the unrounded need, so a tap that's ok may give a litt
   _ = after(edit plan, "flows real, tank a 1, junction end 0, pipe p 20mm 1 a end")
   rows = after(edit plan, "tap t 0 6 1.004, connect t p 0")
   expect rows["pressure:t"] == "ok 1.00" and rows["gives:t"] == "flow=5.988"
+}
+
+// The tap is right at the tank, so its pressure is exactly the tank's height.
+test "a tap is weak by just the centimetres that it lacks" (need: Head, flows: Flows) {
+  var plan = Plan.new()
+  _ = after(edit plan, "flows {flows.name}, tank a 0, junction end 0, pipe p 20mm 1 a end")
+  _ = after(edit plan, "tap t 0 6 {need}, connect t p 0")
+  needed = max(need.units, if flows is :real { 100 } else { 0 })
+  for pressure in max(needed - 15, 0)..=min(needed + 15, 10_000_000) {
+    rows = after(edit plan, "height a {Metres.units(pressure)}")
+    lacking = (needed + 5) / 10 - (pressure + 5) / 10
+    if lacking > 0 {
+      expect rows["pressure:t"].starts_with("weak ") and rows["weak:t"] == "short=0.0{lacking}"
+    } else {
+      expect rows["pressure:t"].starts_with("ok ") and not rows.has("weak:t")
+    }
+  }
 }
