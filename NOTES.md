@@ -26,6 +26,8 @@ None.
 13. After an accepted merge, KEEP is on every pipe that either point was on, and on no other.
 14. A stretch has a `too_short` row exactly when it's over 2 m shorter than the difference in its
     points' heights.
+15. A tap with all the pressure that it needs is never weak, and a weak tap is short by at least
+    0.01.
 
 ## Other rules
 - The friction table comes from a file, which the server reads as it starts.
@@ -53,8 +55,8 @@ None.
   different names, `٢٠mm` isn't `20mm`, and the friction table's numbers need plain digits.
 - A pressure can be negative. The tap can't give its flow then, and under `flows stated` the other
   taps would really do better than is shown.
-- A pressure is rounded to the centimetre before it's compared with what the tap needs. So a tap
-  that needs 0.404 m and has just that is weak, with `short=0.00`.
+- Under `flows real`, a tap that's `ok` may give a little less than its FLOW, since its NEED is only
+  rounded for `weak` and `short`.
 - Between two rows of the table, the loss follows a straight line, as it does from zero to the first
   row. Past the last row, it grows with the square of the flow.
 - A junction loses nothing. To allow for a tee's loss, add a bend beside it.

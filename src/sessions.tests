@@ -238,11 +238,13 @@ fn check_taps(plan: Plan, rows: Rows, heads: Map<Text, F64>) {
         expect least - 0.002 <= F64(field(gives, "flow")) / 1000.0 <= most + 0.002
       }
 
+      centimetres = max((tap.need.units + 5) / 10, if plan.flows is :real { 10 } else { 0 })
+      enough = F64(centimetres) / 100.0
       expect verdict
-        == if not tap.is_open { "closed" } else if pressure < need { "weak" } else { "ok" }
+        == if not tap.is_open { "closed" } else if pressure < enough { "weak" } else { "ok" }
       if verdict == "weak" {
         short = F64(field(rows["weak:{name}"], "short")) / 1000.0
-        expect (pressure + short - need).abs() < 0.005_001
+        expect short >= 0.01 and (pressure + short - enough).abs() < 0.000_001
       }
     } else {
       expect row == "dry"

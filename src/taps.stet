@@ -1,4 +1,6 @@
 // Decides how well each tap is served.
+part proofs/taps
+
 import ./links { joined_to }
 import ./plan { Flows, Plan, Tap }
 import ./units { Metres, Name }
@@ -15,7 +17,8 @@ pub type Service =
 spec fn Service.suits(self, tap: Tap, head: F64?, flows: Flows) -> Bool {
   metres = head else return self is :dry
   left = units.round_head(metres - F64(tap.height))
-  need = if flows is :real and tap.need < 0.1 { F64(Metres(0.1)) } else { F64(tap.need) }
+  unrounded = if flows is :real and tap.need < 0.1 { F64(Metres(0.1)) } else { F64(tap.need) }
+  need = units.round_head(unrounded)
   match self {
     :unfed | :dry => false
     :closed(pressure) => identical(pressure, left) and not tap.is_open
@@ -64,6 +67,7 @@ pub fn services(plan: Plan, heads: Map<Name, F64>) -> Map<Name, Service> {
     invariant every done, kind in plan.parts {
       if kind is :tap(tap) and not _rest.has(done) {
         found.has(done)
+          and found[done].is_fair(tap, heads.get(done), plan.flows)
           and if fed.has(done) {
             found[done].suits(tap, heads.get(done), plan.flows)
           } else {
@@ -90,9 +94,14 @@ fn fed_parts(plan: Plan) -> Set<Name> {
 }
 
 // A tap is judged by its rounded pressure, so that the verdict agrees with the number beside it.
+// Its need is rounded in the same way, so that rounding alone never makes it weak.
 fn service_when_fed(tap: Tap, head: F64?, flows: Flows) -> Service {
-  pressure = units.round_head((head else return :dry) - F64(tap.height))
-  need = F64(tap.need_under(flows))
+  claim result.is_fair(tap, head, flows)
+
+  unrounded = (head else return :dry) - F64(tap.height)
+  pressure = units.round_head(unrounded)
+  need = units.round_head(F64(tap.need_under(flows)))
   if not tap.is_open { return :closed(pressure) }
+  proof rounds_lower(unrounded, F64(tap.need_under(flows)))
   if pressure < need { :weak(pressure, need - pressure) } else { :ok(pressure) }
 }

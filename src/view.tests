@@ -176,7 +176,8 @@ test "bends and valves lose as much as their length in the table" {
 test "a tap is weak only below what it needs, and may be asked for more than there is" {
   for (line, row) in [
     ("demand shower 6 0.4", "ok 0.40"),
-    ("demand shower 6 0.401", "weak 0.40"),
+    ("demand shower 6 0.401", "ok 0.40"),
+    ("demand shower 6 0.405", "weak 0.40"),
     ("height shower 11.401", "weak 0.00"),
     ("height shower 12", "weak -0.60"),
   ] {
