@@ -571,6 +571,24 @@ test "the server won't start with a bad table, or one that lacks a size that's i
   })
 }
 
+fn expect_no_start(tokens: Str, error: Str) {
+  since = checkpoint()
+  start([
+    "--listen",
+    "127.0.0.1:8090",
+    "--table",
+    "friction.csv",
+    "--data",
+    "plans",
+    "TOKENS={tokens}",
+  ])
+  expect since.exit_codes() == [2]
+  expect since.output() == ""
+  expect scenarios.main_host().edit_disk(disk => not disk.folders.has("plans"))
+  expect since.was_logged(error)
+  expect not since.was_logged("rana") and not since.was_logged("huda")
+}
+
 test "the server won't start if any token is under 16 bytes, and prints none of them" {
   with_server(autostart: false, () => {
     tokens = each(
@@ -581,21 +599,7 @@ test "the server won't start if any token is under 16 bytes, and prints none of 
       ` {"huda": "huda-0123456789abcdef"}`,
       `{"huda-012345678\u0039":"huda"}`,
     )
-    since = checkpoint()
-    start([
-      "--listen",
-      "127.0.0.1:8090",
-      "--table",
-      "friction.csv",
-      "--data",
-      "plans",
-      "TOKENS={tokens}",
-    ])
-    expect since.exit_codes() == [2]
-    expect since.output() == ""
-    expect scenarios.main_host().edit_disk(disk => not disk.folders.has("plans"))
-    expect since.was_logged("TOKENS: a token is under 16 bytes, so it could be guessed")
-    expect not since.was_logged("rana") and not since.was_logged("huda")
+    expect_no_start(tokens, "TOKENS: a token is under 16 bytes, so it could be guessed")
   })
 }
 
@@ -604,6 +608,38 @@ test "a token of 16 bytes is enough" {
     token = each("huda-0123456789a", "huda:0123456789:", "ب".repeat(8))
     start(["TOKENS={each("rana:rana-0123456789abcdef,huda:{token}", "\{\"{token}\":\"huda\"}")}"])
     expect ask("roof", "join house {token}") == "ok 0"
+  })
+}
+
+// Rana's token is a good one.
+fn tokens_with(hudas: Str, is_json: Bool) -> Text {
+  if is_json {
+    "\{\"rana-0123456789abcdef\":\"rana\",\"{hudas}\":\"huda\"}"
+  } else {
+    "rana:rana-0123456789abcdef,huda:{hudas}"
+  }
+}
+
+test "the server won't start with a token that can't be sent, and doesn't print it" {
+  with_server(autostart: false, () => {
+    (token, error) = each(
+      ("water runs down the hill", "TOKENS: a token has a space"),
+      (" water-runs-down-the-hill", "have spaces around it"),
+      ("huda-0123\u{200f}456789abcdef", "TOKENS: a token has a direction mark"),
+      ("x".repeat(901), "TOKENS: a token is over 900 bytes"),
+      ("ب".repeat(451), "TOKENS: a token is over 900 bytes"),
+    )
+    since = checkpoint()
+    expect_no_start(tokens_with(token, each(false, true)), error)
+    expect not since.was_logged(token)
+  })
+}
+
+test "a token of 900 bytes can join a plan with the longest name" {
+  with_server(autostart: false, () => {
+    token = "x".repeat(900)
+    start(["TOKENS={tokens_with(token, each(false, true))}"])
+    expect ask("roof", "join {"p".repeat(64)} {token}") == "ok 0"
   })
 }
 
