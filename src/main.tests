@@ -1,4 +1,5 @@
 // These tests run the real main on a simulated network, disk and clock.
+import json
 import random
 import tasks
 import server/scenarios {
@@ -614,7 +615,7 @@ test "a token of 16 bytes is enough" {
 // Rana's token is a good one.
 fn tokens_with(hudas: Str, is_json: Bool) -> Text {
   if is_json {
-    "\{\"rana-0123456789abcdef\":\"rana\",\"{hudas}\":\"huda\"}"
+    "\{\"rana-0123456789abcdef\":\"rana\",{json.encode(Text(hudas))}:\"huda\"}"
   } else {
     "rana:rana-0123456789abcdef,huda:{hudas}"
   }
@@ -640,6 +641,28 @@ test "a token of 900 bytes can join a plan with the longest name" {
     token = "x".repeat(900)
     start(["TOKENS={tokens_with(token, each(false, true))}"])
     expect ask("roof", "join {"p".repeat(64)} {token}") == "ok 0"
+  })
+}
+
+// Each has one character from ASCII, from Arabic, or from among Unicode's spaces and marks.
+fn random_token(edit rng: random.Rng) -> Text {
+  (first, count) =
+    [(0x20, 1), (0x1, 0x7f), (0x618, 8), (0x2008, 8), (0x2028, 8), (0x2064, 8)][rng.below(6)]
+  odd = Char.of(u32(first + rng.below(count))) else panic("these are all characters")
+  var token = "x".repeat([16, 890, 1_000][rng.below(3)] + rng.below(16))
+  token.insert(rng.below(token.size + 1), "{odd}")
+  token
+}
+
+test "if the server starts with a token, its member can join any plan" (seed: u32) {
+  var rng = random.new(seed)
+  (token, is_json) = (random_token(edit rng), rng.below(2) == 0)
+  with_server(autostart: false, () => {
+    since = checkpoint()
+    start(["TOKENS={tokens_with(token, is_json)}"])
+    if since.exit_codes() != [2] {
+      expect ask("roof", "join {"p".repeat(64)} {token}") == "ok 0"
+    }
   })
 }
 
