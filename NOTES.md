@@ -45,8 +45,9 @@ None.
 - A point's pressure is its head less its height, rounded to the centimetre as a tap's is. So -0.004
   isn't below zero, and -1.001 ties with -1.004. A tie goes to the name that sorts first.
 - A siphon is only a warning, and changes no other row, however low its pressure is.
-- If any member's token is under 16 bytes, the server exits with 2 before it listens or touches the
-  data. It doesn't say whose, since a token may have been written in a name's place.
+- A token that isn't allowed stops the server before it listens or touches the data. The error says
+  what's wrong, but not whose token it is, since one may have been written in a name's place. A
+  no-break or zero-width space is allowed in a token, since a member can join with it.
 - In a line, a tab, a carriage return or a form feed counts as a space, so a line of those is blank
   too. One that has a no-break or a zero-width space isn't, and closes the connection.
 - Only the letters A to Z have their case ignored in a command's word, and in `real` and `stated`. A

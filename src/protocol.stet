@@ -54,7 +54,7 @@ pub fn is_blank(line: [u8]) -> Bool {
 }
 
 // A phone may add these around Arabic text, where they can't be seen.
-fn is_direction_mark(c: Char) -> Bool {
+pub fn is_direction_mark(c: Char) -> Bool {
   c is '\u{61c}' | '\u{200e}' | '\u{200f}' | '\u{202a}'..='\u{202e}' | '\u{2066}'..='\u{2069}'
 }
 
