@@ -300,13 +300,18 @@ fn check_too_short(plan: Plan, rows: Rows, runs: [Run]) {
 
 fn check_costliest(rows: Rows, runs: [Run]) {
   var losses = Map<Text, F64>()
-  for run in runs { losses.get_or_insert(run.pipe, 0.0) += run.loss.abs() }
+  for run in runs {
+    if run.flow != 0 { losses.get_or_insert(run.pipe, 0.0) += run.loss.abs() }
+  }
 
-  most = losses.values().max_by(loss => loss) else 0.0
-  expect rows.has("costliest") == (most > 0.0)
-  if rows.get("costliest") is some(row) {
-    expect losses[row.cut(' ').0] > most - 0.000_002
-    expect (F64(field(row, "loss")) / 1000.0 - most).abs() < 0.005_003
+  expect rows.has("costliest") == runs.any(run => run.flow != 0)
+  row = rows.get("costliest") else return
+  (named, shown) = (row.cut(' ').0, F64(field(row, "loss")) / 1000.0)
+  expect (losses[named] - shown).abs() < 0.005_001
+
+  // A pipe that sorts earlier has to round to less, and no pipe may round to more.
+  for pipe, loss in losses {
+    expect loss < shown + if pipe < named { -0.005 } else { 0.005 }
   }
 }
 

@@ -58,6 +58,9 @@ pub fn rows_of(plan: Plan, losses: LossTable) -> Rows {
     has_too_short(result, name) == is_too_short(name, plan, pipework)
   }
 
+  // **The costliest pipe.** There's a row for it exactly when some stretch has a flow.
+  claim result.has("costliest") == any flow in water.flows { flow != 0 }
+
   var rows = Rows()
   rows["sizes"] = losses.columns.keys().join(" ")
   add_plan(edit rows, plan)
