@@ -28,6 +28,8 @@ None.
     points' heights.
 15. A tap with all the pressure that it needs is never weak, and a weak tap is short by at least
     0.01.
+16. There's a `costliest` row exactly when some stretch shows a flow, and no pipe loses more, to the
+    centimetre, than the one that it names.
 
 ## Other rules
 - The friction table comes from a file, which the server reads as it starts.
@@ -61,8 +63,8 @@ None.
 - Between two rows of the table, the loss follows a straight line, as it does from zero to the first
   row. Past the last row, it grows with the square of the flow.
 - A junction loses nothing. To allow for a tee's loss, add a bend beside it.
-- A pipe's cost is all that it loses from end to end, with its bends and valves. A tie goes to the
-  name that sorts first.
+- A pipe's cost is all that it loses from end to end, with its bends and valves. It's rounded
+  once, so it may differ from the sum of what its stretches show.
 - Tanks may be joined, and that isn't a loop. Each holds its level, so they share the flow, and a
   higher one fills a lower one. There are no float valves or non-return valves.
 - Water stops at a point that's above the water in the last tank on its way, even if a higher tank

@@ -427,8 +427,7 @@ spec fn outranks(pipe: Name, loss: F64, other: Name, other_loss: F64) -> Bool {
   shown > other_shown or (shown == other_shown and pipe < other)
 }
 
-// Returns the pipe that loses the most head from end to end, and how much, or none if no pipe loses
-// any. A tie goes to the name that sorts first.
+// Returns the pipe that loses the most head from end to end, and how much.
 pub fn costliest_pipe(stretches: [Stretch], flows: [Flow]) -> (Name, F64)? {
   proved require flows.size == stretches.size
 
@@ -448,9 +447,16 @@ pub fn costliest_pipe(stretches: [Stretch], flows: [Flow]) -> (Name, F64)? {
 
   var losses = Map<Name, F64>()
   for index, stretch in stretches {
+    invariant losses.is_empty() == every flow in flows[..index] { flow == 0 }
+    invariant every pipe: Name {
+      losses.has(pipe) == carries_water(pipe, stretches[..index], flows)
+        and identical(losses.get(pipe) else 0.0, whole_loss(pipe, stretches[..index], flows))
+    }
+
+    if flows[index] == 0 { continue }
     losses.get_or_insert(stretch.pipe, 0.0) += stretch.loss(F64(flows[index].abs()))
   }
 
-  worst = try losses.entry_list().min_by(pipe => (-units.micrometres(pipe.value), pipe.key[..]))
-  if worst.value > 0.0 { (worst.key, worst.value) } else { none }
+  worst = try losses.entry_list().min_by(pipe => (-units.round_head(pipe.value), pipe.key[..]))
+  (worst.key, worst.value)
 }

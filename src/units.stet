@@ -27,7 +27,7 @@ pub fn show<D: Decimal>(amount: D) -> Text { amount.text().without_trailing_zero
 
 // Rounds away the noise of floating point, so that equal heads compare as equal however they were
 // added up.
-pub fn micrometres(metres: F64) -> F64 { (metres * 1e6).round() }
+fn micrometres(metres: F64) -> F64 { (metres * 1e6).round() }
 
 // The result is still in metres. Adding zero keeps a tiny negative number from becoming -0.
 pub fn round_head(metres: F64) -> F64 { (micrometres(metres) / 1e4).round() / 100.0 + 0.0 }

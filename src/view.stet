@@ -6,7 +6,7 @@ import ./parts_list { PartsList }
 import ./plan { Plan }
 import ./siphons { Siphon }
 import ./taps
-import ./units { Name, show, show_head }
+import ./units { Flow, Name, show, show_head }
 
 pub type Rows = Map<Text, Text>
 
@@ -41,6 +41,14 @@ spec fn keeps_too_short(rows: Rows, before: Rows) -> Bool {
   }
 }
 
+spec fn keeps_costliest(rows: Rows, before: Rows) -> Bool {
+  rows.has("costliest") == before.has("costliest")
+}
+
+spec fn keeps_findings(rows: Rows, before: Rows) -> Bool {
+  keeps_siphons(rows, before) and keeps_too_short(rows, before) and keeps_costliest(rows, before)
+}
+
 pub fn rows_of(plan: Plan, losses: LossTable) -> Rows {
   claim shows_unfed_taps(result, plan)
 
@@ -69,6 +77,7 @@ pub fn rows_of(plan: Plan, losses: LossTable) -> Rows {
   solution = hydraulics.solve(plan, stretches)
   add_too_short(edit rows, plan, stretches)
   add_flows(edit rows, stretches, solution)
+  add_costliest(edit rows, stretches, solution.flows)
   add_pressures(edit rows, plan, solution)
   add_siphons(edit rows, siphons.warnings(plan, stretches, solution))
   add_parts_list(edit rows, parts_list.of(plan))
@@ -76,7 +85,7 @@ pub fn rows_of(plan: Plan, losses: LossTable) -> Rows {
 }
 
 fn add_plan(edit rows: Rows, plan: Plan) {
-  claim keeps_siphons(rows, old rows) and keeps_too_short(rows, old rows)
+  claim keeps_findings(rows, old rows)
 
   if plan.flows is :real { rows["flows"] = "real" }
 
@@ -102,7 +111,7 @@ fn position(is_open: Bool) -> Str {
 }
 
 fn add_too_short(edit rows: Rows, plan: Plan, stretches: [Stretch]) {
-  claim keeps_siphons(rows, old rows)
+  claim keeps_siphons(rows, old rows) and keeps_costliest(rows, old rows)
   claim every name: Text {
     has_too_short(rows, name)
       == (has_too_short(old rows, name) or is_too_short(name, plan, stretches))
@@ -115,7 +124,7 @@ fn add_too_short(edit rows: Rows, plan: Plan, stretches: [Stretch]) {
 }
 
 fn add_flows(edit rows: Rows, stretches: [Stretch], solution: Solution) {
-  claim keeps_siphons(rows, old rows) and keeps_too_short(rows, old rows)
+  claim keeps_findings(rows, old rows)
 
   for tank, flow in solution.supplies {
     warning = if solution.unsettled.has(tank) { " unsettled" } else { "" }
@@ -134,15 +143,21 @@ fn add_flows(edit rows: Rows, stretches: [Stretch], solution: Solution) {
     rows["stretch:{stretch.name()}"] =
       "length={show(stretch.length)} flow={show(flow)} loss={loss}{warning}"
   }
+}
 
-  if hydraulics.costliest_pipe(stretches, solution.flows) is some((pipe, loss)) {
+fn add_costliest(edit rows: Rows, stretches: [Stretch], flows: [Flow]) {
+  proved require flows.size == stretches.size
+  claim keeps_siphons(rows, old rows) and keeps_too_short(rows, old rows)
+  claim rows.has("costliest") == ((old rows).has("costliest") or any flow in flows { flow != 0 })
+
+  if hydraulics.costliest_pipe(stretches, flows) is some((pipe, loss)) {
     rows["costliest"] = "{pipe} loss={show_head(loss)}"
   }
 }
 
 fn add_pressures(edit rows: Rows, plan: Plan, solution: Solution) {
   claim shows_unfed_taps(rows, plan)
-  claim keeps_siphons(rows, old rows) and keeps_too_short(rows, old rows)
+  claim keeps_findings(rows, old rows)
 
   services = taps.services(plan, solution.heads)
   for name, service in services {
@@ -168,7 +183,7 @@ fn add_siphons(edit rows: Rows, warnings: Map<Name, Siphon>) {
     has_siphon(rows, tap) == (has_siphon(old rows, tap) or warnings.has(tap))
   }
 
-  claim keeps_too_short(rows, old rows)
+  claim keeps_too_short(rows, old rows) and keeps_costliest(rows, old rows)
   claim every name: Name {
     rows.get("pressure:{name}") == (old rows).get("pressure:{name}")
   }
@@ -179,7 +194,7 @@ fn add_siphons(edit rows: Rows, warnings: Map<Name, Siphon>) {
 }
 
 fn add_parts_list(edit rows: Rows, list: PartsList) {
-  claim keeps_siphons(rows, old rows) and keeps_too_short(rows, old rows)
+  claim keeps_findings(rows, old rows)
   claim every name: Name {
     rows.get("pressure:{name}") == (old rows).get("pressure:{name}")
   }
