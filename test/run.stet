@@ -109,6 +109,19 @@ fn starve_largest_plan(port: net.Port) {
   }
 }
 
+// Raises every other tap, so that each of that plan's 950 stretches is too short.
+fn zigzag_largest_plan(port: net.Port) {
+  var phone = Phone.join(port, "largest")
+  for i in 0..950 by 2 { phone.do("height {long_name("n", i)} 7") }
+
+  if phone.rows.count((key, _) => key.starts_with("too_short:")) != 950 {
+    panic("a stretch has no warning")
+  }
+
+  last = "too_short:{long_name("p", 949)}:{long_name("n", 948)}:{long_name("n", 949)}"
+  if phone.rows[last] != "by=3" { panic("the last stretch has the wrong warning") }
+}
+
 // Returns a row's flow in millilitres a minute. An unsettled row isn't taken.
 fn flow_in(row: Str) -> Int {
   (Flow.read(row.trim_prefix("flow=")) else panic("'{row}' isn't just a flow")).units
@@ -249,5 +262,6 @@ fn main() {
   }
 
   starve_largest_plan(port)
+  zigzag_largest_plan(port)
   if exec.stop(second, :term, 10s) is not :exited(0) { panic("the server didn't stop cleanly") }
 }
