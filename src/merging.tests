@@ -142,8 +142,8 @@ test "a full plan takes a merge, and then has room for one more part" {
   for i in 1..=1_999 { plan.add("j{i}", :junction(0)) }
 
   var phone = mirror.Mirror.new()
-  _ = phone.update(after(edit plan, "junction j2000 0"), 2_000, "rana")
-  expect phone.update(after(edit plan, "merge j1 j2"), 2_001, "rana")
+  _ = phone.update(Frozen.of(after(edit plan, "junction j2000 0")), 2_000, "rana")
+  expect phone.update(Frozen.of(after(edit plan, "merge j1 j2")), 2_001, "rana")
     == "drop junction:j2\nversion 2001 rana\n"
   _ = after(edit plan, "junction more 0")
   expect refusal_of(plan, "junction most 0") == "full"

@@ -5,7 +5,7 @@ part proofs/mirror
 import ./view { Rows }
 
 // `version` is none until the phone has been sent its first update.
-pub type Mirror { pub readonly version: Int? = none, rows: Rows = Rows() }
+pub type Mirror { pub readonly version: Int? = none, rows: Frozen<Rows> = Frozen.of(Rows()) }
 
 pub fn Mirror.new() -> Mirror {
   claim result.version is none and result.rows.is_empty()
@@ -47,7 +47,7 @@ spec fn held(rows: Rows, text: [u8], key: Text) -> List<u8>? {
 }
 
 // Returns the lines that bring the phone up to this version.
-pub fn Mirror.update(edit self, take rows: Rows, version: Int, editor: Str) -> Text {
+pub fn Mirror.update(edit self, take rows: Frozen<Rows>, version: Int, editor: Str) -> Text {
   // **Mirrors.** A phone that had the last update's rows, and reads this one, has just the new
   // rows.
   spec is_readable = is_sendable(old @rows) and is_sendable(old rows) and not editor.bytes.has('\n')

@@ -4,9 +4,9 @@ import ./units { Name, parse_name }
 
 test "an update has only what changed" {
   var mirror = Mirror.new()
-  expect mirror.update(Map.of_pairs([("a", "1"), ("b", "2"), ("c", "3")]), 0, "")
+  expect mirror.update(Frozen.of(Map.of_pairs([("a", "1"), ("b", "2"), ("c", "3")])), 0, "")
     == "set a 1\nset b 2\nset c 3\nversion 0\n"
-  expect mirror.update(Map.of_pairs([("a", "1"), ("c", "4"), ("d", "5")]), 7, "rana")
+  expect mirror.update(Frozen.of(Map.of_pairs([("a", "1"), ("c", "4"), ("d", "5")])), 7, "rana")
     == "drop b\nset c 4\nset d 5\nversion 7 rana\n"
 }
 
@@ -16,7 +16,7 @@ test "a phone that applies each update has the server's rows" (views: List<List<
   var mirror = Mirror.new(), phone = Rows()
   for version, pairs in views {
     rows: Rows = Map.of(pairs, ((key, value)) => ("key:{key}", "some value={value}"))
-    apply_lines(edit phone, mirror.update(rows, version, "rana"))
+    apply_lines(edit phone, mirror.update(Frozen.of(rows), version, "rana"))
     expect phone == rows
   }
 }

@@ -451,7 +451,7 @@ fn play(edit rng: random.Rng, lines: [Text]) {
 
       // A slow phone skips some versions.
       if rng.below(3) == 0 { continue }
-      apply_lines(edit phone, mirror.update(rows, version, "rana"))
+      apply_lines(edit phone, mirror.update(Frozen.of(rows), version, "rana"))
       expect phone == rows
     }
   }
