@@ -4,7 +4,8 @@
 None.
 
 ## Rules that must always hold
-1. As much water flows out of a junction as flows into it.
+1. As much water flows out of a point as flows into it. Under either setting, the flows that are
+   shown balance to the last digit, counting what each tap and tank is shown to give.
 2. A plan never has a loop, and a connection or a merge is refused as a loop only if it would make
    one.
 3. A tap that isn't connected to a tank is shown as unfed, and never with a pressure.
@@ -19,23 +20,17 @@ None.
    other tap has one.
 10. Under `flows real`, a tap never gives less than nothing or more than its FLOW, and it gives what
     its own pressure allows unless it or a tank joined to it is marked `unsettled`.
-11. Under either setting, the flows that are shown balance exactly at every point, to the last
-    digit, counting what each tap and tank is shown to give.
-12. A merge removes only OTHER. It changes no pipe's size or length, and moves no bend, valve or
-    third point.
-13. After an accepted merge, KEEP is on every pipe that either point was on, and on no other.
-14. A stretch has a `too_short` row exactly when it's over 2 m shorter than the difference in its
+11. A merge removes only OTHER, and leaves KEEP on every pipe that either point was on, and on no
+    other. It changes no pipe's size or length, and moves no bend, valve or third point.
+12. A stretch has a `too_short` row exactly when it's over 2 m shorter than the difference in its
     points' heights.
-15. A tap with all the pressure that it needs is never weak, and a weak tap is short by at least
+13. A tap with all the pressure that it needs is never weak, and a weak tap is short by at least
     0.01.
-16. There's a `costliest` row exactly when some stretch shows a flow, and no pipe loses more, to the
+14. There's a `costliest` row exactly when some stretch shows a flow, and no pipe loses more, to the
     centimetre, than the one that it names.
 
 ## Other rules
-- The friction table comes from a file, which the server reads as it starts.
-- The costliest pipe is the one that loses the most pressure. Money doesn't come into it.
-- Each tap has a stated flow and need. It's weak if less pressure than it needs is left when every
-  open tap draws its stated flow, or under `flows real` its real one.
+- The server only reads the friction table as it starts.
 - Under `flows real`, what's lost in rounding one short tap's flow is carried to the next, so that
   it doesn't add up in a shared pipe. So two taps that are just alike may be shown 0.001 apart.
 - A member is whoever has one of the tokens that the server was started with. Any member may change
@@ -45,7 +40,7 @@ None.
   up every stretch that brings water in. The walk stops at any tank, and doesn't follow a stretch
   whose flow is 0. Other taps on the way count, open or closed, and the tap itself doesn't.
 - A point's pressure is its head less its height, rounded to the centimetre as a tap's is. So -0.004
-  isn't below zero, and -1.001 ties with -1.004. A tie goes to the name that sorts first.
+  isn't below zero, and -1.001 ties with -1.004.
 - A siphon is only a warning, and changes no other row, however low its pressure is.
 - A token that isn't allowed stops the server before it listens or touches the data. The error says
   what's wrong, but not whose token it is, since one may have been written in a name's place. A
@@ -80,10 +75,9 @@ None.
   pipes.
 - In a merge, KEEP takes OTHER's place in the order of the points at a spot, as if it had been put
   there when OTHER was. Where both are at the same spot, KEEP is there once, in its own place.
-- Merging points that are joined already is `refused loop` however near they are, unless they're at
-  one spot. `merge a:b c` is `refused name`.
-- A merge of a name with itself is `refused arguments`, whether or not a part has it. Then KEEP is
-  checked for `missing` and `kind`, then OTHER is, and `loop` comes last.
+- A merge is first checked for `name`. A merge of a name with itself is then `refused arguments`,
+  whether or not a part has it. Then KEEP is checked for `missing` and `kind`, then OTHER is, and
+  `loop` comes last.
 - If two members correct the same measurement, the later one wins.
 - The parts list counts unconnected parts too, and a tee for each way in or out of a point after the
   second. A tap or a tank is itself one of those ways. If several points are at one end of a pipe,
