@@ -21,6 +21,7 @@ test "a refused line is told why" {
     ("tank a\u{1b}b 1", "name"),
     ("tank {"a".repeat(65)} 1", "name"),
     ("tank t high", "number"),
+    ("junction j 1,5", "number"),
     ("tank t 1.0001", "number"),
     ("tank t 10000.001", "number"),
     ("tap t 1 much 1", "number"),

@@ -74,6 +74,49 @@ test "a phone is sent the plan when it joins, and then each change" {
   })
 }
 
+test "a phone that joins is sent every kind of row, in order" {
+  with_server(losses: sample_file.utf8_lossy(), () => {
+    _ = join("rana", "rana")
+    expect ask("rana", "flows real\ntank a 12\njunction e 11.9\ntap t 0 12 10") == "ok 4"
+    expect ask("rana", "pipe p 20mm 10 a e\npipe q 25mm 9 e t\nbend b q 1\nvalve v q 2") == "ok 8"
+    expect join("huda", "huda") == """
+      set sizes 16mm 20mm 25mm 32mm 40mm 50mm
+      set flows real
+      set tank:a height=12
+      set junction:e height=11.9
+      set tap:t height=0 flow=12 need=10 open
+      set pipe:p size=20mm length=10
+      set pipe:q size=25mm length=9
+      set bend:b fitted
+      set valve:v open
+      set on:p:a at=0
+      set on:p:e at=10
+      set on:q:e at=0
+      set on:q:t at=9
+      set on:q:b at=1
+      set on:q:v at=2
+      set too_short:q:e:t by=2.9
+      set supply:a flow=11.681
+      set gives:t flow=11.681
+      set stretch:p:a:e length=10 flow=11.681 loss=1.91
+      set stretch:q:e:t length=9 flow=11.681 loss=0.61
+      set costliest p loss=1.91
+      set pressure:t weak 9.48
+      set weak:t short=0.52
+      set siphon:t e pressure=-1.81
+      set parts:pipe:20mm length=10
+      set parts:pipe:25mm length=9
+      set parts:bend:25mm count=1
+      set parts:valve:25mm count=1
+      set parts:tap count=1
+      set parts:tank count=1
+      version 8 rana
+      ok 8
+
+      """
+  })
+}
+
 test "the roof sees a tap get its pressure when a floor is joined to the riser" {
   with_server(() => {
     for member in ["rana", "huda"] { _ = join(member, member) }
@@ -210,6 +253,16 @@ test "a refused merge changes nothing, and the phone stays connected" {
 
     expect send("huda", "") == ""
     expect last_line(before) == "ok 7" and join("after", "huda") == before
+  })
+}
+
+test "a merge that's refused as a loop uses up no version, and can be sent again" {
+  with_server(losses: sample_file.utf8_lossy(), () => {
+    _ = join("rana", "rana")
+    expect ask("rana", "tank a 12\njunction g 0\npipe r 25mm 12 a g\nbranch x 9 r 3") == "ok 4"
+    expect ask("rana", "branch y 9 r 3.1\ntap s 8 6 1\npipe b 20mm 4 y s") == "ok 7"
+    expect ask("rana", "merge x y").starts_with("refused loop ")
+    expect ask("rana", "disconnect y r\nmerge x y") == "ok 9"
   })
 }
 

@@ -39,6 +39,12 @@ test "each part and each connection has a row" {
     """
 }
 
+test "a number may be typed in several ways, and its row has the plain one" {
+  (typed, height) =
+    each(("1e2", "100"), ("+3", "3"), (".5", "0.5"), ("5.", "5"), ("-0", "0"), ("1.0000", "1"))
+  expect shown("junction j {typed}", ["junction:"]) == "junction:j height={height}"
+}
+
 const drop = """
   tank roof 12
   tap sink 1 6 1
