@@ -2,12 +2,12 @@
 // `flows real`, as much of that as its pressure allows.
 part proofs/hydraulics
 
+import ./demand { demand_of }
 import ./flows { inflows, outflow }
 import ./network { Node, Stretch, has_point, is_reached, is_tree }
 import ./plan { Part, Plan, Tap }
-import ./settling { Outflow }
+import ./settling { RealDraw }
 import ./sharing { Site, with_outflow }
-import ./spots
 import ./units { Flow, Metres, Name }
 
 const level_tolerance = 0.000_4  // How many metres the losses between two tanks may be off.
@@ -217,16 +217,16 @@ fn Solution.add_tree(edit self, tree: [Node], plan: Plan, stretches: [Stretch]) 
   })
 
   prove are_sites_of(sites, tree, plan, stretches)
-  outflows = if plan.flows is :real {
+  real_draws = if plan.flows is :real {
     settling.settle(tree, plan, stretches)
   } else {
-    Map<Name, Outflow>()
+    Map<Name, RealDraw>()
   }
 
   wholes = tree.map(node => draw_of(plan.parts[node.point]))
   tap_draws = List.filled_by(tree.size, at => {
     if plan.flows is :real and wholes[at] > 0 {
-      outflows[tree[at].point].flow
+      real_draws[tree[at].point].flow
     } else {
       F64(wholes[at])
     }
@@ -239,7 +239,7 @@ fn Solution.add_tree(edit self, tree: [Node], plan: Plan, stretches: [Stretch]) 
   // In a long, thin pipe, even a flow's last digit is worth a centimetre, so these aren't rounded.
   flows = sharing.inflows_of(sites, draws)
   @add_heads(tree, sites, flows)
-  if plan.flows is :real { @add_gives(tree, shown, outflows, plan) }
+  if plan.flows is :real { @add_gives(tree, shown, real_draws, plan) }
 
   prove sites.map(site => site.parent) == tree.map(each => each.parent)
   prove every at in 0..tree.size {
@@ -253,7 +253,7 @@ fn Solution.add_gives(
   edit self,
   tree: [Node],
   draws: [Flow],
-  outflows: Map<Name, Outflow>,
+  real_draws: Map<Name, RealDraw>,
   plan: Plan,
 ) {
   proved require draws.size == tree.size and plan.flows is :real
@@ -272,11 +272,11 @@ fn Solution.add_gives(
     invariant @has_added_gives(old self, tree[..at], draws, plan)
 
     :tap(tap) = plan.parts[node.point] else continue
-    outlet = spots.outlet_of(:tap(tap)) else continue
+    demand = demand_of(:tap(tap)) else continue
     pressure = @heads[node.point] - F64(tap.height)
-    least = outlet.gives(pressure - level_tolerance) - flow_tolerance
-    most = outlet.gives(pressure + level_tolerance) + flow_tolerance
-    is_settled = outflows[node.point].is_settled and least <= F64(draws[at]) <= most
+    least = demand.gives(pressure - level_tolerance) - flow_tolerance
+    most = demand.gives(pressure + level_tolerance) + flow_tolerance
+    is_settled = real_draws[node.point].is_settled and least <= F64(draws[at]) <= most
     @gives[node.point] = Given { flow: draws[at], is_settled }
   }
 }

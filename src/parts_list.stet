@@ -96,8 +96,8 @@ fn count_tees(plan: Plan) -> Int {
     // A pipe runs through a point, unless that's the first to be put at one of its ends.
     is_at_end = link.at == 0 or link.at == plan.pipe_of(link).length
     pipe_ends_here = is_at_end and taken_ends.add((link.pipe, link.at))
-    own_outlet = if part is :junction(_) { 0 } else { 1 }
-    ways.get_or_insert(link.part, own_outlet) += if pipe_ends_here { 1 } else { 2 }
+    own_way = if part is :junction(_) { 0 } else { 1 }
+    ways.get_or_insert(link.part, own_way) += if pipe_ends_here { 1 } else { 2 }
   }
 
   ways.values().sum(count => max(count - 2, 0))

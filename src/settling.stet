@@ -5,10 +5,11 @@
 // both ends, and is lowered as the flows settle, until it makes no difference.
 //
 // Flows are in litres a minute, and pressures in metres.
+import ./demand { Demand }
 import ./network { Node, Stretch }
 import ./plan { Plan }
 import ./sharing
-import ./spots { Outlet, Response, Spot, Water }
+import ./spots { Response, Spot, Water }
 import ./units { Name }
 
 const max_rounds = 300  // 1,000 taps take about 40, or up to 200 with an awkward table.
@@ -18,7 +19,7 @@ const negligible_flow = 1e-10
 
 // What an open tap gives. If it's settled, that's within 0.0005 of the exact answer, which leaves
 // room for rounding it.
-pub data Outflow { flow: F64, is_settled: Bool }
+pub data RealDraw { flow: F64, is_settled: Bool }
 
 // Returns what each of the tree's open taps gives.
 pub fn settle(
@@ -26,7 +27,7 @@ pub fn settle(
   plan: Plan,
   stretches: [Stretch],
   rounds: Int = max_rounds,
-) -> Map<Name, Outflow> {
+) -> Map<Name, RealDraw> {
   all_spots = spots.of(tree, plan, stretches)
   var search = Search.new(all_spots)
   for _ in 0..rounds {
@@ -36,10 +37,10 @@ pub fn settle(
     search.improve(water)
   }
 
-  var found = Map<Name, Outflow>()
+  var found = Map<Name, RealDraw>()
   for node, spot in all_spots {
-    if spot.held is some(pressure) and spot.outlet is some(outlet) {
-      found[tree[node].point] = Outflow { flow: outlet.gives(pressure), is_settled: true }
+    if spot.held is some(pressure) and spot.demand is some(demand) {
+      found[tree[node].point] = RealDraw { flow: demand.gives(pressure), is_settled: true }
     }
   }
 
@@ -47,9 +48,9 @@ pub fn settle(
   are_settled = search.are_within(water, pressure: 1e-4, flow: 5e-4)
   for at, tap in search.taps {
     // The barrier keeps a flow a hair from nothing, or from the whole. This closes that gap.
-    allowed = tap.outlet.gives(water.pressures[tap.node])
+    allowed = tap.demand.gives(water.pressures[tap.node])
     flow = if (allowed - tap.flow()).abs() <= negligible_flow { allowed } else { tap.flow() }
-    found[tree[tap.node].point] = Outflow { flow, is_settled: are_settled[at] }
+    found[tree[tap.node].point] = RealDraw { flow, is_settled: are_settled[at] }
   }
 
   found
@@ -69,18 +70,18 @@ fn Margin.advance(edit self, change: F64, fraction: F64, barrier: F64) {
 }
 
 // Both margins are kept, since either can be far too small to find by subtracting the other.
-data TapGuess { node: Size, outlet: Outlet, above_nothing: Margin, below_whole: Margin }
+data TapGuess { node: Size, demand: Demand, above_nothing: Margin, below_whole: Margin }
 
 fn TapGuess.flow(self) -> F64 { @above_nothing.room }
 
 // Returns the pressure at which the tap would give `change` more, with the barrier in place.
 fn TapGuess.wanted(self, change: F64, barrier: F64) -> F64 {
   flow = @flow() + change
-  @outlet.pressure_for(flow) - barrier / flow + barrier / (@below_whole.room - change)
+  @demand.pressure_for(flow) - barrier / flow + barrier / (@below_whole.room - change)
 }
 
 fn TapGuess.response(self, pressure: F64, barrier: F64) -> Response {
-  slope = (2.0 * @outlet.pressure_for(@flow()) + @above_nothing.push) / @flow()
+  slope = (2.0 * @demand.pressure_for(@flow()) + @above_nothing.push) / @flow()
     + @below_whole.push / @below_whole.room
 
   // Near zero pressure a tap has almost no slope, which would magnify the noise in its pressure.
@@ -89,8 +90,8 @@ fn TapGuess.response(self, pressure: F64, barrier: F64) -> Response {
 
 // Returns how far a pressure is from one at which the tap would give its present flow.
 fn TapGuess.mismatch(self, pressure: F64) -> F64 {
-  if (@outlet.gives(pressure) - @flow()).abs() <= negligible_flow { return 0.0 }
-  (@outlet.pressure_for(@flow()) - pressure).abs()
+  if (@demand.gives(pressure) - @flow()).abs() <= negligible_flow { return 0.0 }
+  (@demand.pressure_for(@flow()) - pressure).abs()
 }
 
 // ## The whole tree
@@ -110,13 +111,13 @@ fn Search.new(all_spots: [Spot]) -> Search {
   for node, spot in all_spots {
     if spot.held is some(held) {
       if all_spots[spot.parent].held is none { search.tanks.push(TankGuess { node, held }) }
-    } else if spot.outlet is some(outlet) {
-      flow = min(outlet.flow / 2.0, 1.0)
+    } else if spot.demand is some(demand) {
+      flow = min(demand.flow / 2.0, 1.0)
       search.taps.push(TapGuess {
         node,
-        outlet,
+        demand,
         above_nothing: Margin(flow),
-        below_whole: Margin(outlet.flow - flow),
+        below_whole: Margin(demand.flow - flow),
       })
     }
   }
@@ -192,7 +193,7 @@ fn Search.are_within(self, water: Water, pressure: F64, flow: F64) -> List<Bool>
   conductances = spots.conductances_of(@spots, water)
   @taps.map(tap => {
     left = water.pressures[tap.node]
-    tap.outlet.gives(left + error) - tap.outlet.gives(left - error) <= flow
+    tap.demand.gives(left + error) - tap.demand.gives(left - error) <= flow
       or 2.0 * error * conductances[tap.node] <= flow
   })
 }

@@ -31,7 +31,7 @@ fn building(seed: u32, losses: LossTable, points: Int, reach: Int, tank_odds: In
   plan
 }
 
-fn outflows(plan: Plan, losses: LossTable, rounds: Int = max_rounds) -> Map<Name, Outflow> {
+fn real_draws(plan: Plan, losses: LossTable, rounds: Int = max_rounds) -> Map<Name, RealDraw> {
   stretches = network.stretches_of(plan, losses)
   settle(network.wet_trees(plan, stretches)[0], plan, stretches, rounds)
 }
@@ -61,7 +61,7 @@ test "a chain's taps give what a plain search for its tank's flow finds" (seed: 
 
   // The exact answer lies between these.
   (least, most) = (walk_chain(plan, stretches, high), walk_chain(plan, stretches, low))
-  found = outflows(plan, losses)
+  found = real_draws(plan, losses)
   for at, stretch in stretches {
     expect least[at] - 0.000_5 < found[stretch.to].flow < most[at] + 0.000_5
   }
@@ -71,7 +71,7 @@ test "an overloaded building settles, whatever its shape, its tanks and its tabl
   set_time_limit(120s)
   for losses in [sample_table(), friction.parse(awkward_table)] {
     for (reach, tank_odds) in [(1, 1_000), (3, 4), (60, 30)] {
-      expect outflows(building(seed, losses, 60, reach, tank_odds), losses)
+      expect real_draws(building(seed, losses, 60, reach, tank_odds), losses)
         .all((_, tap) => tap.is_settled)
     }
   }
@@ -81,16 +81,16 @@ test "so does the largest" {
   set_time_limit(120s)
   losses = if each(false, true) { sample_table() } else { friction.parse(awkward_table) }
   plan = building(0, losses, 1_000, reach: each(1, 5, 1_000), tank_odds: each(4, 1_000))
-  expect outflows(plan, losses).all((_, tap) => tap.is_settled)
+  expect real_draws(plan, losses).all((_, tap) => tap.is_settled)
 }
 
 test "a search that's cut short calls no tap settled that's still off" (seed: u32) {
   set_time_limit(120s)
   losses = sample_table()
   plan = building(seed, losses, points: 20, reach: 3, tank_odds: 10)
-  exact = outflows(plan, losses)
+  exact = real_draws(plan, losses)
   for rounds in 0..30 {
-    for name, tap in outflows(plan, losses, rounds) {
+    for name, tap in real_draws(plan, losses, rounds) {
       expect not tap.is_settled or (tap.flow - exact[name].flow).abs() <= 0.000_5
     }
   }

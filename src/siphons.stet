@@ -10,7 +10,7 @@ import ./units { Flow, Name }
 pub data Siphon { point: Name, pressure: F64 }
 
 // The points that each point's water flows straight on to.
-type Outlets = Map<Name, List<Name>>
+type NextPoints = Map<Name, List<Name>>
 
 // Whether a stretch brings water from one point to the other, and that isn't a tank.
 spec fn feeds(from: Name, to: Name, plan: Plan, stretches: [Stretch], flows: [Flow]) -> Bool {
@@ -85,25 +85,26 @@ pub fn warnings(plan: Plan, stretches: [Stretch], solution: Solution) -> Map<Nam
     }
   }
 
-  outlets = outlets_of(plan, stretches, solution.flows)
-  proof ways_follow_outlets(outlets, plan, stretches, solution.flows)
+  next_points = next_points_of(plan, stretches, solution.flows)
+  proof ways_follow_next_points(next_points, plan, stretches, solution.flows)
   siphons = worst_first(plan, solution.heads)
   var worst = Map<Name, Siphon>()
   for at, siphon in siphons {
-    invariant has_spread(worst, [], outlets)
+    invariant has_spread(worst, [], next_points)
     invariant every point: Name {
-      worst.has(point) or not any done in 0..at { leads_to(siphons[done].point, point, outlets) }
+      worst.has(point)
+        or not any done in 0..at { leads_to(siphons[done].point, point, next_points) }
     }
 
     invariant every point, mark in worst {
       any first in 0..at {
         identical(mark, siphons[first])
-          and leads_to(mark.point, point, outlets)
-          and not any done in 0..first { leads_to(siphons[done].point, point, outlets) }
+          and leads_to(mark.point, point, next_points)
+          and not any done in 0..first { leads_to(siphons[done].point, point, next_points) }
       }
     }
 
-    mark_downstream(siphon, outlets, edit worst)
+    mark_downstream(siphon, next_points, edit worst)
   }
 
   worst.retain((point, _) => plan.parts[point] is :tap(tap) and tap.is_open)
@@ -138,13 +139,13 @@ fn worst_first(plan: Plan, heads: Map<Name, F64>) -> List<Siphon> {
   siphons.sorted_by(siphon => (siphon.pressure, siphon.point[..]))
 }
 
-// No tank is an outlet, since the water's way begins again there.
-fn outlets_of(plan: Plan, stretches: [Stretch], flows: [Flow]) -> Outlets {
-  claim lists_outlets(result, plan, stretches, flows)
+// A tank is never a next point, since the water's way begins again there.
+fn next_points_of(plan: Plan, stretches: [Stretch], flows: [Flow]) -> NextPoints {
+  claim lists_next_points(result, plan, stretches, flows)
 
-  var outlets = Outlets()
+  var next_points = NextPoints()
   for index, stretch in stretches {
-    invariant lists_outlets(outlets, plan, stretches[..index], flows)
+    invariant lists_next_points(next_points, plan, stretches[..index], flows)
 
     if flows[index] == 0 { continue }
     (from, to) = if flows[index] > 0 {
@@ -153,45 +154,45 @@ fn outlets_of(plan: Plan, stretches: [Stretch], flows: [Flow]) -> Outlets {
       (stretch.to, stretch.from)
     }
 
-    if plan.parts[to] is not :tank(_) { outlets.get_or_insert(from, []).push(to) }
+    if plan.parts[to] is not :tank(_) { next_points.get_or_insert(from, []).push(to) }
   }
 
-  outlets
+  next_points
 }
 
 // A point that's marked already has a worse siphon, and so has everything beyond it. Stopping there
 // means that each point is marked once, however many siphons there are.
-fn mark_downstream(siphon: Siphon, outlets: Outlets, edit worst: Map<Name, Siphon>) {
-  proved require has_spread(worst, [], outlets)
-  claim has_spread(worst, [], outlets)
-  claim is_marking(worst, old worst, [], siphon, outlets)
+fn mark_downstream(siphon: Siphon, next_points: NextPoints, edit worst: Map<Name, Siphon>) {
+  proved require has_spread(worst, [], next_points)
+  claim has_spread(worst, [], next_points)
+  claim is_marking(worst, old worst, [], siphon, next_points)
   claim every point: Name {
-    if leads_to(siphon.point, point, outlets) { worst.has(point) }
+    if leads_to(siphon.point, point, next_points) { worst.has(point) }
   }
 
   var pending: List<Name> = [siphon.point]
   while pending.pop() is some(point) {
-    invariant has_spread(worst, pending, outlets)
-    invariant is_marking(worst, old worst, pending, siphon, outlets)
+    invariant has_spread(worst, pending, next_points)
+    invariant is_marking(worst, old worst, pending, siphon, next_points)
 
-    nexts = outlets.get(point) else continue
+    nexts = next_points.get(point) else continue
     for at, next in nexts {
-      invariant has_spread(worst, pending + [point], outlets)
-      invariant is_marking(worst, old worst, pending + [point], siphon, outlets)
+      invariant has_spread(worst, pending + [point], next_points)
+      invariant is_marking(worst, old worst, pending + [point], siphon, next_points)
       invariant every done in nexts[..at] { worst.has(done) }
 
       if worst.has(next) { continue }
-      proof leads_on(siphon.point, point, next, outlets)
+      proof leads_on(siphon.point, point, next, next_points)
       worst[next] = siphon
       pending.push(next)
     }
   }
 
   prove every way: Way {
-    if follows(way.stops, outlets) and way.stops[0] == siphon.point {
+    if follows(way.stops, next_points) and way.stops[0] == siphon.point {
       worst.has(way.stops[way.stops.size - 1])
     }
   } by {
-    way_is_marked(way.stops, worst, outlets)
+    way_is_marked(way.stops, worst, next_points)
   }
 }

@@ -3,28 +3,10 @@
 // Near zero, a billionth of a metre is worth the last digit of a tap's flow. So this adds up
 // pressures from exact differences in height, where heads would lose digits to the building's own
 // height, and it gives no length to a pipe that has none, as `sharing` does.
+import ./demand { Demand, demand_of }
 import ./network { Node, Stretch }
-import ./plan { Part, Plan }
+import ./plan { Plan }
 import ./units { Height }
-
-// An open tap under `flows real`.
-pub data Outlet { flow: F64, need: F64 }
-
-pub fn outlet_of(part: Part) -> Outlet? {
-  :tap(tap) = part else return none
-  if tap.is_open {
-    Outlet { flow: F64(tap.flow), need: F64(tap.need_under(:real)) }
-  } else {
-    none
-  }
-}
-
-pub fn Outlet.gives(self, pressure: F64) -> F64 {
-  if pressure >= @need { return @flow }
-  if pressure <= 0.0 { 0.0 } else { @flow * (pressure / @need).sqrt() }
-}
-
-pub fn Outlet.pressure_for(self, flow: F64) -> F64 { @need * (flow / @flow).powi(2) }
 
 // A node of a tree, as network.Node describes.
 pub data Spot {
@@ -32,7 +14,7 @@ pub data Spot {
   inlet: read Stretch?,
   fall: F64,   // How far it is below its parent.
   held: F64?,  // Its pressure, if it's a tank, or there's no length of pipe between it and one.
-  outlet: Outlet?,
+  demand: Demand?,
 }
 
 fn Spot.pipe(self) -> read Stretch { @inlet else panic("only the root has no inlet") }
@@ -57,7 +39,7 @@ pub fn of(tree: [Node], plan: Plan, stretches: [Stretch]) -> List<Spot> {
     inlet: if tree[at].inlet is some(index) { stretches[index] } else { none },
     fall: F64(heights[tree[at].parent] - heights[at]),
     held: levels[at].map(level => F64(level - heights[at])),
-    outlet: outlet_of(plan.parts[tree[at].point]),
+    demand: demand_of(plan.parts[tree[at].point]),
   })
 }
 
