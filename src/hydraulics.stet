@@ -7,7 +7,7 @@ import ./flows { inflows, outflow }
 import ./network { Node, Stretch, has_point, is_reached, is_tree }
 import ./plan { Part, Plan, Tap }
 import ./settling { RealDraw }
-import ./sharing { Site, with_outflow }
+import ./sharing { with_outflow }
 import ./units { Flow, Metres, Name }
 
 const level_tolerance = 0.000_4  // How many metres the losses between two tanks may be off.
@@ -210,13 +210,6 @@ fn Solution.add_tree(edit self, tree: [Node], plan: Plan, stretches: [Stretch]) 
     @heads.has(point) == ((old @heads).has(point) or has_point(tree, point))
   }
 
-  sites = tree.map(node => Site {
-    parent: node.parent,
-    inlet: if node.inlet is some(index) { stretches[index] } else { none },
-    level: if plan.parts[node.point] is :tank(level) { F64(level) } else { none },
-  })
-
-  prove are_sites_of(sites, tree, plan, stretches)
   real_draws = if plan.flows is :real {
     settling.settle(tree, plan, stretches)
   } else {
@@ -232,16 +225,15 @@ fn Solution.add_tree(edit self, tree: [Node], plan: Plan, stretches: [Stretch]) 
     }
   })
 
-  draws = sharing.share(sites, tap_draws)
-  shown = sharing.rounded(sites, draws, wholes)
+  draws = sharing.share(tree, stretches, tap_draws)
+  shown = sharing.rounded(tree, draws, wholes)
   @add_flows(tree, shown, plan, stretches)
 
   // In a long, thin pipe, even a flow's last digit is worth a centimetre, so these aren't rounded.
-  flows = sharing.inflows_of(sites, draws)
-  @add_heads(tree, sites, flows)
+  flows = sharing.inflows_of(tree, draws)
+  @add_heads(tree, flows, stretches)
   if plan.flows is :real { @add_gives(tree, shown, real_draws, plan) }
 
-  prove sites.map(site => site.parent) == tree.map(each => each.parent)
   prove every at in 0..tree.size {
     @has_head(at, tree, Unrounded { flows, tap_draws }, plan, stretches)
   }
@@ -373,10 +365,12 @@ fn Solution.add_flows(edit self, tree: [Node], draws: [Flow], plan: Plan, stretc
   }
 }
 
-fn Solution.add_heads(edit self, tree: [Node], sites: [Site], flows: [F64]) {
-  proved require sites.size == tree.size == flows.size
-  proved require every site in sites { site.level is not none or site.inlet is not none }
-  proved require every at in 0..tree.size { sites[at].inlet is none or tree[at].parent < at }
+fn Solution.add_heads(edit self, tree: [Node], flows: [F64], stretches: [Stretch]) {
+  proved require tree.size == flows.size
+  proved require every at, node in tree {
+    if node.inlet is none { node.level is not none } else { node.parent < at }
+  }
+
   proved require every j in 0..tree.size {
     every i in 0..j { tree[i].point != tree[j].point }
   }
@@ -384,19 +378,18 @@ fn Solution.add_heads(edit self, tree: [Node], sites: [Site], flows: [F64]) {
   proved require every node in tree { not @unsettled.has(node.point) }
   claim every node in tree { @heads.has(node.point) }
   claim @keeps_heads(old self, tree)
-  claim every at in 0..tree.size { @has_site_head(at, tree, sites, flows) }
+  claim every at in 0..tree.size { @head_follows(at, tree, flows, stretches) }
 
   for at, node in tree {
     invariant every done in 0..at { @heads.has(tree[done].point) }
     invariant @keeps_heads(old self, tree[..at])
-    invariant every done in 0..at { @has_site_head(done, tree, sites, flows) }
+    invariant every done in 0..at { @head_follows(done, tree, flows, stretches) }
 
-    site = sites[at]
-    if site.level is some(level) { @heads[node.point] = level }
+    if node.level is some(level) { @heads[node.point] = level }
 
-    inlet = site.inlet else continue
+    inlet = stretches[node.inlet else continue]
     arriving = @heads[tree[node.parent].point] - inlet.loss(flows[at])
-    if site.level is some(level) {
+    if node.level is some(level) {
       if (arriving - level).abs() > level_tolerance { @unsettled.add(node.point) }
     } else {
       @heads[node.point] = arriving

@@ -53,7 +53,24 @@ fn Stretch.other_end(self, point: Name) -> Name {
 
 // A point that water reaches, by the stretch at `inlet`, from the node at `parent`. A tree is a
 // list of nodes in depth-first order. The first is its highest tank, which has no inlet.
-pub data Node { point: Name, parent: Size, inlet: Size? }
+pub data Node {
+  point: Name,
+  parent: Size,
+  inlet: Size?,
+  level: F64?,  // The height of its water, if it's a tank.
+}
+
+fn Node.new(take point: Name, parent: Size, inlet: Size?, plan: Plan) -> Node {
+  claim result.point == old point and result.parent == parent and result.inlet == inlet
+  claim result.has_level_in(plan)
+
+  level: F64? = if plan.parts[point] is :tank(height) { F64(height) } else { none }
+  Node { point, parent, inlet, level }
+}
+
+pub fn Node.inlet_in(self, stretches: [Stretch]) -> read Stretch {
+  stretches[@inlet else panic("only the root has no inlet")]
+}
 
 // Whether the stretch runs between these two spots on its pipe, and is shut just if a valve between
 // them is. That leaves a valve right at either spot undecided.
@@ -195,6 +212,13 @@ pub spec fn has_point(tree: [Node], point: Name) -> Bool {
   any node in tree { node.point == point }
 }
 
+spec fn Node.has_level_in(self, plan: Plan) -> Bool {
+  match plan.parts.get(@point) {
+    some(:tank(height)) => identical(@level, some(F64(height)))
+    else => @level is none
+  }
+}
+
 // Whether water reaches this node, and an open stretch leads to it from its parent.
 spec fn Node.hangs_from(self, tree: [Node], plan: Plan, stretches: [Stretch]) -> Bool {
   @parent < tree.size
@@ -209,6 +233,7 @@ pub spec fn is_tree(tree: [Node], plan: Plan, stretches: [Stretch]) -> Bool {
   tree.size > 0
     and plan.has_tank(tree[0].point)
     and tree[0].inlet is none
+    and (every node in tree { node.has_level_in(plan) })
     and (every at in 1..tree.size {
       tree[at].parent < at and tree[at].hangs_from(tree, plan, stretches)
     })
@@ -406,16 +431,17 @@ fn tree_from(
 
   claim has_wet_neighbors(placed, [], wet, stretches)
 
-  var tree = List<Node>(), pending: List<Node> = [Node { point: tank, parent: 0, inlet: none }]
+  var tree = List<Node>(), pending: List<Node> = [Node.new(tank, 0, none, plan)]
   while pending.pop() is some(node) {
     invariant if tree.size == 0 {
-      pending == [Node { point: tank, parent: 0, inlet: none }]
+      pending.size == 1 and pending[0].point == tank and pending[0].inlet is none
     } else {
       is_tree(tree, plan, stretches)
         and tree[0].point == tank
         and every waiting in pending { waiting.hangs_from(tree, plan, stretches) }
     }
 
+    invariant every waiting in pending { waiting.has_level_in(plan) }
     invariant every found in tree { not (old placed).has(found.point) }
     invariant every point: Name {
       placed.has(point) == ((old placed).has(point) or has_point(tree, point))
@@ -430,6 +456,7 @@ fn tree_from(
     indexes = open_stretches.get(node.point) else continue
     for at, index in indexes {
       invariant every waiting in pending { waiting.hangs_from(tree, plan, stretches) }
+      invariant every waiting in pending { waiting.has_level_in(plan) }
       invariant waited.is_prefix_of(pending)
       invariant every done in indexes[..at] {
         is_found(stretches[done].from, placed, pending, wet)
@@ -438,7 +465,7 @@ fn tree_from(
 
       if node.inlet == index { continue }
       point = stretches[index].other_end(node.point)
-      if wet.has(point) { pending.push(Node { point, parent, inlet: index }) }
+      if wet.has(point) { pending.push(Node.new(point, parent, index, plan)) }
     }
   }
 

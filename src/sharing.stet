@@ -3,7 +3,7 @@
 //
 // This is Newton's method. It only proposes what each tank gives: the flows are always added up
 // from that, so they balance at every junction even if it's off.
-import ./network { Stretch }
+import ./network { Node, Stretch }
 import ./units { Flow }
 
 const max_rounds = 200  // Hundreds of tanks and an awkward table can take over 100.
@@ -14,36 +14,33 @@ const precision = 1e-6  // In litres a minute, and far finer than a Flow.
 // against hydraulics.level_tolerance, but with far fewer, a flow could overflow.
 const min_tank_inlet = 4e-8
 
-// A node of a tree, as network.Node describes. `level` is set if it's a tank.
-pub data Site { parent: Size, inlet: read Stretch?, level: F64? }
-
-spec fn is_in_order(sites: [Site]) -> Bool {
-  every node in 1..sites.size { sites[node].parent < node }
+spec fn is_in_order(tree: [Node]) -> Bool {
+  every at in 1..tree.size { tree[at].parent < at }
 }
 
 // Given what the taps draw, returns what's drawn off at every node. That's negative at a tank that
 // gives water, and stays 0 at the root, which gives whatever else is needed.
-pub fn share(sites: [Site], tap_draws: [F64]) -> List<F64> {
-  proved require sites.size == tap_draws.size and is_in_order(sites)
+pub fn share(tree: [Node], stretches: [Stretch], tap_draws: [F64]) -> List<F64> {
+  proved require tree.size == tap_draws.size and is_in_order(tree)
 
-  claim result.size == sites.size
-  claim every node in 0..sites.size {
-    sites[node].level is not none or identical(result[node], tap_draws[node])
+  claim result.size == tree.size
+  claim every at in 0..tree.size {
+    tree[at].level is not none or identical(result[at], tap_draws[at])
   }
 
   var draws = copy tap_draws
-  if sites.count(site => site.level is not none) == 1 { return draws }
+  if tree.count(node => node.level is not none) == 1 { return draws }
 
   for _ in 0..max_rounds {
-    flows = inflows_of(sites, draws)
-    step = newton_step(sites, flows)
+    flows = inflows_of(tree, draws)
+    step = newton_step(tree, stretches, flows)
     if step.all(change => change.abs() < precision) { break }
 
-    changes = inflows_of(sites, step)
-    fraction = best_fraction(part => overshoots(sites, flows, changes, part))
+    changes = inflows_of(tree, step)
+    fraction = best_fraction(part => overshoots(tree, stretches, flows, changes, part))
     if fraction == 0.0 { break }
-    for node, site in sites {
-      if site.level is not none { draws[node] += fraction * step[node] }
+    for at, node in tree {
+      if node.level is not none { draws[at] += fraction * step[at] }
     }
   }
 
@@ -51,86 +48,86 @@ pub fn share(sites: [Site], tap_draws: [F64]) -> List<F64> {
 }
 
 // This is flows.inflows for draws that haven't been rounded.
-pub fn inflows_of(sites: [Site], draws: [F64]) -> List<F64> {
-  proved require sites.size == draws.size and is_in_order(sites)
+pub fn inflows_of(tree: [Node], draws: [F64]) -> List<F64> {
+  proved require tree.size == draws.size and is_in_order(tree)
 
-  spec parents = sites.map(site => site.parent)
+  spec parents = tree.map(node => node.parent)
   claim result.size == draws.size
-  claim every node in 0..sites.size {
-    identical(result[node], with_outflow(draws[node], parents, result, node, 1))
+  claim every at in 0..tree.size {
+    identical(result[at], with_outflow(draws[at], parents, result, at, 1))
   }
 
   var flows = copy draws
-  for node in reverse 1..sites.size { flows[sites[node].parent] += flows[node] }
+  for at in reverse 1..tree.size { flows[tree[at].parent] += flows[at] }
   flows
 }
 
 // Adds the flows into a node's children to its draw, leaving out any before `first`. They're
 // floats, so the order matters, and the last is added first.
-pub spec fn with_outflow(draw: F64, parents: [Size], flows: [F64], node: Int, first: Int) -> F64 {
+pub spec fn with_outflow(draw: F64, parents: [Size], flows: [F64], at: Int, first: Int) -> F64 {
   decreases parents.size - first
 
   if first < 0 or first >= parents.size or first >= flows.size { return draw }
-  rest = with_outflow(draw, parents, flows, node, first + 1)
-  if parents[first] == node { rest + flows[first] } else { rest }
+  rest = with_outflow(draw, parents, flows, at, first + 1)
+  if parents[first] == at { rest + flows[first] } else { rest }
 }
 
 // Rounds what `share` found, given the taps' whole flows. The error at each tank, and at each tap
 // that goes short, is carried to the next, so that they don't add up in a shared pipe.
-pub fn rounded(sites: [Site], draws: [F64], wholes: [Flow]) -> List<Flow> {
-  proved require sites.size == draws.size == wholes.size
+pub fn rounded(tree: [Node], draws: [F64], wholes: [Flow]) -> List<Flow> {
+  proved require tree.size == draws.size == wholes.size
   proved require every whole in wholes { whole >= 0 }
 
   // However the rest came out, a tap that isn't short still draws exactly its flow.
   claim result.size == wholes.size
-  claim every node, site in sites {
-    if node == 0 or (site.level is none and not (draws[node] < F64(wholes[node]))) {
-      result[node] == wholes[node]
+  claim every at, node in tree {
+    if at == 0 or (node.level is none and not (draws[at] < F64(wholes[at]))) {
+      result[at] == wholes[at]
     }
   }
 
-  claim every node, site in sites { site.level is not none or 0 <= result[node] <= wholes[node] }
+  claim every at, node in tree { node.level is not none or 0 <= result[at] <= wholes[at] }
 
   var exact = copy wholes, carried = 0.0
-  for node in 1..sites.size {
-    is_tank = sites[node].level is not none
-    if not (is_tank or draws[node] < F64(wholes[node])) { continue }
-    wanted = draws[node] + carried
+  for at in 1..tree.size {
+    is_tank = tree[at].level is not none
+    if not (is_tank or draws[at] < F64(wholes[at])) { continue }
+    wanted = draws[at] + carried
     nearest = Flow.from_float(wanted, :half_even) else panic("friction limits every flow")
 
     // Half a digit that's carried mustn't tip a tap past either end, or start one that has stopped.
-    most = if draws[node] > 0.0 { wholes[node] } else { 0 }
-    exact[node] = if is_tank { nearest } else { nearest.clamp(0, most) }
-    carried = wanted - F64(exact[node])
+    most = if draws[at] > 0.0 { wholes[at] } else { 0 }
+    exact[at] = if is_tank { nearest } else { nearest.clamp(0, most) }
+    carried = wanted - F64(exact[at])
   }
 
   exact
 }
 
-// Returns the head that's lost on the way from a site's parent.
-fn Site.loss(self, flow: F64) -> F64 {
-  inlet = @inlet else panic("only the root has no inlet")
-  shortest = if @level is none { 0.0 } else { min_tank_inlet }
+// Returns the head that's lost on the way from a node's parent.
+fn loss_to(node: Node, stretches: [Stretch], flow: F64) -> F64 {
+  inlet = node.inlet_in(stretches)
+  shortest = if node.level is none { 0.0 } else { min_tank_inlet }
   metres = max(F64(inlet.length + inlet.fittings), shortest)
   loss = metres * inlet.column.loss_per_metre(flow.abs())
   if flow < 0.0 { -loss } else { loss }
 }
 
 // Returns how much more head is lost for each extra litre a minute.
-fn Site.resistance(self, flow: F64) -> F64 {
+fn resistance_to(node: Node, stretches: [Stretch], flow: F64) -> F64 {
   nudge = max(flow.abs() * 1e-6, 0.001)
-  (@loss(flow.abs() + nudge) - @loss(flow.abs())) / nudge
+  (loss_to(node, stretches, flow.abs() + nudge) - loss_to(node, stretches, flow.abs())) / nudge
 }
 
 // Returns how far each tank's level is above the head that these flows bring to it.
-fn gaps_of(sites: [Site], flows: [F64]) -> List<F64> {
-  var heads = sites.map(site => site.level else 0.0), gaps = List.filled(sites.size, 0.0)
-  for node in 1..sites.size {
-    site = sites[node]
-    if site.level is some(level) {
-      gaps[node] = (level - heads[site.parent]) + site.loss(flows[node])
+fn gaps_of(tree: [Node], stretches: [Stretch], flows: [F64]) -> List<F64> {
+  var heads = tree.map(node => node.level else 0.0), gaps = List.filled(tree.size, 0.0)
+  for at in 1..tree.size {
+    node = tree[at]
+    if node.level is some(level) {
+      gaps[at] = (level - heads[node.parent]) + loss_to(node, stretches, flows[at])
     } else {
-      heads[node] = heads[site.parent] - site.loss(flows[node])
+      heads[at] = heads[node.parent] - loss_to(node, stretches, flows[at])
     }
   }
 
@@ -149,32 +146,32 @@ fn Beyond.add(edit self, other: Beyond) {
 }
 
 // Returns the change in each node's draw that would be right if losses were straight lines.
-fn newton_step(sites: [Site], flows: [F64]) -> List<F64> {
-  gaps = gaps_of(sites, flows)
-  var at_node = List.filled(sites.size, Beyond {}), at_inlet = List.filled(sites.size, Beyond {})
-  for node in reverse 1..sites.size {
-    (site, beyond) = (sites[node], at_node[node])
-    resistance = site.resistance(flows[node])
-    at_inlet[node] = if site.level is not none {
-      Beyond { conductance: 1.0 / resistance, gap: gaps[node] }
+fn newton_step(tree: [Node], stretches: [Stretch], flows: [F64]) -> List<F64> {
+  gaps = gaps_of(tree, stretches, flows)
+  var at_node = List.filled(tree.size, Beyond {}), at_inlet = List.filled(tree.size, Beyond {})
+  for at in reverse 1..tree.size {
+    (node, beyond) = (tree[at], at_node[at])
+    resistance = resistance_to(node, stretches, flows[at])
+    at_inlet[at] = if node.level is not none {
+      Beyond { conductance: 1.0 / resistance, gap: gaps[at] }
     } else {
       Beyond { ..beyond, conductance: beyond.conductance / (1.0 + beyond.conductance * resistance) }
     }
 
-    at_node[site.parent].add(at_inlet[node])
+    at_node[node.parent].add(at_inlet[at])
   }
 
-  var head_rises = List.filled(sites.size, 0.0), step = List.filled(sites.size, 0.0)
-  for node in 1..sites.size {
-    site = sites[node]
-    extra = at_inlet[node].conductance * (head_rises[site.parent] - at_inlet[node].gap)
-    if site.level is none {
-      head_rises[node] = head_rises[site.parent] - site.resistance(flows[node]) * extra
+  var head_rises = List.filled(tree.size, 0.0), step = List.filled(tree.size, 0.0)
+  for at in 1..tree.size {
+    node = tree[at]
+    extra = at_inlet[at].conductance * (head_rises[node.parent] - at_inlet[at].gap)
+    if node.level is none {
+      head_rises[at] = head_rises[node.parent] - resistance_to(node, stretches, flows[at]) * extra
     } else {
-      step[node] += extra
+      step[at] += extra
     }
 
-    if site.parent != 0 and sites[site.parent].level is not none { step[site.parent] -= extra }
+    if node.parent != 0 and tree[node.parent].level is not none { step[node.parent] -= extra }
   }
 
   step
@@ -195,15 +192,21 @@ pub fn best_fraction(is_too_far: fn(F64) -> Bool) -> F64 {
 }
 
 // Whether the water would push back, once the flows had made that fraction of these changes.
-fn overshoots(sites: [Site], flows: [F64], changes: [F64], fraction: F64) -> Bool {
+fn overshoots(
+  tree: [Node],
+  stretches: [Stretch],
+  flows: [F64],
+  changes: [F64],
+  fraction: F64,
+) -> Bool {
   var push = 0.0
-  for node in 1..sites.size {
-    (site, change) = (sites[node], changes[node])
+  for at in 1..tree.size {
+    (node, change) = (tree[at], changes[at])
     if change == 0.0 { continue }
 
     // The head at a node that isn't a tank cancels out, since the changes there balance.
-    fall = (sites[site.parent].level else 0.0) - (site.level else 0.0)
-    push += (fall - site.loss(flows[node] + fraction * change)) * change
+    fall = (tree[node.parent].level else 0.0) - (node.level else 0.0)
+    push += (fall - loss_to(node, stretches, flows[at] + fraction * change)) * change
   }
 
   push < 0.0

@@ -3,7 +3,6 @@ import ./flows
 import ./friction
 import ./helpers { awkward_table }
 import ./hydraulics
-import ./network
 import ./plan { Pipe, Plan, Tap }
 import ./units { Draw, Height, Length, Metres }
 import ./view
@@ -35,8 +34,8 @@ fn unsettled_tanks(plan: Plan) -> List<Text> {
 test "the two sums of the flows agree, in any tree" (nodes: List<(u8, i32)>) {
   parents = List.filled_by(nodes.size, at => Size(Int(nodes[at].0) % max(at, 1)))
   draws = nodes.map(((_, units)) => Flow.units(units))
-  sites = parents.map(parent => Site { parent, inlet: none, level: none })
-  floats = inflows_of(sites, draws.map(draw => F64(draw)))
+  tree = parents.map(parent => Node { point: "j", parent, inlet: none, level: none })
+  floats = inflows_of(tree, draws.map(draw => F64(draw)))
   expect floats.map(flow => Flow.from_float(flow, :half_even))
     == flows.inflows(parents, draws).map(flow => some(flow))
 }
@@ -52,9 +51,9 @@ test "tanks settle where rounding their flows would put them a centimetre out" {
 }
 
 test "the tanks' rounding errors don't add up" {
-  sites = List.filled(11, Site { parent: 0, inlet: none, level: 9.0 })
+  tree = List.filled(11, Node { point: "tank", parent: 0, inlet: none, level: 9.0 })
   draws = List.filled_by(11, node => if node == 0 { 0.0 } else { -0.000_4 })
-  expect rounded(sites, draws, List.filled(11, Flow(0))).sum(draw => draw.units) == -4
+  expect rounded(tree, draws, List.filled(11, Flow(0))).sum(draw => draw.units) == -4
 }
 
 test "the steepest and flattest table that's allowed still gives numbers" {

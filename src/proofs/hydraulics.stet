@@ -16,23 +16,6 @@ spec fn Solution.is_balanced(self, plan: Plan, stretches: [Stretch]) -> Bool {
     }
 }
 
-// Whether each site stands for the node at the same index.
-spec fn are_sites_of(sites: [Site], tree: [Node], plan: Plan, stretches: [Stretch]) -> Bool {
-  sites.size == tree.size and every at, node in tree {
-    sites[at].parent == node.parent
-      and (match plan.parts.get(node.point) {
-        some(:tank(level)) => identical(sites[at].level, some(F64(level)))
-        else => sites[at].level is none
-      })
-      and match node.inlet {
-        some(index) => index < stretches.size
-          and sites[at].inlet is some(inlet)
-          and identical(inlet, stretches[index])
-        none => sites[at].inlet is none
-      }
-  }
-}
-
 proof fn one_flow_changes(
   stretches: [Stretch],
   before: [Flow],
@@ -63,17 +46,23 @@ spec fn Solution.keeps_heads(self, before: Solution, tree: [Node]) -> Bool {
   }
 }
 
-// As `has_head`, in terms of the sites.
-spec fn Solution.has_site_head(self, at: Int, tree: [Node], sites: [Site], flows: [F64]) -> Bool {
+// The part of `has_head` that doesn't say where the flows come from.
+spec fn Solution.head_follows(
+  self,
+  at: Int,
+  tree: [Node],
+  flows: [F64],
+  stretches: [Stretch],
+) -> Bool {
   node = tree.get(at) else return false
-  site = sites.get(at) else return false
   head = @heads.get(node.point) else return false
-  inlet = site.inlet else return identical(site.level, some(head))
+  index = node.inlet else return identical(node.level, some(head))
+  inlet = stretches.get(index) else return false
   parent = tree.get(node.parent) else return false
   upstream = @heads.get(parent.point) else return false
   flow = flows.get(at) else return false
   left = upstream - inlet.loss(flow)
-  if site.level is some(level) {
+  if node.level is some(level) {
     identical(head, level)
       and @unsettled.has(node.point) == ((left - level).abs() > level_tolerance)
   } else {
