@@ -5,11 +5,11 @@
 // both ends, and is lowered as the flows settle, until it makes no difference.
 //
 // Flows are in litres a minute, and pressures in metres.
-import ./demand { Demand }
+import ./demand { Demand, demand_of }
 import ./network { Node, Stretch }
 import ./plan { Plan }
+import ./pressures { Layout, Response, Water }
 import ./sharing
-import ./spots { Response, Spot, Water }
 import ./units { Name }
 
 const max_rounds = 300  // 1,000 taps take about 40, or up to 200 with an awkward table.
@@ -28,29 +28,30 @@ pub fn settle(
   stretches: [Stretch],
   rounds: Int = max_rounds,
 ) -> Map<Name, RealDraw> {
-  all_spots = spots.of(tree, plan, stretches)
-  var search = Search.new(all_spots)
+  layout = Layout.new(tree, plan, stretches)
+  demands = tree.map(node => demand_of(plan.parts[node.point]))
+  var search = Search.new(layout, demands)
   for _ in 0..rounds {
-    water = spots.water_of(all_spots, search.draws())
+    water = layout.water_of(search.draws())
     is_done = search.are_within(water, pressure: 1e-9, flow: 1e-4).all(is_near => is_near)
     if is_done or search.barrier < last_barrier { break }
     search.improve(water)
   }
 
   var found = Map<Name, RealDraw>()
-  for node, spot in all_spots {
-    if spot.held is some(pressure) and spot.demand is some(demand) {
-      found[tree[node].point] = RealDraw { flow: demand.gives(pressure), is_settled: true }
+  for at, node in tree {
+    if layout.held[at] is some(pressure) and demands[at] is some(demand) {
+      found[node.point] = RealDraw { flow: demand.gives(pressure), is_settled: true }
     }
   }
 
-  water = spots.water_of(all_spots, search.draws())
+  water = layout.water_of(search.draws())
   are_settled = search.are_within(water, pressure: 1e-4, flow: 5e-4)
-  for at, tap in search.taps {
+  for index, tap in search.taps {
     // The barrier keeps a flow a hair from nothing, or from the whole. This closes that gap.
-    allowed = tap.demand.gives(water.pressures[tap.node])
+    allowed = tap.demand.gives(water.pressures[tap.at])
     flow = if (allowed - tap.flow()).abs() <= negligible_flow { allowed } else { tap.flow() }
-    found[tree[tap.node].point] = RealDraw { flow, is_settled: are_settled[at] }
+    found[tree[tap.at].point] = RealDraw { flow, is_settled: are_settled[index] }
   }
 
   found
@@ -69,8 +70,9 @@ fn Margin.advance(edit self, change: F64, fraction: F64, barrier: F64) {
   @room += fraction * change
 }
 
-// Both margins are kept, since either can be far too small to find by subtracting the other.
-data TapGuess { node: Size, demand: Demand, above_nothing: Margin, below_whole: Margin }
+// The flow from the tap at that index in the tree. Both margins are kept, since either can be far
+// too small to find by subtracting the other.
+data TapGuess { at: Size, demand: Demand, above_nothing: Margin, below_whole: Margin }
 
 fn TapGuess.flow(self) -> F64 { @above_nothing.room }
 
@@ -96,25 +98,25 @@ fn TapGuess.mismatch(self, pressure: F64) -> F64 {
 
 // ## The whole tree
 
-// The flow into a spot that a tank holds, from a parent that no tank does.
-data TankGuess { node: Size, held: F64, flow: F64 = 0.0 }
+// The flow into a node that a tank holds, from a parent that no tank does.
+data TankGuess { at: Size, held: F64, flow: F64 = 0.0 }
 
 type Search {
-  spots: [Spot],
+  layout: read Layout,
   taps: List<TapGuess> = [],
   tanks: List<TankGuess> = [],
   barrier: F64 = first_barrier,
 }
 
-fn Search.new(all_spots: [Spot]) -> Search {
-  var search = Search { spots: all_spots }
-  for node, spot in all_spots {
-    if spot.held is some(held) {
-      if all_spots[spot.parent].held is none { search.tanks.push(TankGuess { node, held }) }
-    } else if spot.demand is some(demand) {
+fn Search.new(layout: Layout, demands: [Demand?]) -> Search {
+  var search = Search { layout }
+  for at, node in layout.tree {
+    if layout.held[at] is some(held) {
+      if layout.held[node.parent] is none { search.tanks.push(TankGuess { at, held }) }
+    } else if demands[at] is some(demand) {
       flow = min(demand.flow / 2.0, 1.0)
       search.taps.push(TapGuess {
-        node,
+        at,
         demand,
         above_nothing: Margin(flow),
         below_whole: Margin(demand.flow - flow),
@@ -126,26 +128,26 @@ fn Search.new(all_spots: [Spot]) -> Search {
 }
 
 fn Search.draws(self) -> List<F64> {
-  var draws = List.filled(@spots.size, 0.0)
-  for tap in @taps { draws[tap.node] = tap.flow() }
-  for tank in @tanks { draws[tank.node] = tank.flow }
+  var draws = List.filled(@layout.tree.size, 0.0)
+  for tap in @taps { draws[tap.at] = tap.flow() }
+  for tank in @tanks { draws[tank.at] = tank.flow }
   draws
 }
 
 // Takes as much of a step of Newton's method as it can without overshooting.
 fn Search.improve(edit self, water: Water) {
   barrier = @barrier
-  var responses = List.filled(@spots.size, Response {})
+  var responses = List.filled(@layout.tree.size, Response {})
   for tap in @taps {
-    responses[tap.node] = tap.response(water.pressures[tap.node], barrier)
+    responses[tap.at] = tap.response(water.pressures[tap.at], barrier)
   }
 
-  step = spots.newton_step(@spots, water, responses)
+  step = @layout.newton_step(water, responses)
 
   var most = 1.0
   for tap in @taps {
-    margin = if step[tap.node] < 0.0 { tap.above_nothing } else { tap.below_whole }
-    most = min(most, 0.99 * margin.room / step[tap.node].abs())
+    margin = if step[tap.at] < 0.0 { tap.above_nothing } else { tap.below_whole }
+    most = min(most, 0.99 * margin.room / step[tap.at].abs())
   }
 
   // Lowering the barrier before the flows have caught up with it would jam them against their ends.
@@ -153,24 +155,24 @@ fn Search.improve(edit self, water: Water) {
   has_caught_up = @pull(step, 0.0) <= 10.0 * barrier * F64(@taps.size) + 1e-18
   fraction = most * sharing.best_fraction(part => @pull(step, most * part) < 0.0)
   for edit tap in @taps {
-    tap.above_nothing.advance(step[tap.node], fraction, barrier)
-    tap.below_whole.advance(-step[tap.node], fraction, barrier)
+    tap.above_nothing.advance(step[tap.at], fraction, barrier)
+    tap.below_whole.advance(-step[tap.at], fraction, barrier)
   }
 
-  for edit tank in @tanks { tank.flow += fraction * step[tank.node] }
+  for edit tank in @tanks { tank.flow += fraction * step[tank.at] }
   if has_caught_up { @barrier /= 10.0 }
 }
 
 // Returns how hard the water would pull on along a step, once that fraction of it had been taken.
 fn Search.pull(self, step: [F64], fraction: F64) -> F64 {
   var draws = @draws()
-  for node, change in step { draws[node] += fraction * change }
+  for at, change in step { draws[at] += fraction * change }
 
-  pressures = spots.water_of(@spots, draws).pressures
-  var pull = @tanks.sum(tank => (pressures[tank.node] - tank.held) * step[tank.node])
+  pressures = @layout.water_of(draws).pressures
+  var pull = @tanks.sum(tank => (pressures[tank.at] - tank.held) * step[tank.at])
   for tap in @taps {
-    change = step[tap.node]
-    pull += (pressures[tap.node] - tap.wanted(fraction * change, @barrier)) * change
+    change = step[tap.at]
+    pull += (pressures[tap.at] - tap.wanted(fraction * change, @barrier)) * change
   }
 
   pull
@@ -183,17 +185,17 @@ fn Search.pull(self, step: [F64], fraction: F64) -> F64 {
 // tap's flow is then out by no more than such an error could change it, or the flows in its pipes.
 fn Search.are_within(self, water: Water, pressure: F64, flow: F64) -> List<Bool> {
   var error = 0.0
-  for tap in @taps { error = max(error, tap.mismatch(water.pressures[tap.node])) }
+  for tap in @taps { error = max(error, tap.mismatch(water.pressures[tap.at])) }
   for tank in @tanks {
-    error = max(error, (tank.held - water.pressures[tank.node]).abs())
+    error = max(error, (tank.held - water.pressures[tank.at]).abs())
   }
 
   if error > pressure { return List.filled(@taps.size, false) }
 
-  conductances = spots.conductances_of(@spots, water)
+  conductances = @layout.conductances_of(water)
   @taps.map(tap => {
-    left = water.pressures[tap.node]
+    left = water.pressures[tap.at]
     tap.demand.gives(left + error) - tap.demand.gives(left - error) <= flow
-      or 2.0 * error * conductances[tap.node] <= flow
+      or 2.0 * error * conductances[tap.at] <= flow
   })
 }

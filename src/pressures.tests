@@ -12,22 +12,22 @@ test "a tank holds the pressure of whatever is at the same spot, on either side 
     """)
   losses = loss_table()
   stretches = network.stretches_of(plan, losses)
-  expect of(network.wet_trees(plan, stretches)[0], plan, stretches).map(spot => spot.held)
+  expect Layout.new(network.wet_trees(plan, stretches)[0], plan, stretches).held
     == [some(0.0), some(3.0), some(0.0), some(4.0), none]
 }
 
 // Below 6 litres a minute, each pipe loses a metre for each. With 7 m at the tap, the tanks give 5
 // and 2.
-test "one step is enough where losses are straight lines" {
+test "one step of Newton's method is enough where losses are straight lines" {
   plan = plan_of("tank a 12\ntap t 0 9 1\ntank b 9\npipe p 20mm 120 a t\npipe q 20mm 120 t b")
   losses = loss_table()
   stretches = network.stretches_of(plan, losses)
-  spots = of(network.wet_trees(plan, stretches)[0], plan, stretches)
-  still = water_of(spots, [0.0, 0.0, 0.0])
-  step = newton_step(spots, still, [Response {}, Response(still.pressures[1], 1.0), Response {}])
+  layout = Layout.new(network.wet_trees(plan, stretches)[0], plan, stretches)
+  still = layout.water_of([0.0, 0.0, 0.0])
+  step = layout.newton_step(still, [Response {}, Response(still.pressures[1], 1.0), Response {}])
 
-  water = water_of(spots, step)
+  water = layout.water_of(step)
   expect water.flows[1..].map(flow => flow.to_fixed(6)) == ["5.000000", "-2.000000"]
   expect water.pressures[1].to_fixed(6) == "7.000000" and water.pressures[2].abs() < 1e-9
-  expect conductances_of(spots, water)[1].to_fixed(6) == "2.000000"
+  expect layout.conductances_of(water)[1].to_fixed(6) == "2.000000"
 }
