@@ -28,7 +28,7 @@ BadTable is Shown {
 
 // Returns the metres of head that a metre of pipe loses at `flow` litres a minute. Between two
 // readings it follows a straight line, and past the last it grows with the square of the flow.
-pub fn Column.loss_per_metre(self, flow: F64) -> F64 {
+fn Column.loss_per_metre(self, flow: F64) -> F64 {
   var low_flow = 0.0, low_loss = 0.0
   for reading in @readings {
     (high_flow, high_loss) = (F64(reading.flow), F64(reading.loss) / 100.0)
@@ -41,6 +41,12 @@ pub fn Column.loss_per_metre(self, flow: F64) -> F64 {
   }
 
   low_loss * (flow / low_flow).powi(2)
+}
+
+// Returns the metres of head that this length of pipe loses. They're negative if the flow is.
+pub fn Column.loss(self, metres: F64, flow: F64) -> F64 {
+  loss = metres * @loss_per_metre(flow.abs())
+  if flow < 0.0 { -loss } else { loss }
 }
 
 // Returns how much more a metre of pipe loses for each extra litre a minute, at `flow`.

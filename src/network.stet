@@ -14,20 +14,17 @@ pub data Stretch {
   from: Name,
   to: Name,
   length: Metres,
-  fittings: Metres,  // The length of pipe that would lose as much as its bends and valves.
+  equivalent_length: F64,  // The metres of plain pipe that lose as much as it and its fittings do.
   is_open: Bool,
   column: read Column,
 }
 
 // Returns the metres of head that the stretch loses. They're negative if the flow is.
-pub fn Stretch.loss(self, flow: F64) -> F64 {
-  loss = F64(@length + @fittings) * @column.loss_per_metre(flow.abs())
-  if flow < 0.0 { -loss } else { loss }
-}
+pub fn Stretch.loss(self, flow: F64) -> F64 { @column.loss(@equivalent_length, flow) }
 
 // Returns how much more head the stretch loses for each extra litre a minute.
 pub fn Stretch.slope(self, flow: F64) -> F64 {
-  F64(@length + @fittings) * @column.slope_per_metre(flow.abs())
+  @equivalent_length * @column.slope_per_metre(flow.abs())
 }
 
 pub fn Stretch.name(self) -> Text { "{@pipe}:{@from}:{@to}" }
@@ -138,12 +135,13 @@ pub fn stretches_of(plan: Plan, losses: LossTable) -> List<Stretch> {
         }
         :tank(_) | :junction(_) | :tap(_) => {
           if last_point is some(last) {
+            length = link.at - last.at
             stretches.push(Stretch {
               pipe: name,
               from: last.part,
               to: link.part,
-              length: link.at - last.at,
-              fittings,
+              length,
+              equivalent_length: F64(length + fittings),
               is_open,
               column,
             })

@@ -2,7 +2,8 @@
 //
 // Near zero, a billionth of a metre is worth the last digit of a tap's flow. So this adds up
 // pressures from exact differences in height, where heads would lose digits to the building's own
-// height, and it gives no length to a pipe that has none, as `sharing` does.
+// height. For the same reason, it can't lengthen a stretch of no length in the way that `sharing`
+// does, and has tanks hold their neighbors' pressures instead.
 import ./network { Node, Stretch }
 import ./plan { Plan }
 import ./units { Height }
@@ -19,9 +20,8 @@ pub type Layout {
 pub fn Layout.new(tree: [Node], plan: Plan, stretches: [Stretch]) -> Layout {
   var levels: List<Height?> =
     tree.map(node => if plan.parts[node.point] is :tank(level) { level } else { none })
-  touches_parent = tree.map(
-    node => node.inlet is some(index) and stretches[index].length + stretches[index].fittings == 0
-  )
+  touches_parent =
+    tree.map(node => node.inlet is some(index) and stretches[index].equivalent_length == 0.0)
   for at, node in reverse tree {
     if touches_parent[at] { levels[node.parent] = levels[node.parent] else levels[at] }
   }
@@ -75,7 +75,7 @@ pub fn Layout.conductances_of(self, water: Water) -> List<F64> {
 }
 
 // Something that would draw `extra` more at its present pressure, and `conductance` more again for
-// each metre that the pressure rose.
+// each metre that the pressure rose. sharing.Response says why it has another form.
 pub data Response { extra: F64 = 0.0, conductance: F64 = 0.0 }
 
 // For what has `spare` metres more than it needs, and needs `slope` for each extra litre a minute.

@@ -6,10 +6,10 @@
 //
 // Flows are in litres a minute, and pressures in metres.
 import ./demand { Demand, demand_of }
+import ./line_search { best_fraction }
 import ./network { Node, Stretch }
 import ./plan { Plan }
 import ./pressures { Layout, Response, Water }
-import ./sharing
 import ./units { Name }
 
 const max_rounds = 300  // 1,000 taps take about 40, or up to 200 with an awkward table.
@@ -153,7 +153,7 @@ fn Search.improve(edit self, water: Water) {
   // Lowering the barrier before the flows have caught up with it would jam them against their ends.
   // The last term is for a pull that's only noise.
   has_caught_up = @pull(step, 0.0) <= 10.0 * barrier * F64(@taps.size) + 1e-18
-  fraction = most * sharing.best_fraction(part => @pull(step, most * part) < 0.0)
+  fraction = most * best_fraction(part => @pull(step, most * part) < 0.0)
   for edit tap in @taps {
     tap.above_nothing.advance(step[tap.at], fraction, barrier)
     tap.below_whole.advance(-step[tap.at], fraction, barrier)

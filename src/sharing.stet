@@ -3,11 +3,15 @@
 //
 // This is Newton's method. It only proposes what each tank gives: the flows are always added up
 // from that, so they balance at every junction even if it's off.
+//
+// `settling` runs the same method on the same nodes, to find the taps' flows, which are given here.
+// Its arithmetic is in `pressures`, and rounds differently. Using either in place of the other
+// would move the last digit of some answers, so each has its own Response and newton_step.
+import ./line_search { best_fraction }
 import ./network { Node, Stretch }
 import ./units { Flow }
 
 const max_rounds = 200  // Hundreds of tanks and an awkward table can take over 100.
-const max_halvings = 60
 const precision = 1e-6  // In litres a minute, and far finer than a Flow.
 
 // With no pipe at all between two tanks, no flow would be enough. What these metres lose counts
@@ -104,19 +108,18 @@ pub fn rounded(tree: [Node], draws: [F64], wholes: [Flow]) -> List<Flow> {
   exact
 }
 
-// Returns the head that's lost on the way from a node's parent.
-fn loss_to(node: Node, stretches: [Stretch], flow: F64) -> F64 {
+// This is Stretch.loss for a node's inlet, except that a tank's always has some length.
+fn inlet_loss(node: Node, stretches: [Stretch], flow: F64) -> F64 {
   inlet = node.inlet_in(stretches)
-  shortest = if node.level is none { 0.0 } else { min_tank_inlet }
-  metres = max(F64(inlet.length + inlet.fittings), shortest)
-  loss = metres * inlet.column.loss_per_metre(flow.abs())
-  if flow < 0.0 { -loss } else { loss }
+  if node.level is none { return inlet.loss(flow) }
+  inlet.column.loss(max(inlet.equivalent_length, min_tank_inlet), flow)
 }
 
-// Returns how much more head is lost for each extra litre a minute.
-fn resistance_to(node: Node, stretches: [Stretch], flow: F64) -> F64 {
-  nudge = max(flow.abs() * 1e-6, 0.001)
-  (loss_to(node, stretches, flow.abs() + nudge) - loss_to(node, stretches, flow.abs())) / nudge
+// This is Stretch.slope for `inlet_loss`, so it's never zero at a tank, where a step divides by it.
+// It's measured over a small rise in the flow. The exact slope would lead to other last digits.
+fn inlet_slope(node: Node, stretches: [Stretch], flow: F64) -> F64 {
+  (low, nudge) = (flow.abs(), max(flow.abs() * 1e-6, 0.001))
+  (inlet_loss(node, stretches, low + nudge) - inlet_loss(node, stretches, low)) / nudge
 }
 
 // Returns how far each tank's level is above the head that these flows bring to it.
@@ -125,21 +128,25 @@ fn gaps_of(tree: [Node], stretches: [Stretch], flows: [F64]) -> List<F64> {
   for at in 1..tree.size {
     node = tree[at]
     if node.level is some(level) {
-      gaps[at] = (level - heads[node.parent]) + loss_to(node, stretches, flows[at])
+      gaps[at] = (level - heads[node.parent]) + inlet_loss(node, stretches, flows[at])
     } else {
-      heads[at] = heads[node.parent] - loss_to(node, stretches, flows[at])
+      heads[at] = heads[node.parent] - inlet_loss(node, stretches, flows[at])
     }
   }
 
   gaps
 }
 
-// Seen from upstream, all that's beyond a spot acts like a single tank, whose level is `gap` above
-// the head there now. For each metre that the head is above that level, it takes in `conductance`
-// more litres a minute. That can be huge, and would magnify the rounding error in a whole head.
-data Beyond { conductance: F64 = 0.0, gap: F64 = 0.0 }
+// Seen from upstream, all that's beyond a node responds like a single tank, whose level is `gap`
+// above the head there now. For each metre that the head is above that level, it takes in
+// `conductance` more litres a minute. That can be huge, and would magnify the rounding error in a
+// whole head.
+//
+// pressures.Response is the same straight line, but keeps `-conductance * gap` in place of `gap`.
+// It adds those up where this averages the gaps, which doesn't round to the same digits.
+data Response { conductance: F64 = 0.0, gap: F64 = 0.0 }
 
-fn Beyond.add(edit self, other: Beyond) {
+fn Response.add(edit self, other: Response) {
   if other.conductance == 0.0 { return }
   @conductance += other.conductance
   @gap += (other.gap - @gap) * (other.conductance / @conductance)
@@ -148,14 +155,14 @@ fn Beyond.add(edit self, other: Beyond) {
 // Returns the change in each node's draw that would be right if losses were straight lines.
 fn newton_step(tree: [Node], stretches: [Stretch], flows: [F64]) -> List<F64> {
   gaps = gaps_of(tree, stretches, flows)
-  var at_node = List.filled(tree.size, Beyond {}), at_inlet = List.filled(tree.size, Beyond {})
+  var at_node = List.filled(tree.size, Response {}), at_inlet = List.filled(tree.size, Response {})
   for at in reverse 1..tree.size {
     (node, beyond) = (tree[at], at_node[at])
-    resistance = resistance_to(node, stretches, flows[at])
+    slope = inlet_slope(node, stretches, flows[at])
     at_inlet[at] = if node.level is not none {
-      Beyond { conductance: 1.0 / resistance, gap: gaps[at] }
+      Response { conductance: 1.0 / slope, gap: gaps[at] }
     } else {
-      Beyond { ..beyond, conductance: beyond.conductance / (1.0 + beyond.conductance * resistance) }
+      Response { ..beyond, conductance: beyond.conductance / (1.0 + beyond.conductance * slope) }
     }
 
     at_node[node.parent].add(at_inlet[at])
@@ -166,7 +173,7 @@ fn newton_step(tree: [Node], stretches: [Stretch], flows: [F64]) -> List<F64> {
     node = tree[at]
     extra = at_inlet[at].conductance * (head_rises[node.parent] - at_inlet[at].gap)
     if node.level is none {
-      head_rises[at] = head_rises[node.parent] - resistance_to(node, stretches, flows[at]) * extra
+      head_rises[at] = head_rises[node.parent] - inlet_slope(node, stretches, flows[at]) * extra
     } else {
       step[at] += extra
     }
@@ -175,20 +182,6 @@ fn newton_step(tree: [Node], stretches: [Stretch], flows: [F64]) -> List<F64> {
   }
 
   step
-}
-
-// Returns how much of a step to take, which is about as much as can be without overshooting.
-pub fn best_fraction(is_too_far: fn(F64) -> Bool) -> F64 {
-  if not is_too_far(1.0) { return 1.0 }
-
-  var low = 0.0, high = 1.0
-  for _ in 0..max_halvings {
-    middle = (low + high) / 2.0
-    if is_too_far(middle) { high = middle } else { low = middle }
-    if low > 0.99 * high { break }
-  }
-
-  low
 }
 
 // Whether the water would push back, once the flows had made that fraction of these changes.
@@ -206,7 +199,7 @@ fn overshoots(
 
     // The head at a node that isn't a tank cancels out, since the changes there balance.
     fall = (tree[node.parent].level else 0.0) - (node.level else 0.0)
-    push += (fall - loss_to(node, stretches, flows[at] + fraction * change)) * change
+    push += (fall - inlet_loss(node, stretches, flows[at] + fraction * change)) * change
   }
 
   push < 0.0
