@@ -7,6 +7,7 @@ import ./plan { Plan }
 import ./siphons { Siphon }
 import ./taps
 import ./units { Flow, Name, show, show_head }
+import ./costliest { costliest_pipe }
 
 pub type Rows = Map<Text, Text>
 
@@ -150,7 +151,7 @@ fn add_costliest(edit rows: Rows, stretches: [Stretch], flows: [Flow]) {
   claim keeps_siphons(rows, old rows) and keeps_too_short(rows, old rows)
   claim rows.has("costliest") == ((old rows).has("costliest") or any flow in flows { flow != 0 })
 
-  if hydraulics.costliest_pipe(stretches, flows) is some((pipe, loss)) {
+  if costliest_pipe(stretches, flows) is some((pipe, loss)) {
     rows["costliest"] = "{pipe} loss={show_head(loss)}"
   }
 }
