@@ -3,11 +3,11 @@
 part proofs/hydraulics
 
 import ./demand { demand_of }
-import ./flows { inflows, outflow }
+import ./flows { inflows, outflow, unrounded_inflows, with_outflow }
 import ./network { Node, Stretch, has_point, is_reached, is_tree }
 import ./plan { Part, Plan, Tap }
 import ./settling { RealDraw }
-import ./sharing { with_outflow }
+import ./sharing
 import ./units { Flow, Metres, Name }
 
 const level_tolerance = 0.000_4  // How many metres the losses between two tanks may be off.
@@ -121,8 +121,7 @@ spec fn Solution.has_head(
       F64(Flow(0))
     }
 
-    identical(head, left)
-      and identical(flow, with_outflow(draw, tree.map(each => each.parent), found.flows, at, 1))
+    identical(head, left) and identical(flow, with_outflow(draw, tree, found.flows, at, 1))
   }
 }
 
@@ -230,7 +229,7 @@ fn Solution.add_tree(edit self, tree: [Node], plan: Plan, stretches: [Stretch]) 
   @add_flows(tree, shown, plan, stretches)
 
   // In a long, thin pipe, even a flow's last digit is worth a centimetre, so these aren't rounded.
-  flows = sharing.inflows_of(tree, draws)
+  flows = unrounded_inflows(tree, draws)
   @add_heads(tree, flows, stretches)
   if plan.flows is :real { @add_gives(tree, shown, real_draws, plan) }
 
@@ -297,8 +296,7 @@ fn Solution.add_flows(edit self, tree: [Node], draws: [Flow], plan: Plan, stretc
       or (stretch.is_open and has_point(tree, stretch.from) and has_point(tree, stretch.to))
   }
 
-  parents = tree.map(node => node.parent)
-  flows = inflows(parents, draws)
+  flows = inflows(tree, draws)
   for at, node in tree {
     invariant @flows.size == stretches.size
 
@@ -306,8 +304,8 @@ fn Solution.add_flows(edit self, tree: [Node], draws: [Flow], plan: Plan, stretc
     invariant every k in 0..tree.size {
       net_inflow(tree[k].point, stretches, @flows)
         == (if 1 <= k < at { flows[k].units } else { 0 })
-          - outflow(parents, flows, k, 1)
-          + outflow(parents, flows, k, max(at, 1))
+          - outflow(tree, flows, k, 1)
+          + outflow(tree, flows, k, max(at, 1))
     }
 
     invariant every point: Name {

@@ -227,6 +227,10 @@ spec fn Node.hangs_from(self, tree: [Node], plan: Plan, stretches: [Stretch]) ->
     and is_reached(@point, plan, stretches)
 }
 
+pub spec fn is_in_order(tree: [Node]) -> Bool {
+  every at in 1..tree.size { tree[at].parent < at }
+}
+
 pub spec fn is_tree(tree: [Node], plan: Plan, stretches: [Stretch]) -> Bool {
   tree.size > 0
     and plan.has_tank(tree[0].point)

@@ -7,8 +7,9 @@
 // `settling` runs the same method on the same nodes, to find the taps' flows, which are given here.
 // Its arithmetic is in `pressures`, and rounds differently. Using either in place of the other
 // would move the last digit of some answers, so each has its own Response and newton_step.
+import ./flows { unrounded_inflows }
 import ./line_search { best_fraction }
-import ./network { Node, Stretch }
+import ./network { Node, Stretch, is_in_order }
 import ./units { Flow }
 
 const max_rounds = 200  // Hundreds of tanks and an awkward table can take over 100.
@@ -17,10 +18,6 @@ const precision = 1e-6  // In litres a minute, and far finer than a Flow.
 // With no pipe at all between two tanks, no flow would be enough. What these metres lose counts
 // against hydraulics.level_tolerance, but with far fewer, a flow could overflow.
 const min_tank_inlet = 4e-8
-
-spec fn is_in_order(tree: [Node]) -> Bool {
-  every at in 1..tree.size { tree[at].parent < at }
-}
 
 // Given what the taps draw, returns what's drawn off at every node. That's negative at a tank that
 // gives water, and stays 0 at the root, which gives whatever else is needed.
@@ -36,11 +33,11 @@ pub fn share(tree: [Node], stretches: [Stretch], tap_draws: [F64]) -> List<F64> 
   if tree.count(node => node.level is not none) == 1 { return draws }
 
   for _ in 0..max_rounds {
-    flows = inflows_of(tree, draws)
+    flows = unrounded_inflows(tree, draws)
     step = newton_step(tree, stretches, flows)
     if step.all(change => change.abs() < precision) { break }
 
-    changes = inflows_of(tree, step)
+    changes = unrounded_inflows(tree, step)
     fraction = best_fraction(part => overshoots(tree, stretches, flows, changes, part))
     if fraction == 0.0 { break }
     for at, node in tree {
@@ -49,31 +46,6 @@ pub fn share(tree: [Node], stretches: [Stretch], tap_draws: [F64]) -> List<F64> 
   }
 
   draws
-}
-
-// This is flows.inflows for draws that haven't been rounded.
-pub fn inflows_of(tree: [Node], draws: [F64]) -> List<F64> {
-  proved require tree.size == draws.size and is_in_order(tree)
-
-  spec parents = tree.map(node => node.parent)
-  claim result.size == draws.size
-  claim every at in 0..tree.size {
-    identical(result[at], with_outflow(draws[at], parents, result, at, 1))
-  }
-
-  var flows = copy draws
-  for at in reverse 1..tree.size { flows[tree[at].parent] += flows[at] }
-  flows
-}
-
-// Adds the flows into a node's children to its draw, leaving out any before `first`. They're
-// floats, so the order matters, and the last is added first.
-pub spec fn with_outflow(draw: F64, parents: [Size], flows: [F64], at: Int, first: Int) -> F64 {
-  decreases parents.size - first
-
-  if first < 0 or first >= parents.size or first >= flows.size { return draw }
-  rest = with_outflow(draw, parents, flows, at, first + 1)
-  if parents[first] == at { rest + flows[first] } else { rest }
 }
 
 // Rounds what `share` found, given the taps' whole flows. The error at each tank, and at each tap

@@ -1,5 +1,4 @@
 import random
-import ./flows
 import ./friction
 import ./helpers { awkward_table }
 import ./hydraulics
@@ -28,16 +27,6 @@ fn tank_farm(seed: u32, points: Int) -> Plan {
 fn unsettled_tanks(plan: Plan) -> List<Text> {
   view.rows_of(plan, friction.parse(awkward_table))
     .filter_map((key, row) => if row.ends_with(" unsettled") { key } else { none })
-}
-
-// The rows show the exact flows, but the pressures come from the floats.
-test "the two sums of the flows agree, in any tree" (nodes: List<(u8, i32)>) {
-  parents = List.filled_by(nodes.size, at => Size(Int(nodes[at].0) % max(at, 1)))
-  draws = nodes.map(((_, units)) => Flow.units(units))
-  tree = parents.map(parent => Node { point: "j", parent, inlet: none, level: none })
-  floats = inflows_of(tree, draws.map(draw => F64(draw)))
-  expect floats.map(flow => Flow.from_float(flow, :half_even))
-    == flows.inflows(parents, draws).map(flow => some(flow))
 }
 
 test "many tanks settle, even with an awkward table" (seed: u32) {
