@@ -1,13 +1,11 @@
-// Works out what the water does when every open tap that it reaches draws its flow, or under
-// `flows real`, as much of that as its pressure allows.
+// Works out the flow in each stretch and the head at each point, from what taps and tanks draw.
 part proofs/hydraulics
 
 import ./demand { demand_of }
+import ./draws { Draws, draws_of }
 import ./flows { inflows, outflow, unrounded_inflows, with_outflow }
 import ./network { Node, Stretch, has_point, is_reached, is_tree }
-import ./plan { Part, Plan, Tap }
-import ./settling { RealDraw }
-import ./sharing
+import ./plan { Plan, Tap }
 import ./units { Flow, Metres, Name }
 
 const level_tolerance = 0.000_4  // How many metres the losses between two tanks may be off.
@@ -114,7 +112,7 @@ spec fn Solution.has_head(
   if part is :tank(level) {
     identical(head, F64(level)) and @unsettled.has(node.point) == ((left - head).abs() > 0.000_4)
   } else {
-    real = found.tap_draws.get(at) else return false
+    real = found.draws.get(at) else return false
     draw = if part is :tap(tap) and tap.is_open {
       if plan.flows is :real { real } else { F64(tap.flow) }
     } else {
@@ -126,7 +124,7 @@ spec fn Solution.has_head(
 }
 
 // The flow into each node of a tree, and what the tap there draws under `flows real`.
-spec data Unrounded { flows: List<F64>, tap_draws: List<F64> }
+spec data Unrounded { flows: List<F64>, draws: List<F64> }
 
 pub fn solve(plan: Plan, stretches: [Stretch]) -> Solution {
   // **Junctions.** As much flows out of each point as flows into it, apart from what a tank gives
@@ -209,66 +207,42 @@ fn Solution.add_tree(edit self, tree: [Node], plan: Plan, stretches: [Stretch]) 
     @heads.has(point) == ((old @heads).has(point) or has_point(tree, point))
   }
 
-  real_draws = if plan.flows is :real {
-    settling.settle(tree, plan, stretches)
-  } else {
-    Map<Name, RealDraw>()
-  }
+  draws = draws_of(tree, plan, stretches)
+  @add_flows(tree, draws.rounded, plan, stretches)
+  unrounded_flows = unrounded_inflows(tree, draws.unrounded)
+  @add_heads(tree, unrounded_flows, stretches)
+  if plan.flows is :real { @add_gives(tree, draws, plan) }
 
-  wholes = tree.map(node => draw_of(plan.parts[node.point]))
-  tap_draws = List.filled_by(tree.size, at => {
-    if plan.flows is :real and wholes[at] > 0 {
-      real_draws[tree[at].point].flow
-    } else {
-      F64(wholes[at])
-    }
-  })
-
-  draws = sharing.share(tree, stretches, tap_draws)
-  shown = sharing.rounded(tree, draws, wholes)
-  @add_flows(tree, shown, plan, stretches)
-
-  // In a long, thin pipe, even a flow's last digit is worth a centimetre, so these aren't rounded.
-  flows = unrounded_inflows(tree, draws)
-  @add_heads(tree, flows, stretches)
-  if plan.flows is :real { @add_gives(tree, shown, real_draws, plan) }
-
-  prove every at in 0..tree.size {
-    @has_head(at, tree, Unrounded { flows, tap_draws }, plan, stretches)
-  }
+  spec witness = Unrounded { flows: unrounded_flows, draws: draws.unrounded }
+  prove every at in 0..tree.size { @has_head(at, tree, witness, plan, stretches) }
 }
 
 // The tanks' shares were found again since the taps settled, so this checks each tap against the
 // head that it's shown to have.
-fn Solution.add_gives(
-  edit self,
-  tree: [Node],
-  draws: [Flow],
-  real_draws: Map<Name, RealDraw>,
-  plan: Plan,
-) {
-  proved require draws.size == tree.size and plan.flows is :real
+fn Solution.add_gives(edit self, tree: [Node], draws: Draws, plan: Plan) {
+  proved require draws.rounded.size == tree.size and plan.flows is :real
   proved require every j in 0..tree.size {
     every i in 0..j { tree[i].point != tree[j].point }
   }
 
   proved require every at, node in tree {
     not @gives.has(node.point)
-      and if plan.parts.get(node.point) is some(:tap(tap)) { 0 <= draws[at] <= tap.flow }
+      and if plan.parts.get(node.point) is some(:tap(tap)) { 0 <= draws.rounded[at] <= tap.flow }
   }
 
-  claim @has_added_gives(old self, tree, draws, plan)
+  claim @has_added_gives(old self, tree, draws.rounded, plan)
 
   for at, node in tree {
-    invariant @has_added_gives(old self, tree[..at], draws, plan)
+    invariant @has_added_gives(old self, tree[..at], draws.rounded, plan)
 
     :tap(tap) = plan.parts[node.point] else continue
     demand = demand_of(:tap(tap)) else continue
     pressure = @heads[node.point] - F64(tap.height)
     least = demand.gives(pressure - level_tolerance) - flow_tolerance
     most = demand.gives(pressure + level_tolerance) + flow_tolerance
-    is_settled = real_draws[node.point].is_settled and least <= F64(draws[at]) <= most
-    @gives[node.point] = Given { flow: draws[at], is_settled }
+    flow = draws.rounded[at]
+    is_settled = not draws.unsettled_taps.has(at) and least <= F64(flow) <= most
+    @gives[node.point] = Given { flow, is_settled }
   }
 }
 
@@ -393,8 +367,4 @@ fn Solution.add_heads(edit self, tree: [Node], flows: [F64], stretches: [Stretch
       @heads[node.point] = arriving
     }
   }
-}
-
-fn draw_of(part: Part) -> Flow {
-  if part is :tap(tap) and tap.is_open { tap.flow } else { 0 }
 }

@@ -10,7 +10,6 @@
 import ./flows { unrounded_inflows }
 import ./line_search { best_fraction }
 import ./network { Node, Stretch, is_in_order }
-import ./units { Flow }
 
 const max_rounds = 200  // Hundreds of tanks and an awkward table can take over 100.
 const precision = 1e-6  // In litres a minute, and far finer than a Flow.
@@ -46,38 +45,6 @@ pub fn share(tree: [Node], stretches: [Stretch], tap_draws: [F64]) -> List<F64> 
   }
 
   draws
-}
-
-// Rounds what `share` found, given the taps' whole flows. The error at each tank, and at each tap
-// that goes short, is carried to the next, so that they don't add up in a shared pipe.
-pub fn rounded(tree: [Node], draws: [F64], wholes: [Flow]) -> List<Flow> {
-  proved require tree.size == draws.size == wholes.size
-  proved require every whole in wholes { whole >= 0 }
-
-  // However the rest came out, a tap that isn't short still draws exactly its flow.
-  claim result.size == wholes.size
-  claim every at, node in tree {
-    if at == 0 or (node.level is none and not (draws[at] < F64(wholes[at]))) {
-      result[at] == wholes[at]
-    }
-  }
-
-  claim every at, node in tree { node.level is not none or 0 <= result[at] <= wholes[at] }
-
-  var exact = copy wholes, carried = 0.0
-  for at in 1..tree.size {
-    is_tank = tree[at].level is not none
-    if not (is_tank or draws[at] < F64(wholes[at])) { continue }
-    wanted = draws[at] + carried
-    nearest = Flow.from_float(wanted, :half_even) else panic("friction limits every flow")
-
-    // Half a digit that's carried mustn't tip a tap past either end, or start one that has stopped.
-    most = if draws[at] > 0.0 { wholes[at] } else { 0 }
-    exact[at] = if is_tank { nearest } else { nearest.clamp(0, most) }
-    carried = wanted - F64(exact[at])
-  }
-
-  exact
 }
 
 // This is Stretch.loss for a node's inlet, except that a tank's always has some length.

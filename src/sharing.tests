@@ -3,7 +3,7 @@ import ./friction
 import ./helpers { awkward_table }
 import ./hydraulics
 import ./plan { Pipe, Plan, Tap }
-import ./units { Draw, Height, Length, Metres }
+import ./units { Draw, Flow, Height, Length, Metres }
 import ./view
 
 // A random tree in which about every fourth point is a tank, and the others are taps.
@@ -37,12 +37,6 @@ test "many tanks settle, even with an awkward table" (seed: u32) {
 test "tanks settle where rounding their flows would put them a centimetre out" {
   expect unsettled_tanks(tank_farm(each(25, 103, 351), 60)) == []
   expect unsettled_tanks(tank_farm(0, 1_000)) == []
-}
-
-test "the tanks' rounding errors don't add up" {
-  tree = List.filled(11, Node { point: "tank", parent: 0, inlet: none, level: 9.0 })
-  draws = List.filled_by(11, node => if node == 0 { 0.0 } else { -0.000_4 })
-  expect rounded(tree, draws, List.filled(11, Flow(0))).sum(draw => draw.units) == -4
 }
 
 test "the steepest and flattest table that's allowed still gives numbers" {
