@@ -1,4 +1,4 @@
-import ./helpers { loss_table }
+import ./helpers { round_table }
 
 fn per_100_metres(losses: LossTable, size: Name, flow: F64) -> Text {
   (100.0 * losses.columns[size].loss_per_metre(flow)).to_fixed(3)
@@ -14,20 +14,20 @@ test "a loss is read from the table, between its rows and beyond them" {
     (24.0, "60.000"),
     (48.0, "240.000"),
   ] {
-    expect per_100_metres(loss_table(), "20mm", flow) == loss
+    expect per_100_metres(round_table, "20mm", flow) == loss
   }
 
-  expect per_100_metres(loss_table(), "25mm", 18.0) == "13.000"
+  expect per_100_metres(round_table, "25mm", 18.0) == "13.000"
 }
 
 test "more flow always loses more" (flow: u16, extra: u16) {
-  column = loss_table().columns["20mm"]
+  column = round_table.columns["20mm"]
   less = F64(flow) / 1000.0
   expect column.loss_per_metre(less) < column.loss_per_metre(less + (F64(extra) + 1.0) / 1000.0)
 }
 
 test "the slope is how fast the loss grows, between the table's rows and beyond them" (flow: u16) {
-  column = loss_table().columns["20mm"]
+  column = round_table.columns["20mm"]
   at = (F64(flow) + 0.5) / 1000.0
   growth = (column.loss_per_metre(at + 1e-4) - column.loss_per_metre(at - 1e-4)) / 2e-4
   expect (column.slope_per_metre(at) - growth).abs() < 1e-9

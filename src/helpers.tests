@@ -6,8 +6,18 @@ import ./plan { Plan }
 import ./protocol
 import ./view { Rows }
 
+// ## Friction tables
+
+fn parse_table(csv: Str) -> LossTable {
+  friction.parse(csv) catch _ { panic("the table is valid") }
+}
+
+// The owner's examples use this one.
+pub const sample_csv: Str = embed "../sample-friction.csv"
+pub const sample_table = parse_table(sample_csv)
+
 // Round numbers, so that a test's answers can be worked out by hand.
-pub const table_text = """
+pub const round_csv = """
   size,20mm,25mm
   bend,0.5,1
   valve,0.2,0.4
@@ -16,11 +26,11 @@ pub const table_text = """
   24,60,20
   """
 
-pub fn loss_table() -> LossTable { friction.parse(table_text) }
+pub const round_table = parse_table(round_csv)
 
 // Its losses rise steeply and then hardly at all, which makes a plain Newton's method go in
 // circles.
-pub const awkward_table = """
+pub const awkward_table = parse_table("""
   size,thin,wide
   bend,1,1
   valve,1,1
@@ -29,17 +39,23 @@ pub const awkward_table = """
   6,30,0.5
   40,31,0.6
   50,90,2
-  """
+  """)
 
-pub const sample_file: [u8] = embed "../sample-friction.csv"
+// These have the most and the least loss that a table may.
+pub const steepest_table =
+  parse_table("size,thin,wide\nbend,0,0\nvalve,0,0\n0.001,9999.999,0.001\n10000,10000,0.002")
 
-pub fn sample_table() -> LossTable { friction.parse(sample_file.utf8_lossy()) }
+pub const flattest_table = parse_table("size,wide\nbend,0\nvalve,0\n10000,0.001")
+
+// ## Making a plan, and reading its rows
 
 // Runs one line, and returns "accepted" or the refusal's name. A refused line changes nothing.
 pub fn try_line(edit plan: Plan, line: Str) -> Text {
-  losses = loss_table()
   var draft = copy plan
-  edits.apply(edit draft, protocol.parse_edit(line), losses) catch reason { return reason.name }
+  edits.apply(edit draft, protocol.parse_edit(line), round_table) catch reason {
+    return reason.name
+  }
+
   plan = draft
   "accepted"
 }
@@ -57,9 +73,11 @@ pub fn plan_of(lines: Str) -> Plan {
 
 // Makes the edits, which have commas between them, and returns the sample table's rows.
 pub fn after(edit plan: Plan, lines: Str) -> Rows {
-  losses = sample_table()
-  for line in lines.split(',') { edits.apply(edit plan, protocol.parse_edit(line), losses) }
-  view.rows_of(plan, losses)
+  for line in lines.split(',') {
+    edits.apply(edit plan, protocol.parse_edit(line), sample_table)
+  }
+
+  view.rows_of(plan, sample_table)
 }
 
 pub fn of_kind(rows: Rows, kind: Str) -> List<Text> {
@@ -71,6 +89,8 @@ pub fn of_kind(rows: Rows, kind: Str) -> List<Text> {
     })
     .sorted()
 }
+
+// ## Random edits
 
 // Two tanks are often level, or just a millimetre apart.
 pub fn random_level(edit rng: random.Rng) -> Text { "{9 + rng.below(4)}.00{rng.below(2)}" }
@@ -102,6 +122,8 @@ pub fn random_line(edit rng: random.Rng) -> Text {
     else => "length {pipe} {length}"
   }
 }
+
+// ## A phone
 
 // Applies the server's lines to a phone's rows, as README.md tells a client to.
 pub fn apply_lines(edit rows: Map<Text, Text>, lines: Str) {

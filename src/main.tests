@@ -5,15 +5,13 @@ import tasks
 import server/scenarios {
   checkpoint, power_loss, send_sigterm, set_disk_fault, start, wait, write_bytes, write_bytes_until,
 }
-import ./helpers {
-  apply_lines, loss_table, of_kind, random_line, sample_file, table_text, try_line,
-}
+import ./helpers { apply_lines, of_kind, random_line, round_csv, round_table, sample_csv, try_line }
 import ./plan { Plan }
 import ./view
 
 with scenarios
 
-fn with_server(autostart: Bool = true, losses: Str = table_text, scenario: fn()) {
+fn with_server(autostart: Bool = true, losses: Str = round_csv, scenario: fn()) {
   scenarios.run(
     main,
     autostart,
@@ -75,7 +73,7 @@ test "a phone is sent the plan when it joins, and then each change" {
 }
 
 test "a phone that joins is sent every kind of row, in order" {
-  with_server(losses: sample_file.utf8_lossy(), () => {
+  with_server(losses: sample_csv, () => {
     _ = join("rana", "rana")
     expect ask("rana", "flows real\ntank a 12\njunction e 11.9\ntap t 0 12 10") == "ok 4"
     expect ask("rana", "pipe p 20mm 10 a e\npipe q 25mm 9 e t\nbend b q 1\nvalve v q 2") == "ok 8"
@@ -152,7 +150,7 @@ test "every phone is warned of a siphon, until it's gone" {
 }
 
 test "every phone is warned of a height that can't be right, until it's corrected" {
-  with_server(losses: sample_file.utf8_lossy(), () => {
+  with_server(losses: sample_csv, () => {
     var roof = join("rana", "rana"), indoors = join("huda", "huda")
     roof += send("rana", "tank roof 12\njunction ground 0\npipe riser 25mm 12 roof ground\n")
     roof += send("rana", "branch floor3 9 riser 3\ntap shower 1 6 1\n")
@@ -206,7 +204,7 @@ fn survey_a_tee_twice() {
 }
 
 test "a merge is saved, and reaches every phone as one update" {
-  with_server(losses: sample_file.utf8_lossy(), () => {
+  with_server(losses: sample_csv, () => {
     survey_a_tee_twice()
     var rows = view.Rows()
     apply_lines(edit rows, join("before", "huda"))
@@ -257,7 +255,7 @@ test "a refused merge changes nothing, and the phone stays connected" {
 }
 
 test "a merge that's refused as a loop uses up no version, and can be sent again" {
-  with_server(losses: sample_file.utf8_lossy(), () => {
+  with_server(losses: sample_csv, () => {
     _ = join("rana", "rana")
     expect ask("rana", "tank a 12\njunction g 0\npipe r 25mm 12 a g\nbranch x 9 r 3") == "ok 4"
     expect ask("rana", "branch y 9 r 3.1\ntap s 8 6 1\npipe b 20mm 4 y s") == "ok 7"
@@ -369,10 +367,10 @@ test "whatever phones send at once, each shows just the confirmed edits, in orde
 
     received = List.filled_by(3, i => edited[i] + send("phone {i}", ""))
     confirmed = List.filled_by(3, i => confirmed_lines(scripts[i], received[i])).flat_map(it => it)
-    var replayed = Plan.new(), history: List<view.Rows> = [view.rows_of(Plan.new(), loss_table())]
+    var replayed = Plan.new(), history: List<view.Rows> = [view.rows_of(Plan.new(), round_table)]
     for (version, line) in confirmed.sorted() {
       expect version == history.size and try_line(edit replayed, line) == "accepted"
-      history.push(view.rows_of(replayed, loss_table()))
+      history.push(view.rows_of(replayed, round_table))
     }
 
     for i in 0..3 {

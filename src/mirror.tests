@@ -1,4 +1,4 @@
-import ./helpers { apply_lines, loss_table, plan_of }
+import ./helpers { apply_lines, plan_of, round_table }
 import ./plan
 import ./units { Name, parse_name }
 
@@ -27,7 +27,7 @@ test "whatever a part is called, its keys are words and its rows fit on a line" 
   if named.parts.has(name) { return }
   named.add_on_pipe(name, :tap(plan.Tap { height: 8, flow: 6, need: 2 }), "riser", 1)
 
-  rows = view.rows_of(named, loss_table())
+  rows = view.rows_of(named, round_table)
   expect rows.has("weak:{name}")
   expect rows.all((key, value) => key.words().list() == [key] and value.lines() == [value])
 }

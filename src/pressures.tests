@@ -1,4 +1,4 @@
-import ./helpers { loss_table, plan_of }
+import ./helpers { plan_of, round_table }
 
 test "a tank holds the pressure of whatever is at the same spot, on either side of it" {
   plan = plan_of("""
@@ -10,8 +10,7 @@ test "a tank holds the pressure of whatever is at the same spot, on either side 
     connect low p 10
     branch after 6 p 10
     """)
-  losses = loss_table()
-  stretches = network.stretches_of(plan, losses)
+  stretches = network.stretches_of(plan, round_table)
   expect Layout.new(network.wet_trees(plan, stretches)[0], plan, stretches).held
     == [some(0.0), some(3.0), some(0.0), some(4.0), none]
 }
@@ -20,8 +19,7 @@ test "a tank holds the pressure of whatever is at the same spot, on either side 
 // and 2.
 test "one step of Newton's method is enough where losses are straight lines" {
   plan = plan_of("tank a 12\ntap t 0 9 1\ntank b 9\npipe p 20mm 120 a t\npipe q 20mm 120 t b")
-  losses = loss_table()
-  stretches = network.stretches_of(plan, losses)
+  stretches = network.stretches_of(plan, round_table)
   layout = Layout.new(network.wet_trees(plan, stretches)[0], plan, stretches)
   still = layout.water_of([0.0, 0.0, 0.0])
   step = layout.newton_step(still, [Response {}, Response(still.pressures[1], 1.0), Response {}])

@@ -1,5 +1,5 @@
 // The owner's examples of `flows real`, which use the sample table, and some odd plans.
-import ./helpers { after, of_kind, sample_table }
+import ./helpers { after, of_kind }
 import ./plan { Plan }
 
 test "a tap gives what its pressure allows, and stated brings the old rows back" {

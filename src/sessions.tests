@@ -1,7 +1,7 @@
 // Plays random sessions, and after each edit checks the rows against a slow, plain model. The model
 // reads the plan's parts and links, and calls none of the code that works out the rows.
 import random
-import ./helpers { apply_lines, loss_table, of_kind, random_level, random_line, try_line }
+import ./helpers { apply_lines, of_kind, random_level, random_line, round_table, try_line }
 import ./mirror { Mirror }
 import ./plan { Plan }
 import ./view { Rows }
@@ -31,7 +31,7 @@ fn field(row: Str, name: Str) -> Int {
   ((text.to_float() else panic("not a number")) * 1000.0).round().to_int() else panic("too large")
 }
 
-// helpers.table_text, written out as formulas.
+// helpers.round_csv, written out as formulas.
 fn plain_loss_per_100_metres(size: Str, flow: F64) -> F64 {
   (at_6, at_12, at_24) = if size == "20mm" { (5.0, 20.0, 60.0) } else { (2.0, 6.0, 20.0) }
   if flow < 0.0 { return -plain_loss_per_100_metres(size, -flow) }
@@ -446,7 +446,7 @@ fn play(edit rng: random.Rng, lines: [Text]) {
       expect not has_loop(linked_pairs(plan))
       if line.words().list() is ["length", pipe, _] { check_length_goes_back(before, plan, pipe) }
 
-      rows = view.rows_of(plan, loss_table())
+      rows = view.rows_of(plan, round_table)
       check_rows(plan, rows)
 
       // A slow phone skips some versions.

@@ -1,6 +1,6 @@
 import random
 import ./friction { LossTable }
-import ./helpers { awkward_table, sample_table }
+import ./helpers { awkward_table, flattest_table, sample_table, steepest_table }
 import ./plan { Pipe, Tap }
 import ./units { Draw, Flow, Head, Height, Length, Metres }
 import ./view
@@ -50,9 +50,8 @@ fn walk_chain(plan: Plan, stretches: [Stretch], supply: F64) -> List<F64> {
 }
 
 test "a chain's taps give what a plain search for its tank's flow finds" (seed: u32) {
-  losses = sample_table()
-  plan = building(seed, losses, points: 6, reach: 1, tank_odds: 1 << 60)
-  stretches = network.stretches_of(plan, losses)
+  plan = building(seed, sample_table, points: 6, reach: 1, tank_odds: 1 << 60)
+  stretches = network.stretches_of(plan, sample_table)
   var low = 0.0, high = 150.0
   for _ in 0..70 {
     supply = (low + high) / 2.0
@@ -61,7 +60,7 @@ test "a chain's taps give what a plain search for its tank's flow finds" (seed: 
 
   // The exact answer lies between these.
   (least, most) = (walk_chain(plan, stretches, high), walk_chain(plan, stretches, low))
-  found = real_draws(plan, losses)
+  found = real_draws(plan, sample_table)
   for at, stretch in stretches {
     expect least[at] - 0.000_5 < found[stretch.to].flow < most[at] + 0.000_5
   }
@@ -69,7 +68,7 @@ test "a chain's taps give what a plain search for its tank's flow finds" (seed: 
 
 test "an overloaded building settles, whatever its shape, its tanks and its table" (seed: u32) {
   set_time_limit(120s)
-  for losses in [sample_table(), friction.parse(awkward_table)] {
+  for losses in [sample_table, awkward_table] {
     for (reach, tank_odds) in [(1, 1_000), (3, 4), (60, 30)] {
       expect real_draws(building(seed, losses, 60, reach, tank_odds), losses)
         .all((_, tap) => tap.is_settled)
@@ -79,18 +78,17 @@ test "an overloaded building settles, whatever its shape, its tanks and its tabl
 
 test "so does the largest" {
   set_time_limit(120s)
-  losses = if each(false, true) { sample_table() } else { friction.parse(awkward_table) }
+  losses = if each(false, true) { sample_table } else { awkward_table }
   plan = building(0, losses, 1_000, reach: each(1, 5, 1_000), tank_odds: each(4, 1_000))
   expect real_draws(plan, losses).all((_, tap) => tap.is_settled)
 }
 
 test "a search that's cut short calls no tap settled that's still off" (seed: u32) {
   set_time_limit(120s)
-  losses = sample_table()
-  plan = building(seed, losses, points: 20, reach: 3, tank_odds: 10)
-  exact = real_draws(plan, losses)
+  plan = building(seed, sample_table, points: 20, reach: 3, tank_odds: 10)
+  exact = real_draws(plan, sample_table)
   for rounds in 0..30 {
-    for name, tap in real_draws(plan, losses, rounds) {
+    for name, tap in real_draws(plan, sample_table, rounds) {
       expect not tap.is_settled or (tap.flow - exact[name].flow).abs() <= 0.000_5
     }
   }
@@ -101,12 +99,9 @@ fn extreme(edit rng: random.Rng, digits: Int) -> Int { 10.pow(rng.below(digits +
 
 test "the most extreme plans and tables that are allowed still give numbers" (seed: u32) {
   set_time_limit(120s)
-  steepest = "size,thin,wide\nbend,0,0\nvalve,0,0\n0.001,9999.999,0.001\n10000,10000,0.002"
-  flattest = "size,wide\nbend,0\nvalve,0\n10000,0.001"
-  shortest = "size,thin\nbend,0\nvalve,0\n0.001,10000"
+  shortest_table = friction.parse("size,thin\nbend,0\nvalve,0\n0.001,10000")
   var rng = random.new(seed)
-  for table in [steepest, flattest, shortest, awkward_table] {
-    losses = friction.parse(table)
+  for losses in [steepest_table, flattest_table, shortest_table, awkward_table] {
     var plan = building(seed, losses, points: 10, reach: 3, tank_odds: 5)
     plan.set_flows(:real)
     plan.set_height("n0", 10_000)

@@ -1,6 +1,6 @@
 import random
 import ./friction
-import ./helpers { awkward_table }
+import ./helpers { awkward_table, flattest_table, steepest_table }
 import ./hydraulics
 import ./plan { Pipe, Plan, Tap }
 import ./units { Draw, Flow, Height, Length, Metres }
@@ -25,7 +25,7 @@ fn tank_farm(seed: u32, points: Int) -> Plan {
 }
 
 fn unsettled_tanks(plan: Plan) -> List<Text> {
-  view.rows_of(plan, friction.parse(awkward_table))
+  view.rows_of(plan, awkward_table)
     .filter_map((key, row) => if row.ends_with(" unsettled") { key } else { none })
 }
 
@@ -40,9 +40,7 @@ test "tanks settle where rounding their flows would put them a centimetre out" {
 }
 
 test "the steepest and flattest table that's allowed still gives numbers" {
-  losses =
-    friction.parse("size,thin,wide\nbend,0,0\nvalve,0,0\n0.001,9999.999,0.001\n10000,10000,0.002")
-  rows = view.rows_of(tank_farm(u32(each(0..20)), 10), losses)
+  rows = view.rows_of(tank_farm(u32(each(0..20)), 10), steepest_table)
   expect rows.all((_, row) => not row.contains("NaN") and not row.contains("inf"))
 }
 
@@ -53,7 +51,7 @@ test "the widest pipe and the greatest fall that are allowed don't overflow" {
   plan.connect("top", "main", 0)
   for i in 0..1_998 { plan.add_on_pipe("t{i}", :tank(-10_000), "main", 0) }
 
-  rows = view.rows_of(plan, friction.parse("size,wide\nbend,0\nvalve,0\n10000,0.001"))
+  rows = view.rows_of(plan, flattest_table)
   expect rows["supply:t0"].ends_with(" unsettled")
 }
 
@@ -94,9 +92,8 @@ test "raising or lowering a whole building changes no flow and no pressure" (see
     if part.height() is some(height) { raised.set_height(name, Height(height + rise)) }
   }
 
-  losses = friction.parse(awkward_table)
-  before = hydraulics.solve(plan, network.stretches_of(plan, losses))
-  after = hydraulics.solve(raised, network.stretches_of(raised, losses))
+  before = hydraulics.solve(plan, network.stretches_of(plan, awkward_table))
+  after = hydraulics.solve(raised, network.stretches_of(raised, awkward_table))
   expect before.unsettled.is_empty() and after.unsettled.is_empty()
   for index, flow in before.flows { expect (after.flows[index] - flow).abs().units <= 1 }
   for point, head in before.heads { expect (after.heads[point] - F64(rise) - head).abs() < 1e-4 }

@@ -1,15 +1,15 @@
 import ./edits
-import ./friction
+import ./helpers { sample_table }
 import ./protocol
 import ./view { Rows }
 
-const sample_table: Str = embed "../sample-friction.csv"
-
 fn rows_after(lines: Str) -> Rows {
-  losses = friction.parse(sample_table)
   var plan = Plan.new()
-  for line in lines.lines() { edits.apply(edit plan, protocol.parse_edit(line), losses) }
-  view.rows_of(plan, losses)
+  for line in lines.lines() {
+    edits.apply(edit plan, protocol.parse_edit(line), sample_table)
+  }
+
+  view.rows_of(plan, sample_table)
 }
 
 fn warnings_after(lines: Str) -> List<Text> {

@@ -1,9 +1,9 @@
-import ./helpers { loss_table, plan_of, refusal_of }
+import ./helpers { plan_of, refusal_of, round_table }
 import ./units { Metres }
 
 // Returns the rows whose keys begin with any of the prefixes, one to a line.
 fn shown(lines: Str, prefixes: [Str]) -> Text {
-  rows_of(plan_of(lines), loss_table())
+  rows_of(plan_of(lines), round_table)
     .filter_map((key, value) => if prefixes.any(p => key.starts_with(p)) {
       "{key} {value}"
     } else {
