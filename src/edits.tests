@@ -66,7 +66,7 @@ test "pieces can be joined once, and a second way between them is a loop" {
   expect refusal_of(plan_of(two_pieces), first) == "accepted"
 
   second = joins[each(0..3)].replace("pipe p", "pipe q")
-  expect refusal_of(plan_of("{two_pieces}\n{first}"), second) == "loop"
+  expect refusal_of(plan_of("{two_pieces}, {first}"), second) == "loop"
 }
 
 test "a pipe can't come back to its own start, or run beside another between the same points" {
@@ -75,24 +75,24 @@ test "a pipe can't come back to its own start, or run beside another between the
 }
 
 test "a fitting stays on its one pipe" {
-  plan = plan_of("{two_pieces}\n{each("bend", "valve")} fitting riser 2")
+  plan = plan_of("{two_pieces}, {each("bend", "valve")} fitting riser 2")
   expect refusal_of(plan, "connect fitting kitchen 1") == "kind"
   expect refusal_of(plan, "pipe p 20mm 1 fitting sink") == "kind"
 }
 
 test "two branches of one pipe can't be joined to each other" {
-  plan = plan_of("{two_pieces}\nbranch a 9 riser 3\nbranch b 6 riser 6")
+  plan = plan_of("{two_pieces}, branch a 9 riser 3, branch b 6 riser 6")
   expect refusal_of(plan, "pipe p 20mm 3 a b") == "loop"
 }
 
 test "once two pieces are parted, they can be joined another way" {
   parting = each("disconnect floor1 riser", "remove floor1", "remove kitchen", "remove riser")
-  plan = plan_of("{two_pieces}\nconnect floor1 riser 9\n{parting}")
+  plan = plan_of("{two_pieces}, connect floor1 riser 9, {parting}")
   expect refusal_of(plan, "pipe p 20mm 9 roof sink") == "accepted"
 }
 
 test "a pipe can't be made too short for what's on it" {
-  plan = plan_of("{two_pieces}\n{each("bend b", "valve b", "branch b 3")} riser 9")
+  plan = plan_of("{two_pieces}, {each("bend b", "valve b", "branch b 3")} riser 9")
   expect refusal_of(plan, "length riser 8.999") == "beyond"
   expect refusal_of(plan, "length riser 9") == "beyond"
   expect refusal_of(plan, "length riser 9.001") == "accepted"

@@ -49,35 +49,36 @@ pub const flattest_table = parse_table("size,wide\nbend,0\nvalve,0\n10000,0.001"
 
 // ## Making a plan, and reading its rows
 
-// Runs one line, and returns "accepted" or the refusal's name. A refused line changes nothing.
-pub fn try_line(edit plan: Plan, line: Str) -> Text {
-  var draft = copy plan
-  edits.apply(edit draft, protocol.parse_edit(line), round_table) catch reason {
-    return reason.name
-  }
-
-  plan = draft
-  "accepted"
-}
-
-pub fn refusal_of(take plan: Plan, line: Str) -> Text { try_line(edit plan, line) }
-
+// Returns a new plan with these edits, which have commas or line breaks between them. All have to
+// be accepted. An edit only needs a table for its sizes, and the sample has the round table's too.
 pub fn plan_of(lines: Str) -> Plan {
   var plan = Plan.new()
-  for line in lines.lines() {
-    expect (line, try_line(edit plan, line)) == (line, "accepted")
+  for line in lines.replace(",", "\n").lines() {
+    expect (line, run_line(edit plan, line)) == (line, "accepted")
   }
 
   plan
 }
 
-// Makes the edits, which have commas between them, and returns the sample table's rows.
-pub fn after(edit plan: Plan, lines: Str) -> Rows {
-  for line in lines.split(',') {
-    edits.apply(edit plan, protocol.parse_edit(line), sample_table)
-  }
+// Returns "accepted" or the refusal's name. A refused line may leave the plan half changed.
+fn run_line(edit plan: Plan, line: Str) -> Text {
+  edits.apply(edit plan, protocol.parse_edit(line), sample_table) catch e { return e.name }
+  "accepted"
+}
 
-  view.rows_of(plan, sample_table)
+// As `run_line`, but only says what would happen.
+pub fn refusal_of(take plan: Plan, line: Str) -> Text { run_line(edit plan, line) }
+
+// As `run_line`, but a refused line changes nothing.
+pub fn try_line(edit plan: Plan, line: Str) -> Text {
+  var draft = copy plan
+  outcome = run_line(edit draft, line)
+  if outcome == "accepted" { plan = draft }
+  outcome
+}
+
+pub fn rows_after(lines: Str, losses: LossTable = sample_table) -> Rows {
+  view.rows_of(plan_of(lines), losses)
 }
 
 pub fn of_kind(rows: Rows, kind: Str) -> List<Text> {

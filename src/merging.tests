@@ -1,42 +1,34 @@
 // The owner's examples of `merge`, which use the sample table, and some odd plans.
-import ./helpers { after, of_kind, refusal_of }
-import ./plan { Plan }
-import ./view { Rows }
+import ./helpers { of_kind, plan_of, refusal_of, rows_after }
 import ./mirror
+import ./view { Rows }
 
 const riser = "tank a 12, junction g 0, pipe r 25mm 12 a g"
 
 // The third floor's tee was surveyed both as tee3 and as floor3.
-fn house() -> Plan {
-  var plan = Plan.new()
-  _ = after(edit plan, "tank roof 12, junction ground 0, pipe riser 25mm 12 roof ground")
-  _ = after(edit plan, "branch tee3 9 riser 3, junction floor3 9.2, tap shower 11 6 1")
-  expect after(edit plan, "pipe bath 20mm 4 floor3 shower")["pressure:shower"] == "unfed"
-  plan
-}
-
-fn rows_after(lines: Str) -> Rows {
-  var plan = Plan.new()
-  after(edit plan, lines)
-}
+const house = """
+  tank roof 12, junction ground 0, pipe riser 25mm 12 roof ground, branch tee3 9 riser 3
+  junction floor3 9.2, tap shower 11 6 1, pipe bath 20mm 4 floor3 shower
+  """
 
 fn mentions(rows: Rows, name: Str) -> Bool {
   rows.any((key, row) => key.split(':').has(name) or row.words().has(name))
 }
 
 test "merging a floor's junction into the riser's tee feeds the floor, and frees its name" {
-  var plan = house()
-  rows = after(edit plan, "merge tee3 floor3")
+  expect rows_after(house)["pressure:shower"] == "unfed"
+
+  merged = "{house}, merge tee3 floor3"
+  rows = rows_after(merged)
   expect not mentions(rows, "floor3")
   expect rows["junction:tee3"] == "height=9" and rows["on:bath:tee3"] == "at=0"
   expect rows["stretch:bath:tee3:shower"] == "length=4 flow=6 loss=0.22"
   expect rows["pressure:shower"] == "weak 0.72" and rows["parts:tee"] == "count=1"
-  expect refusal_of(plan, "junction floor3 0") == "accepted"
+  expect refusal_of(plan_of(merged), "junction floor3 0") == "accepted"
 }
 
 test "either of two junctions may be kept, with its own height" {
-  var plan = house()
-  rows = after(edit plan, "Merge FLOOR3 tee3")
+  rows = rows_after("{house}, Merge FLOOR3 tee3")
   expect not mentions(rows, "tee3")
   expect rows["junction:floor3"] == "height=9.2" and rows["on:riser:floor3"] == "at=3"
   expect rows["stretch:riser:roof:floor3"] == "length=3 flow=6 loss=0.05"
@@ -44,20 +36,20 @@ test "either of two junctions may be kept, with its own height" {
 }
 
 test "a tank and a tap take the places of a pipe's ends, and the tap then moves with its end" {
-  var plan = Plan.new()
-  _ = after(edit plan, "flows real, junction top 6, junction end 1, pipe p 20mm 100 top end")
-  rows = after(edit plan, "tank a 6.53, tap t 0 12 4, merge a top, merge t end")
+  merged = """
+    flows real, junction top 6, junction end 1, pipe p 20mm 100 top end
+    tank a 6.53, tap t 0 12 4, merge a top, merge t end
+    """
+  rows = rows_after(merged)
   expect of_kind(rows, "on") == ["p:a at=0", "p:t at=100"] and of_kind(rows, "junction") == []
   expect rows["supply:a"] == "flow=6" and rows["gives:t"] == "flow=6"
   expect rows["pressure:t"] == "weak 1.00"
-  expect after(edit plan, "length p 120")["on:p:t"] == "at=120"
+  expect rows_after("{merged}, length p 120")["on:p:t"] == "at=120"
 }
 
 test "two points at the same spot on a pipe become one" {
-  var plan = Plan.new()
-  _ = after(edit plan, "{riser}, branch x 9 r 3, branch y 9 r 3")
-  before = after(edit plan, "tap s 8 6 1, pipe b 20mm 4 y s, valve v b 1")
-  rows = after(edit plan, "merge x y")
+  lines = "{riser}, branch x 9 r 3, branch y 9 r 3, tap s 8 6 1, pipe b 20mm 4 y s, valve v b 1"
+  (before, rows) = (rows_after(lines), rows_after("{lines}, merge x y"))
   expect not mentions(rows, "y")
   expect rows["on:r:x"] == "at=3" and rows["on:b:x"] == "at=0"
   expect rows["stretch:r:x:g"] == "length=9 flow=0 loss=0.00"
@@ -91,8 +83,7 @@ test "either point may be on no pipe, and a closed tap stays as it was" {
 }
 
 test "a refused merge is told why, and the kept point is checked first" {
-  var plan = house()
-  _ = after(edit plan, "bend elbow riser 1, valve main riser 1")
+  plan = plan_of("{house}, bend elbow riser 1, valve main riser 1")
   for (line, refusal) in [
     ("merge tee3", "arguments"),
     ("merge tee3 floor3 ground", "arguments"),
@@ -116,7 +107,6 @@ test "a refused merge is told why, and the kept point is checked first" {
 }
 
 test "a merge that would make a loop is refused" {
-  var plan = Plan.new()
   other = each(
     "branch y 9 r 3.001",
     "junction y 9, pipe b 20mm 4 x y",
@@ -126,7 +116,7 @@ test "a merge that would make a loop is refused" {
     // A closed valve stops the water, but not the loop.
     "branch y 9 r 5, valve v r 4, close v",
   )
-  _ = after(edit plan, "{riser}, branch x 9 r 3, {other}")
+  plan = plan_of("{riser}, branch x 9 r 3, {other}")
   expect refusal_of(plan, each("merge x y", "merge y x", "merge a y")) == "loop"
 }
 
@@ -138,13 +128,10 @@ test "a merge may join two tanks' pipes" {
 }
 
 test "a full plan takes a merge, and then has room for one more part" {
-  var plan = Plan.new()
-  for i in 1..=1_999 { plan.add("j{i}", :junction(0)) }
-
+  full = List.filled_by(2_000, i => "junction j{i + 1} 0").join(", ")
   var phone = mirror.Mirror.new()
-  _ = phone.update(Frozen.of(after(edit plan, "junction j2000 0")), 2_000, "rana")
-  expect phone.update(Frozen.of(after(edit plan, "merge j1 j2")), 2_001, "rana")
+  _ = phone.update(Frozen.of(rows_after(full)), 2_000, "rana")
+  expect phone.update(Frozen.of(rows_after("{full}, merge j1 j2")), 2_001, "rana")
     == "drop junction:j2\nversion 2001 rana\n"
-  _ = after(edit plan, "junction more 0")
-  expect refusal_of(plan, "junction most 0") == "full"
+  expect refusal_of(plan_of("{full}, merge j1 j2, junction more 0"), "junction most 0") == "full"
 }

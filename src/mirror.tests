@@ -23,7 +23,7 @@ test "a phone that applies each update has the server's rows" (views: List<List<
 
 // The proof of `update` is only about rows that have this form.
 test "whatever a part is called, its keys are words and its rows fit on a line" (name: Name) {
-  var named = plan_of("tank roof 9\njunction end 0\npipe riser 25mm 9 roof end")
+  var named = plan_of("tank roof 9, junction end 0, pipe riser 25mm 9 roof end")
   if named.parts.has(name) { return }
   named.add_on_pipe(name, :tap(plan.Tap { height: 8, flow: 6, need: 2 }), "riser", 1)
 

@@ -18,7 +18,7 @@ test "a tank holds the pressure of whatever is at the same spot, on either side 
 // Below 6 litres a minute, each pipe loses a metre for each. With 7 m at the tap, the tanks give 5
 // and 2.
 test "one step of Newton's method is enough where losses are straight lines" {
-  plan = plan_of("tank a 12\ntap t 0 9 1\ntank b 9\npipe p 20mm 120 a t\npipe q 20mm 120 t b")
+  plan = plan_of("tank a 12, tap t 0 9 1, tank b 9, pipe p 20mm 120 a t, pipe q 20mm 120 t b")
   stretches = network.stretches_of(plan, round_table)
   layout = Layout.new(network.wet_trees(plan, stretches)[0], plan, stretches)
   still = layout.water_of([0.0, 0.0, 0.0])

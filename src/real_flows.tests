@@ -1,110 +1,115 @@
 // The owner's examples of `flows real`, which use the sample table, and some odd plans.
-import ./helpers { after, of_kind }
-import ./plan { Plan }
+import ./helpers { of_kind, rows_after }
+
+const long_pipe = "tank a 6.53, tap t 0 12 4, pipe p 20mm 100 a t"
 
 test "a tap gives what its pressure allows, and stated brings the old rows back" {
-  var plan = Plan.new()
-  stated = after(edit plan, "tank a 6.53, tap t 0 12 4, pipe p 20mm 100 a t")
+  stated = rows_after(long_pipe)
   expect stated["pressure:t"] == "weak -13.47"
 
-  rows = after(edit plan, "flows real")
+  rows = rows_after("{long_pipe}, flows real")
   expect rows["flows"] == "real"
   expect rows["gives:t"] == "flow=6" and rows["supply:a"] == "flow=6"
   expect rows["pressure:t"] == "weak 1.00" and rows["weak:t"] == "short=3.00"
   expect rows["stretch:p:a:t"] == "length=100 flow=6 loss=5.53"
   expect rows["costliest"] == "p loss=5.53"
-  expect after(edit plan, "flows stated").entry_list() == stated.entry_list()
+  expect rows_after("{long_pipe}, flows real, flows stated").entry_list() == stated.entry_list()
 }
 
 test "the top floor gets nothing until the low tap is closed" {
-  var plan = Plan.new()
-  _ = after(edit plan, "flows real, tank a 12, tap low 0 12 1, pipe m 20mm 20 a low")
-  var rows = after(edit plan, "branch b 8 m 10, tap top 11 6 1, pipe up 20mm 4 b top")
+  building = """
+    flows real, tank a 12, tap low 0 12 1, pipe m 20mm 20 a low
+    branch b 8 m 10, tap top 11 6 1, pipe up 20mm 4 b top
+    """
+  var rows = rows_after(building)
   expect of_kind(rows, "gives") == ["low flow=12", "top flow=0"]
   expect of_kind(rows, "pressure") == ["low ok 8.00", "top weak -1.00"]
   expect of_kind(rows, "weak") == ["top short=2.00"] and of_kind(rows, "siphon") == []
 
-  rows = after(edit plan, "close low")
+  rows = rows_after("{building}, close low")
   expect of_kind(rows, "gives") == ["top flow=4.433"]
   expect of_kind(rows, "pressure") == ["low closed 11.68", "top weak 0.55"]
-  expect after(edit plan, "bend e up 2, valve v up 1")["gives:top"] == "flow=4.388"
+  expect rows_after("{building}, close low, bend e up 2, valve v up 1")["gives:top"] == "flow=4.388"
 }
 
 test "siphons follow the real flows, and a dry tap has no row for what it gives" {
-  var plan = Plan.new()
-  var rows = after(edit plan, "tank a 6.53, tap t 0 12 4, pipe p 20mm 100 a t, branch e 5.5 p 10")
+  hump = "{long_pipe}, branch e 5.5 p 10"
+  var rows = rows_after(hump)
   expect rows["siphon:t"] == "e pressure=-0.97"
-  expect not after(edit plan, "flows real").has("siphon:t")
+  expect not rows_after("{hump}, flows real").has("siphon:t")
 
-  rows = after(edit plan, "height e 6.4")
+  rows = rows_after("{hump}, flows real, height e 6.4")
   expect rows["siphon:t"] == "e pressure=-0.42" and rows["gives:t"] == "flow=6"
 
-  rows = after(edit plan, "height e 7")
+  rows = rows_after("{hump}, flows real, height e 7")
   expect rows["pressure:t"] == "dry" and not rows.has("gives:t")
 }
 
 test "a tank that gave water may really be filling" {
-  var plan = Plan.new()
-  _ = after(edit plan, "tank high 12, tank low 10, junction j 8, tap t 9 18 4")
-  stated = after(edit plan, "pipe a 20mm 10 high j, pipe b 20mm 10 low j, pipe c 20mm 5 j t")
+  two_tanks = """
+    tank high 12, tank low 10, junction j 8, tap t 9 18 4
+    pipe a 20mm 10 high j, pipe b 20mm 10 low j, pipe c 20mm 5 j t
+    """
+  stated = rows_after(two_tanks)
   expect stated["supply:low"] == "flow=4.932"
 
-  rows = after(edit plan, "flows real")
+  rows = rows_after("{two_tanks}, flows real")
   expect rows["gives:t"] == "flow=7.789" and rows["pressure:t"] == "weak 0.75"
   expect of_kind(rows, "supply") == ["high flow=11.243", "low flow=-3.454"]
   expect rows["costliest"] == "a loss=1.79"
 }
 
 test "a tap that needs nothing is judged as needing 0.1, and still shows what was entered" {
-  var plan = Plan.new()
-  var rows = after(edit plan, "flows real, tank a 1.17, tap t 0 7.5 0")
+  points = "flows real, tank a 1.17, tap t 0 7.5 0"
+  var rows = rows_after(points)
   expect rows["pressure:t"] == "unfed" and not rows.has("gives:t")
 
-  rows = after(edit plan, "pipe p 20mm 20 a t")
+  rows = rows_after("{points}, pipe p 20mm 20 a t")
   expect rows["gives:t"] == "flow=6"
   expect rows["pressure:t"] == "weak 0.06" and rows["weak:t"] == "short=0.04"
   expect rows["tap:t"] == "height=0 flow=7.5 need=0 open"
 }
 
 test "a wider riser serves more floors, until the two settings agree" {
-  var plan = Plan.new()
-  _ = after(edit plan, "flows real, tank roof 14, tap t0 1 18 2, pipe r 25mm 15 roof t0")
-  _ = after(edit plan, "tap t1 4 18 2, tap t2 7 18 2, tap t3 10 18 2")
-  var rows = after(edit plan, "connect t1 r 12, connect t2 r 9, connect t3 r 6")
+  floors = """
+    flows real, tank roof 14, tap t0 1 18 2, pipe r 25mm 15 roof t0
+    tap t1 4 18 2, tap t2 7 18 2, tap t3 10 18 2
+    connect t1 r 12, connect t2 r 9, connect t3 r 6
+    """
+  var rows = rows_after(floors)
   expect of_kind(rows, "gives") == ["t0 flow=18", "t1 flow=17.615", "t2 flow=8.389", "t3 flow=0"]
   expect of_kind(rows, "siphon") == List.filled_by(3, i => "t{i} t3 pressure=-0.38")
 
-  rows = after(edit plan, "size r 32mm")
+  rows = rows_after("{floors}, size r 32mm")
   expect of_kind(rows, "gives") == ["t0 flow=18", "t1 flow=18", "t2 flow=18", "t3 flow=13.096"]
   expect rows["pressure:t3"] == "weak 1.06" and of_kind(rows, "siphon") == []
 
-  rows = after(edit plan, "size r 40mm")
+  rows = rows_after("{floors}, size r 40mm")
   expect of_kind(rows, "gives") == List.filled_by(4, i => "t{i} flow=18")
   rows.retain((key, _) => key.cut(':').0 is not "flows" | "gives")
-  expect after(edit plan, "flows stated") == rows
+  expect rows_after("{floors}, size r 40mm, flows stated") == rows
 }
 
 test "a tap that's level with a filling tank, and right beside it, gives nothing" {
-  var plan = Plan.new()
-  _ = after(edit plan, "flows real, tank high 12, tank low 9, pipe p 20mm 1 high low")
-  expect after(edit plan, "tap t 9 1000 0, connect t p 1")["gives:t"] == "flow=0"
+  filling = "flows real, tank high 12, tank low 9, pipe p 20mm 1 high low"
+  expect rows_after("{filling}, tap t 9 1000 0, connect t p 1")["gives:t"] == "flow=0"
 }
 
 test "taps at one spot share what comes, and their rounding doesn't add up" {
-  var plan = Plan.new()
-  _ = after(edit plan, "flows real, tank a 6.53, junction end 0, pipe p 20mm 100 a end")
-  rows =
-    after(edit plan, List.filled_by(480, i => "tap t{i} 0 0.025 4, connect t{i} p 100").join(","))
+  main = "flows real, tank a 6.53, junction end 0, pipe p 20mm 100 a end"
+  taps = List.filled_by(480, i => "tap t{i} 0 0.025 4, connect t{i} p 100")
+  rows = rows_after("{main}, {taps.join(", ")}")
   expect rows["supply:a"] == "flow=6"
   for i in 0..480 { expect rows["gives:t{i}"] is "flow=0.012" | "flow=0.013" }
 }
 
 test "a tap between tanks that can't settle is unsettled, and one that's apart from them isn't" {
-  var plan = Plan.new()
-  _ = after(edit plan, "flows real, tap t 0 12 20, junction end 0, pipe p 20mm 1 t end")
-  _ = after(edit plan, "tank high 12, connect high p 0, junction top 0, pipe q 20mm 1 t top")
-  _ = after(edit plan, "tank low 9, connect low q 0")
-  rows = after(edit plan, "tank a 6.53, tap apart 0 12 4, pipe r 20mm 100 a apart")
+  rows = rows_after("""
+    flows real, tap t 0 12 20, junction end 0, pipe p 20mm 1 t end
+    tank high 12, connect high p 0, junction top 0, pipe q 20mm 1 t top
+    tank low 9, connect low q 0
+    tank a 6.53, tap apart 0 12 4, pipe r 20mm 100 a apart
+    """)
   expect rows["supply:low"].ends_with(" unsettled") and rows["gives:apart"] == "flow=6"
   expect rows["gives:t"].ends_with(" unsettled")
 }

@@ -1,16 +1,4 @@
-import ./edits
-import ./helpers { sample_table }
-import ./protocol
-import ./view { Rows }
-
-fn rows_after(lines: Str) -> Rows {
-  var plan = Plan.new()
-  for line in lines.lines() {
-    edits.apply(edit plan, protocol.parse_edit(line), sample_table)
-  }
-
-  view.rows_of(plan, sample_table)
-}
+import ./helpers { rows_after }
 
 fn warnings_after(lines: Str) -> List<Text> {
   rows_after(lines)
@@ -29,18 +17,18 @@ const flat_roof = """
 
 test "a tap is warned of a pressure below zero on its way, whether it's ok or weak" {
   (need, verdict) = each(("1", "ok"), ("10", "weak"))
-  lines = "{flat_roof}\ndemand t 12 {need}"
+  lines = "{flat_roof}, demand t 12 {need}"
   expect rows_after(lines)["pressure:t"] == "{verdict} 9.22"
   expect warnings_after(lines) == ["siphon:t edge pressure=-1.90"]
 }
 
 test "a point's pressure is rounded before it's judged" {
   for height in ["10", "10.004"] {
-    expect warnings_after("{flat_roof}\nheight edge {height}") == []
+    expect warnings_after("{flat_roof}, height edge {height}") == []
   }
 
   for height in ["10.005", "10.01"] {
-    expect warnings_after("{flat_roof}\nheight edge {height}") == ["siphon:t edge pressure=-0.01"]
+    expect warnings_after("{flat_roof}, height edge {height}") == ["siphon:t edge pressure=-0.01"]
   }
 }
 
@@ -52,11 +40,11 @@ test "it makes no difference which way the pipes were drawn" {
 }
 
 test "a tap that's closed, dry or unfed has no warning" {
-  lines = each("close t", "valve v down 1\nclose v", "height t 13", "disconnect t down")
-  expect warnings_after("{flat_roof}\nheight edge 10.01\n{lines}") == []
+  lines = each("close t", "valve v down 1, close v", "height t 13", "disconnect t down")
+  expect warnings_after("{flat_roof}, height edge 10.01, {lines}") == []
 
   // This tap keeps the edge below zero.
-  expect warnings_after("{flat_roof}\ntap u 0 12 1\npipe side 25mm 12 edge u\n{lines}")
+  expect warnings_after("{flat_roof}, tap u 0 12 1, pipe side 25mm 12 edge u, {lines}")
     == ["siphon:u edge pressure=-1.90"]
 }
 
@@ -74,7 +62,7 @@ test "a low tank that's shown as feeding a junction far above it gives a warning
   expect warnings_after(lines) == ["siphon:t j pressure=-11.31"]
 
   // Both tanks bring water in, so the way from each counts.
-  expect warnings_after("{lines}\nbranch k 20 {each("a 199.999", "b 11.999")}")
+  expect warnings_after("{lines}, branch k 20 {each("a 199.999", "b 11.999")}")
     == ["siphon:t k pressure=-12.31"]
 }
 
@@ -92,7 +80,7 @@ test "a siphon on the far side of a tank isn't on a tap's way" {
   expect warnings_after(lines) == []
 }
 
-const two_humps = "tank a 12\ntap t 0 12 1\npipe m 20mm 20 a t\nbranch z 12 m 5\nbranch y 11 m 10"
+const two_humps = "tank a 12, tap t 0 12 1, pipe m 20mm 20 a t, branch z 12 m 5, branch y 11 m 10"
 
 test "the lowest pressure is given, and a tie goes to the name that sorts first" {
   for (lines, warning) in [
@@ -103,20 +91,20 @@ test "the lowest pressure is given, and a tie goes to the name that sorts first"
     ("branch zz 10 m 15", "y pressure=-1.00"),
     ("branch zz 10.01 m 15", "zz pressure=-1.01"),
   ] {
-    expect warnings_after("{two_humps}\n{lines}") == ["siphon:t {warning}"]
+    expect warnings_after("{two_humps}, {lines}") == ["siphon:t {warning}"]
   }
 }
 
 test "a tap's own pressure only counts for the taps beyond it" {
-  lines = "{two_humps}\nheight y 5\nremove z\ntap u 11 6 1\npipe up 20mm 6 y u"
+  lines = "{two_humps}, height y 5, remove z, tap u 11 6 1, pipe up 20mm 6 y u"
   expect rows_after(lines)["pressure:u"] == "weak -3.56"
   expect warnings_after(lines) == []
 
-  beyond = each("demand u 3 1\ntap w 0 3 1", "close u\ntap w 0 6 1")
-  expect warnings_after("{lines}\n{beyond}\npipe on 20mm 11 u w") == ["siphon:w u pressure=-3.56"]
+  beyond = each("demand u 3 1, tap w 0 3 1", "close u, tap w 0 6 1")
+  expect warnings_after("{lines}, {beyond}, pipe on 20mm 11 u w") == ["siphon:w u pressure=-3.56"]
 }
 
 test "a high point that no water flows from isn't on a tap's way" {
-  stub = "junction top 12\npipe up 20mm 7 {each("y top", "top y")}"
-  expect warnings_after("{two_humps}\nheight y 5\nremove z\n{stub}") == []
+  stub = "junction top 12, pipe up 20mm 7 {each("y top", "top y")}"
+  expect warnings_after("{two_humps}, height y 5, remove z, {stub}") == []
 }

@@ -1,9 +1,8 @@
 // Stretches that are too short for the heights of their points.
-import ./helpers { after, of_kind }
-import ./plan { Plan }
+import ./helpers { of_kind, rows_after }
 
 test "a stretch is too short whatever is fitted on it, and with no water" {
-  var plan = Plan.new()
+  var history = List<Text>()
   for (lines, warnings) in [
     ("junction a 0, junction b 12, pipe p 20mm 10 a b", ""),
     ("length p 9.999", "p:a:b by=2.001"),
@@ -14,12 +13,13 @@ test "a stretch is too short whatever is fitted on it, and with no water" {
     ("branch m 6 p 5", ""),
     ("height m 9", "p:a:m by=4"),
   ] {
-    expect of_kind(after(edit plan, lines), "too_short").join(", ") == warnings
+    history.push(lines)
+    expect of_kind(rows_after(history.join(", ")), "too_short").join(", ") == warnings
   }
 }
 
 test "points at one spot, a merge and the furthest heights can make a stretch too short" {
-  var plan = Plan.new()
+  var history = List<Text>()
   for (lines, warnings) in [
     ("tank a 12, junction b 0, pipe p 20mm 12 a b, branch top 10 p 0", ""),
     ("height top 9.5", "p:a:top by=2.5"),
@@ -27,6 +27,7 @@ test "points at one spot, a merge and the furthest heights can make a stretch to
     ("remove top, height a 10000, height t -10000, length p 0.001", "p:a:t by=19999.999"),
     ("disconnect t p", ""),
   ] {
-    expect of_kind(after(edit plan, lines), "too_short").join(", ") == warnings
+    history.push(lines)
+    expect of_kind(rows_after(history.join(", ")), "too_short").join(", ") == warnings
   }
 }

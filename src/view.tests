@@ -1,9 +1,9 @@
-import ./helpers { plan_of, refusal_of, round_table }
+import ./helpers { plan_of, refusal_of, round_table, rows_after }
 import ./units { Metres }
 
 // Returns the rows whose keys begin with any of the prefixes, one to a line.
 fn shown(lines: Str, prefixes: [Str]) -> Text {
-  rows_of(plan_of(lines), round_table)
+  rows_after(lines, round_table)
     .filter_map((key, value) => if prefixes.any(p => key.starts_with(p)) {
       "{key} {value}"
     } else {
@@ -77,22 +77,22 @@ test "a measurement can be corrected, and the end of a pipe takes its tap along"
 }
 
 test "putting a wrong length right leaves a branch where it was" {
-  riser = "tank a 16\njunction foot 0\npipe r 25mm 15 a foot\nbranch b 7 r 9"
+  riser = "tank a 16, junction foot 0, pipe r 25mm 15 a foot, branch b 7 r 9"
   expect refusal_of(plan_of(riser), "length r 9") == "beyond"
 
-  corrected = "{riser}\nlength r 9.001\nlength r 15"
+  corrected = "{riser}, length r 9.001, length r 15"
   expect shown(corrected, ["on:"]) == "on:r:a at=0\non:r:foot at=15\non:r:b at=9"
-  expect shown("{corrected}\nvalve v r 15\nlength r 15\nlength r 12", ["on:"])
+  expect shown("{corrected}, valve v r 15, length r 15, length r 12", ["on:"])
     == "on:r:a at=0\non:r:foot at=12\non:r:b at=9\non:r:v at=12"
 }
 
 test "removing a pipe removes its fittings, and leaves its points" {
-  expect shown("{drop}\nremove drop", ["tank:", "pipe:", "junction:", "bend:", "on:"])
+  expect shown("{drop}, remove drop", ["tank:", "pipe:", "junction:", "bend:", "on:"])
     == "tank:roof height=12\njunction:spare height=3"
 }
 
 test "removing a point or a fitting leaves the pipe as it was" {
-  expect shown("{drop}\nremove spare\nremove elbow\ndisconnect sink drop", ["pipe:", "on:"])
+  expect shown("{drop}, remove spare, remove elbow, disconnect sink drop", ["pipe:", "on:"])
     == "pipe:drop size=20mm length=15\non:drop:roof at=0"
 }
 
@@ -110,7 +110,7 @@ const house = """
   """
 
 fn flows_after(lines: Str) -> List<Text> {
-  shown("{house}\n{lines}", ["stretch:"]).lines().map(row => row.words().get(2) else "")
+  shown("{house}, {lines}", ["stretch:"]).lines().map(row => row.words().get(2) else "")
 }
 
 test "a stretch carries what the open taps beyond it draw" {
@@ -127,13 +127,13 @@ test "a stretch carries what the open taps beyond it draw" {
 test "nothing flows to a closed tap, past a closed valve, or over a point above the water" {
   for (lines, flows) in [
     ("close sink", [12, 6, 6, -6, 0]),
-    ("valve v riser 4\nclose v", [6, 0, 0, -6, 0]),
-    ("valve v riser 4\nvalve w riser 5\nclose v", [6, 0, 0, -6, 0]),
-    ("valve v riser 6\nclose v", [6, 0, 0, -6, 0]),
-    ("valve v riser 0\nclose v", [0, 0, 0, 0, 0]),
-    ("valve v riser 10\nclose v", [18, 12, 0, -6, 12]),
-    ("valve v bath 0\nclose v", [18, 18, 6, 0, 12]),
-    ("valve v bath 4\nclose v", [18, 18, 6, 0, 12]),
+    ("valve v riser 4, close v", [6, 0, 0, -6, 0]),
+    ("valve v riser 4, valve w riser 5, close v", [6, 0, 0, -6, 0]),
+    ("valve v riser 6, close v", [6, 0, 0, -6, 0]),
+    ("valve v riser 0, close v", [0, 0, 0, 0, 0]),
+    ("valve v riser 10, close v", [18, 12, 0, -6, 12]),
+    ("valve v bath 0, close v", [18, 18, 6, 0, 12]),
+    ("valve v bath 4, close v", [18, 18, 6, 0, 12]),
     ("height lower 12.001", [6, 0, 0, -6, 0]),
     ("height lower 12", [24, 18, 6, -6, 12]),
     ("height shower 12.001", [18, 18, 6, 0, 12]),
@@ -144,7 +144,7 @@ test "nothing flows to a closed tap, past a closed valve, or over a point above 
 
 const results: [Str; 3] = ["pressure:", "weak:", "costliest"]
 
-fn results_after(lines: Str) -> Text { shown("{house}\n{lines}", results) }
+fn results_after(lines: Str) -> Text { shown("{house}, {lines}", results) }
 
 test "a tap's pressure is the height of the water, less the losses on the way" {
   // The kitchen and the riser both lose 1 m.
@@ -170,7 +170,7 @@ test "closing a tap raises the pressure at the others" {
 test "bends and valves lose as much as their length in the table" {
   // At 20 m in 100, the kitchen's bend loses 0.1 m and its valve 0.04 m. The riser's bend loses
   // 0.02 m, for the yard alone.
-  expect results_after("bend a kitchen 0\nvalve b kitchen 5\nbend c riser 7") == """
+  expect results_after("bend a kitchen 0, valve b kitchen 5, bend c riser 7") == """
     costliest kitchen loss=1.14
     pressure:yard ok 9.98
     pressure:shower weak 0.40
@@ -187,7 +187,7 @@ test "a tap is weak only below what it needs, and may be asked for more than the
     ("height shower 11.401", "weak 0.00"),
     ("height shower 12", "weak -0.60"),
   ] {
-    expect shown("{house}\n{line}", ["pressure:shower"]) == "pressure:shower {row}"
+    expect shown("{house}, {line}", ["pressure:shower"]) == "pressure:shower {row}"
   }
 }
 
@@ -196,23 +196,23 @@ test "a tap is unfed until it's connected to a tank, and dry while the water can
     ("disconnect sink kitchen", "unfed"),
     ("disconnect lower riser", "unfed"),
     ("remove roof", "unfed"),
-    ("close sink\nremove kitchen", "unfed"),
-    ("valve v kitchen 1\nclose v", "dry"),
+    ("close sink, remove kitchen", "unfed"),
+    ("valve v kitchen 1, close v", "dry"),
     ("height upper 13", "dry"),
     ("height sink 13", "dry"),
-    ("disconnect lower riser\nconnect lower riser 6", "ok 4.08"),
-    ("disconnect lower riser\ntank own 10\nconnect own kitchen 0", "ok 3.00"),
+    ("disconnect lower riser, connect lower riser 6", "ok 4.08"),
+    ("disconnect lower riser, tank own 10, connect own kitchen 0", "ok 3.00"),
   ] {
-    expect shown("{house}\n{lines}", ["pressure:sink", "weak:sink"]) == "pressure:sink {row}"
+    expect shown("{house}, {lines}", ["pressure:sink", "weak:sink"]) == "pressure:sink {row}"
   }
 }
 
 test "no pipe is the costliest while nothing flows" {
-  expect shown("{house}\nclose yard\nclose shower\nclose sink", ["costliest"]) == ""
+  expect shown("{house}, close yard, close shower, close sink", ["costliest"]) == ""
 }
 
 test "a flow that's past the end of the table is marked" {
-  expect shown("{house}\ndemand sink 48 1", ["stretch:kitchen"])
+  expect shown("{house}, demand sink 48 1", ["stretch:kitchen"])
     == "stretch:kitchen:lower:sink length=5 flow=48 loss=12.00 off_table"
 }
 
@@ -236,21 +236,21 @@ test "joined tanks share the flow, so that the losses between them match their l
     // 18 L/min lose 2 m on the way to the tee, and 6 L/min lose 0.25 m.
     ("height east 13.75", 18, 6, "7.75"),
     ("height west 13.75", 6, 18, "7.75"),
-    ("valve v manifold 9\nclose v", 24, 0, "5.00"),
+    ("valve v manifold 9, close v", 24, 0, "5.00"),
   ] {
-    expect shown("{twin_tanks}\n{lines}", ["supply:east"]) == "supply:east flow={east}"
-    expect shown("{twin_tanks}\n{lines}", ["supply:west"]) == "supply:west flow={west}"
-    expect shown("{twin_tanks}\n{lines}", ["pressure:"]) == "pressure:sink ok {pressure}"
+    expect shown("{twin_tanks}, {lines}", ["supply:east"]) == "supply:east flow={east}"
+    expect shown("{twin_tanks}, {lines}", ["supply:west"]) == "supply:west flow={west}"
+    expect shown("{twin_tanks}, {lines}", ["pressure:"]) == "pressure:sink ok {pressure}"
   }
 }
 
 test "a higher tank fills a lower one" {
-  expect shown("{twin_tanks}\nclose sink\nheight east 14", ["supply:", "pressure:"])
+  expect shown("{twin_tanks}, close sink, height east 14", ["supply:", "pressure:"])
     == "supply:east flow=12\nsupply:west flow=-12\npressure:sink closed 11.00"
 }
 
 test "beyond a lower tank, the pressure is that tank's" {
-  lines = "tank top 20\ntank low 8\npipe a 20mm 20 top low\ntap sink 0 6 1\npipe b 20mm 10 low sink"
+  lines = "tank top 20, tank low 8, pipe a 20mm 20 top low, tap sink 0 6 1, pipe b 20mm 10 low sink"
   expect shown(lines, ["supply:", "pressure:"])
     == "supply:top flow=24\nsupply:low flow=-18\npressure:sink ok 7.50"
 }
@@ -264,7 +264,7 @@ test "filling a tank from a higher one doesn't lift its water over a ridge" {
     pipe down 20mm 26 ridge sink
     """
   expect shown(lines, ["pressure:"]) == "pressure:sink dry"
-  expect shown("{lines}\ntank top 30\npipe fill 20mm 25 top low", ["pressure:"])
+  expect shown("{lines}, tank top 30, pipe fill 20mm 25 top low", ["pressure:"])
     == "pressure:sink dry"
 }
 
@@ -283,27 +283,27 @@ test "a tap above its own tank takes no water from the others, though a higher t
 
 // The head at the ridge is 10 m, so the water has to siphon.
 test "water is taken to cross a ridge that only friction would keep it from, with a warning" {
-  lines = "tank roof 12\ntap sink 0 12 1\npipe p 20mm 22 roof sink\nbranch ridge 11.9 p 10"
+  lines = "tank roof 12, tap sink 0 12 1, pipe p 20mm 22 roof sink, branch ridge 11.9 p 10"
   expect shown(lines, ["pressure:", "siphon:"])
     == "pressure:sink ok 7.60\nsiphon:sink ridge pressure=-1.90"
 }
 
 test "tanks at different levels with no pipe between them are marked" {
-  expect shown("{house}\ntank other 11\nconnect other riser 0", ["supply:other"])
+  expect shown("{house}, tank other 11, connect other riser 0", ["supply:other"])
     .ends_with(" unsettled")
-  expect shown("{house}\ntank other 12\nconnect other riser 0", ["pressure:"])
+  expect shown("{house}, tank other 12, connect other riser 0", ["pressure:"])
     == shown(house, ["pressure:"])
 }
 
 test "tanks with no pipe between them are marked even if their levels are a millimetre apart" {
   level = each("11.99", "11.995", "11.999")
-  expect shown("{house}\ntank other {level}\nconnect other riser 0", ["supply:other"])
+  expect shown("{house}, tank other {level}, connect other riser 0", ["supply:other"])
     .ends_with(" unsettled")
 }
 
 test "the parts list adds up each size, whether or not it's connected" {
-  lines = "bend a riser 1\nbend b bath 1\nbend c kitchen 1\nvalve d riser 0\ndisconnect lower riser"
-  expect shown("{house}\n{lines}", ["parts:"]) == """
+  lines = "bend a riser 1, bend b bath 1, bend c kitchen 1, valve d riser 0, disconnect lower riser"
+  expect shown("{house}, {lines}", ["parts:"]) == """
     parts:pipe:25mm length=10
     parts:pipe:20mm length=9
     parts:bend:25mm count=1
@@ -317,21 +317,21 @@ test "the parts list adds up each size, whether or not it's connected" {
 }
 
 test "the parts list follows a removal, a new size and a new length" {
-  fitted = "{house}\nbend a bath 1\nvalve b bath 2"
-  shortened = "disconnect yard riser\ndisconnect lower riser\nlength riser 6\nconnect lower riser 6"
+  fitted = "{house}, bend a bath 1, valve b bath 2"
+  shortened = "disconnect yard riser, disconnect lower riser, length riser 6, connect lower riser 6"
   for (line, rows) in [
     ("remove bath", "pipe:25mm 10, pipe:20mm 5, tee 1"),
-    ("remove lower\nremove a", "pipe:25mm 10, pipe:20mm 9, valve:20mm 1, tee 1"),
+    ("remove lower, remove a", "pipe:25mm 10, pipe:20mm 9, valve:20mm 1, tee 1"),
     ("size bath 25mm", "pipe:25mm 14, pipe:20mm 5, bend:25mm 1, valve:25mm 1, tee 2"),
     ("length riser 12.5", "pipe:25mm 12.5, pipe:20mm 9, bend:20mm 1, valve:20mm 1, tee 2"),
     // The riser then ends at the branch to the kitchen, and runs through the yard's tap.
     (
-      "{shortened}\nconnect yard riser 6",
+      "{shortened}, connect yard riser 6",
       "pipe:25mm 6, pipe:20mm 9, bend:20mm 1, valve:20mm 1, tee 2",
     ),
     (shortened, "pipe:25mm 6, pipe:20mm 9, bend:20mm 1, valve:20mm 1, tee 1"),
   ] {
-    listed = shown("{fitted}\n{line}", ["parts:pipe", "parts:bend", "parts:valve", "parts:tee"])
+    listed = shown("{fitted}, {line}", ["parts:pipe", "parts:bend", "parts:valve", "parts:tee"])
     expect listed.replace("parts:", "").replace("length=", "").replace("count=", "")
       == rows.replace(", ", "\n")
   }
@@ -341,16 +341,16 @@ test "a tee is listed wherever the water divides" {
   for (lines, tees) in [
     ("open sink", 2),
     ("branch spare 3 riser 8", 2),
-    ("tap t 3 6 1\nconnect t riser 8", 3),
-    ("tap t 3 6 1\npipe p 20mm 1 upper t", 3),
-    ("tap t 3 6 1\npipe p 20mm 1 yard t", 3),
-    ("tap t 3 6 1\nbranch b 12 riser 0\npipe p 20mm 1 b t", 3),
+    ("tap t 3 6 1, connect t riser 8", 3),
+    ("tap t 3 6 1, pipe p 20mm 1 upper t", 3),
+    ("tap t 3 6 1, pipe p 20mm 1 yard t", 3),
+    ("tap t 3 6 1, branch b 12 riser 0, pipe p 20mm 1 b t", 3),
   ] {
-    expect shown("{house}\n{lines}", ["parts:tee"]) == "parts:tee count={tees}"
+    expect shown("{house}, {lines}", ["parts:tee"]) == "parts:tee count={tees}"
   }
 }
 
 test "a tank that sits right on a junction adds no loss of its own, even to a torrent" {
-  lines = "tank top 15\njunction j 0\npipe p 20mm 1 top j\ntank low 0\nconnect low p 1"
+  lines = "tank top 15, junction j 0, pipe p 20mm 1 top j, tank low 0, connect low p 1"
   expect shown(lines, ["supply:"]) == "supply:top flow=120\nsupply:low flow=-120"
 }
