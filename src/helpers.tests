@@ -81,14 +81,12 @@ pub fn rows_after(lines: Str, losses: LossTable = sample_table) -> Rows {
   view.rows_of(plan_of(lines), losses)
 }
 
-pub fn of_kind(rows: Rows, kind: Str) -> List<Text> {
-  rows
-    .filter_map((key, row) => if key.cut(':').0 == kind {
-      "{key.cut(':').1 else ""} {row}"
-    } else {
-      none
-    })
-    .sorted()
+// Returns the rows whose keys begin with any of the prefixes, in order and one to a line.
+pub fn shown(rows: Rows, prefixes: [Str]) -> Text {
+  rows.keys()
+    .filter(key => prefixes.any(prefix => key.starts_with(prefix)))
+    .map(key => "{key} {rows[key]}")
+    .join("\n")
 }
 
 // ## Random edits

@@ -5,7 +5,7 @@ import tasks
 import server/scenarios {
   checkpoint, power_loss, send_sigterm, set_disk_fault, start, wait, write_bytes, write_bytes_until,
 }
-import ./helpers { apply_lines, of_kind, random_line, round_csv, round_table, sample_csv, try_line }
+import ./helpers { apply_lines, random_line, round_csv, round_table, sample_csv, shown, try_line }
 import ./plan { Plan }
 import ./view
 
@@ -163,7 +163,7 @@ test "every phone is warned of a height that can't be right, until it's correcte
     var rows = view.Rows()
     apply_lines(edit rows, join("after", "huda"))
     expect rows["pressure:shower"] == "ok 10.72"
-    expect of_kind(rows, "too_short") == ["bath:floor3:shower by=4"]
+    expect shown(rows, ["too_short:"]) == "too_short:bath:floor3:shower by=4"
     for received in [roof, indoors] {
       var earlier = view.Rows()
       apply_lines(edit earlier, received)
@@ -171,7 +171,7 @@ test "every phone is warned of a height that can't be right, until it's correcte
     }
 
     apply_lines(edit rows, send("after", "height shower 11\n"))
-    expect rows["pressure:shower"] == "weak 0.72" and of_kind(rows, "too_short") == []
+    expect rows["pressure:shower"] == "weak 0.72" and shown(rows, ["too_short:"]) == ""
   })
 }
 

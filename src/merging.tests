@@ -1,5 +1,5 @@
 // The owner's examples of `merge`, which use the sample table, and some odd plans.
-import ./helpers { of_kind, plan_of, refusal_of, rows_after }
+import ./helpers { plan_of, refusal_of, rows_after, shown }
 import ./mirror
 import ./view { Rows }
 
@@ -41,7 +41,7 @@ test "a tank and a tap take the places of a pipe's ends, and the tap then moves 
     tank a 6.53, tap t 0 12 4, merge a top, merge t end
     """
   rows = rows_after(merged)
-  expect of_kind(rows, "on") == ["p:a at=0", "p:t at=100"] and of_kind(rows, "junction") == []
+  expect shown(rows, ["on:"]) == "on:p:a at=0\non:p:t at=100" and shown(rows, ["junction:"]) == ""
   expect rows["supply:a"] == "flow=6" and rows["gives:t"] == "flow=6"
   expect rows["pressure:t"] == "weak 1.00"
   expect rows_after("{merged}, length p 120")["on:p:t"] == "at=120"
@@ -60,12 +60,13 @@ test "two points at the same spot on a pipe become one" {
 }
 
 fn stretches_after(lines: Str) -> Text {
-  of_kind(rows_after("{riser}, {lines}"), "stretch").map(row => row.cut_text(" flow").0).join(", ")
+  rows = shown(rows_after("{riser}, {lines}"), ["stretch:"]).lines()
+  rows.map(row => row.trim_prefix("stretch:").cut_text(" flow").0).join(", ")
 }
 
 test "the kept point takes the other's place in the order at a spot" {
   expect stretches_after("branch x 9 r 3, branch y 9 r 3, junction z 9, merge z x")
-    == "r:a:z length=3, r:y:g length=9, r:z:y length=0"
+    == "r:a:z length=3, r:z:y length=0, r:y:g length=9"
 }
 
 test "where both are at a spot, the kept point stays in its own place in the order" {
@@ -124,7 +125,7 @@ test "a merge may join two tanks' pipes" {
   rows = rows_after(
     "{riser}, tank b 12, junction h 0, pipe q 25mm 12 b h, tap t 0 12 1, merge t g, merge t h"
   )
-  expect of_kind(rows, "supply") == ["a flow=6", "b flow=6"]
+  expect shown(rows, ["supply:"]) == "supply:a flow=6\nsupply:b flow=6"
 }
 
 test "a full plan takes a merge, and then has room for one more part" {

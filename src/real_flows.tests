@@ -1,5 +1,5 @@
 // The owner's examples of `flows real`, which use the sample table, and some odd plans.
-import ./helpers { of_kind, rows_after }
+import ./helpers { rows_after, shown }
 
 const long_pipe = "tank a 6.53, tap t 0 12 4, pipe p 20mm 100 a t"
 
@@ -22,13 +22,13 @@ test "the top floor gets nothing until the low tap is closed" {
     branch b 8 m 10, tap top 11 6 1, pipe up 20mm 4 b top
     """
   var rows = rows_after(building)
-  expect of_kind(rows, "gives") == ["low flow=12", "top flow=0"]
-  expect of_kind(rows, "pressure") == ["low ok 8.00", "top weak -1.00"]
-  expect of_kind(rows, "weak") == ["top short=2.00"] and of_kind(rows, "siphon") == []
+  expect shown(rows, ["gives:"]) == "gives:top flow=0\ngives:low flow=12"
+  expect shown(rows, ["pressure:"]) == "pressure:low ok 8.00\npressure:top weak -1.00"
+  expect shown(rows, ["weak:"]) == "weak:top short=2.00" and shown(rows, ["siphon:"]) == ""
 
   rows = rows_after("{building}, close low")
-  expect of_kind(rows, "gives") == ["top flow=4.433"]
-  expect of_kind(rows, "pressure") == ["low closed 11.68", "top weak 0.55"]
+  expect shown(rows, ["gives:"]) == "gives:top flow=4.433"
+  expect shown(rows, ["pressure:"]) == "pressure:low closed 11.68\npressure:top weak 0.55"
   expect rows_after("{building}, close low, bend e up 2, valve v up 1")["gives:top"] == "flow=4.388"
 }
 
@@ -55,7 +55,7 @@ test "a tank that gave water may really be filling" {
 
   rows = rows_after("{two_tanks}, flows real")
   expect rows["gives:t"] == "flow=7.789" and rows["pressure:t"] == "weak 0.75"
-  expect of_kind(rows, "supply") == ["high flow=11.243", "low flow=-3.454"]
+  expect shown(rows, ["supply:"]) == "supply:high flow=11.243\nsupply:low flow=-3.454"
   expect rows["costliest"] == "a loss=1.79"
 }
 
@@ -77,15 +77,26 @@ test "a wider riser serves more floors, until the two settings agree" {
     connect t1 r 12, connect t2 r 9, connect t3 r 6
     """
   var rows = rows_after(floors)
-  expect of_kind(rows, "gives") == ["t0 flow=18", "t1 flow=17.615", "t2 flow=8.389", "t3 flow=0"]
-  expect of_kind(rows, "siphon") == List.filled_by(3, i => "t{i} t3 pressure=-0.38")
+  expect shown(rows, ["gives:"]) == """
+    gives:t3 flow=0
+    gives:t2 flow=8.389
+    gives:t1 flow=17.615
+    gives:t0 flow=18
+    """
+  expect shown(rows, ["siphon:"])
+    == List.filled_by(3, i => "siphon:t{2 - i} t3 pressure=-0.38").join("\n")
 
   rows = rows_after("{floors}, size r 32mm")
-  expect of_kind(rows, "gives") == ["t0 flow=18", "t1 flow=18", "t2 flow=18", "t3 flow=13.096"]
-  expect rows["pressure:t3"] == "weak 1.06" and of_kind(rows, "siphon") == []
+  expect shown(rows, ["gives:"]) == """
+    gives:t3 flow=13.096
+    gives:t2 flow=18
+    gives:t1 flow=18
+    gives:t0 flow=18
+    """
+  expect rows["pressure:t3"] == "weak 1.06" and shown(rows, ["siphon:"]) == ""
 
   rows = rows_after("{floors}, size r 40mm")
-  expect of_kind(rows, "gives") == List.filled_by(4, i => "t{i} flow=18")
+  expect shown(rows, ["gives:"]) == List.filled_by(4, i => "gives:t{3 - i} flow=18").join("\n")
   rows.retain((key, _) => key.cut(':').0 is not "flows" | "gives")
   expect rows_after("{floors}, size r 40mm, flows stated") == rows
 }

@@ -1,7 +1,7 @@
 // Plays random sessions, and after each edit checks the rows against a slow, plain model. The model
 // reads the plan's parts and links, and calls none of the code that works out the rows.
 import random
-import ./helpers { apply_lines, of_kind, random_level, random_line, round_table, try_line }
+import ./helpers { apply_lines, random_level, random_line, round_table, shown, try_line }
 import ./mirror { Mirror }
 import ./plan { Plan }
 import ./view { Rows }
@@ -292,10 +292,10 @@ fn check_too_short(plan: Plan, rows: Rows, runs: [Run]) {
     name = "{run.pipe}:{run.from}:{run.to}"
     rise = ((height_of(plan, run.from) - height_of(plan, run.to)).abs() * 1000.0).round()
     missing = rise - F64(field(rows["stretch:{name}"], "length"))
-    if missing > 2000.0 { expected.push("{name} by={missing / 1000.0}") }
+    if missing > 2000.0 { expected.push("too_short:{name} by={missing / 1000.0}") }
   }
 
-  expect of_kind(rows, "too_short") == expected.sorted()
+  expect shown(rows, ["too_short:"]).lines().sorted().join("\n") == expected.sorted().join("\n")
 }
 
 fn check_costliest(rows: Rows, runs: [Run]) {

@@ -1,16 +1,8 @@
-import ./helpers { plan_of, refusal_of, round_table, rows_after }
+import ./helpers { plan_of, refusal_of, round_table, rows_after, shown }
 import ./units { Metres }
 
-// Returns the rows whose keys begin with any of the prefixes, one to a line.
-fn shown(lines: Str, prefixes: [Str]) -> Text {
-  rows_after(lines, round_table)
-    .filter_map((key, value) => if prefixes.any(p => key.starts_with(p)) {
-      "{key} {value}"
-    } else {
-      none
-    })
-    .join("\n")
-}
+// These tests' answers were worked out by hand, with the round table.
+fn round_rows(lines: Str) -> Rows { rows_after(lines, round_table) }
 
 test "each part and each connection has a row" {
   lines = """
@@ -24,25 +16,26 @@ test "each part and each connection has a row" {
     close sink
     open sink
     """
-  expect shown(lines, ["tank:", "tap:", "pipe:", "junction:", "bend:", "valve:", "on:"]) == """
-    tank:roof height=12.5
-    tap:sink height=-1 flow=6 need=0.5 open
-    pipe:drop size=20mm length=15
-    junction:spare height=3
-    bend:elbow fitted
-    valve:main closed
-    on:drop:roof at=0
-    on:drop:sink at=15
-    on:drop:spare at=9.25
-    on:drop:elbow at=1
-    on:drop:main at=0
-    """
+  expect shown(round_rows(lines), ["tank:", "tap:", "pipe:", "junction:", "bend:", "valve:", "on:"])
+    == """
+      tank:roof height=12.5
+      tap:sink height=-1 flow=6 need=0.5 open
+      pipe:drop size=20mm length=15
+      junction:spare height=3
+      bend:elbow fitted
+      valve:main closed
+      on:drop:roof at=0
+      on:drop:sink at=15
+      on:drop:spare at=9.25
+      on:drop:elbow at=1
+      on:drop:main at=0
+      """
 }
 
 test "a number may be typed in several ways, and its row has the plain one" {
   (typed, height) =
     each(("1e2", "100"), ("+3", "3"), (".5", "0.5"), ("5.", "5"), ("-0", "0"), ("1.0000", "1"))
-  expect shown("junction j {typed}", ["junction:"]) == "junction:j height={height}"
+  expect shown(round_rows("junction j {typed}"), ["junction:"]) == "junction:j height={height}"
 }
 
 const drop = """
@@ -64,7 +57,7 @@ test "a measurement can be corrected, and the end of a pipe takes its tap along"
     size drop 25mm
     length drop 11
     """
-  expect shown(lines, ["tank:", "tap:", "pipe:", "junction:", "on:"]) == """
+  expect shown(round_rows(lines), ["tank:", "tap:", "pipe:", "junction:", "on:"]) == """
     tank:roof height=13
     tap:sink height=2 flow=9 need=3 closed
     pipe:drop size=25mm length=11
@@ -81,19 +74,20 @@ test "putting a wrong length right leaves a branch where it was" {
   expect refusal_of(plan_of(riser), "length r 9") == "beyond"
 
   corrected = "{riser}, length r 9.001, length r 15"
-  expect shown(corrected, ["on:"]) == "on:r:a at=0\non:r:foot at=15\non:r:b at=9"
-  expect shown("{corrected}, valve v r 15, length r 15, length r 12", ["on:"])
+  expect shown(round_rows(corrected), ["on:"]) == "on:r:a at=0\non:r:foot at=15\non:r:b at=9"
+  expect shown(round_rows("{corrected}, valve v r 15, length r 15, length r 12"), ["on:"])
     == "on:r:a at=0\non:r:foot at=12\non:r:b at=9\non:r:v at=12"
 }
 
 test "removing a pipe removes its fittings, and leaves its points" {
-  expect shown("{drop}, remove drop", ["tank:", "pipe:", "junction:", "bend:", "on:"])
+  expect shown(round_rows("{drop}, remove drop"), ["tank:", "pipe:", "junction:", "bend:", "on:"])
     == "tank:roof height=12\njunction:spare height=3"
 }
 
 test "removing a point or a fitting leaves the pipe as it was" {
-  expect shown("{drop}, remove spare, remove elbow, disconnect sink drop", ["pipe:", "on:"])
-    == "pipe:drop size=20mm length=15\non:drop:roof at=0"
+  expect shown(round_rows("{drop}, remove spare, remove elbow, disconnect sink drop"), [
+    "pipe:", "on:",
+  ]) == "pipe:drop size=20mm length=15\non:drop:roof at=0"
 }
 
 // The pipe to the shower is drawn from the tap back to the riser.
@@ -110,11 +104,11 @@ const house = """
   """
 
 fn flows_after(lines: Str) -> List<Text> {
-  shown("{house}, {lines}", ["stretch:"]).lines().map(row => row.words().get(2) else "")
+  shown(round_rows("{house}, {lines}"), ["stretch:"]).lines().map(row => row.words().get(2) else "")
 }
 
 test "a stretch carries what the open taps beyond it draw" {
-  expect shown(house, ["supply:", "stretch:"]) == """
+  expect shown(round_rows(house), ["supply:", "stretch:"]) == """
     supply:roof flow=24
     stretch:riser:roof:upper length=2 flow=24 loss=0.40
     stretch:riser:upper:lower length=4 flow=18 loss=0.52
@@ -144,11 +138,11 @@ test "nothing flows to a closed tap, past a closed valve, or over a point above 
 
 const results: [Str; 3] = ["pressure:", "weak:", "costliest"]
 
-fn results_after(lines: Str) -> Text { shown("{house}, {lines}", results) }
+fn results_after(lines: Str) -> Text { shown(round_rows("{house}, {lines}"), results) }
 
 test "a tap's pressure is the height of the water, less the losses on the way" {
   // The kitchen and the riser both lose 1 m.
-  expect shown(house, results) == """
+  expect shown(round_rows(house), results) == """
     costliest kitchen loss=1.00
     pressure:yard ok 10.00
     pressure:shower weak 0.40
@@ -187,7 +181,7 @@ test "a tap is weak only below what it needs, and may be asked for more than the
     ("height shower 11.401", "weak 0.00"),
     ("height shower 12", "weak -0.60"),
   ] {
-    expect shown("{house}, {line}", ["pressure:shower"]) == "pressure:shower {row}"
+    expect shown(round_rows("{house}, {line}"), ["pressure:shower"]) == "pressure:shower {row}"
   }
 }
 
@@ -203,22 +197,23 @@ test "a tap is unfed until it's connected to a tank, and dry while the water can
     ("disconnect lower riser, connect lower riser 6", "ok 4.08"),
     ("disconnect lower riser, tank own 10, connect own kitchen 0", "ok 3.00"),
   ] {
-    expect shown("{house}, {lines}", ["pressure:sink", "weak:sink"]) == "pressure:sink {row}"
+    expect shown(round_rows("{house}, {lines}"), ["pressure:sink", "weak:sink"])
+      == "pressure:sink {row}"
   }
 }
 
 test "no pipe is the costliest while nothing flows" {
-  expect shown("{house}, close yard, close shower, close sink", ["costliest"]) == ""
+  expect shown(round_rows("{house}, close yard, close shower, close sink"), ["costliest"]) == ""
 }
 
 test "a flow that's past the end of the table is marked" {
-  expect shown("{house}, demand sink 48 1", ["stretch:kitchen"])
+  expect shown(round_rows("{house}, demand sink 48 1"), ["stretch:kitchen"])
     == "stretch:kitchen:lower:sink length=5 flow=48 loss=12.00 off_table"
 }
 
 test "a branch that draws nothing changes no pressure, wherever it is" {
   at = Metres.units(each(0..=80) * 125)
-  expect results_after("branch spare 0 riser {at}") == shown(house, results)
+  expect results_after("branch spare 0 riser {at}") == shown(round_rows(house), results)
 }
 
 const twin_tanks = """
@@ -238,20 +233,21 @@ test "joined tanks share the flow, so that the losses between them match their l
     ("height west 13.75", 6, 18, "7.75"),
     ("valve v manifold 9, close v", 24, 0, "5.00"),
   ] {
-    expect shown("{twin_tanks}, {lines}", ["supply:east"]) == "supply:east flow={east}"
-    expect shown("{twin_tanks}, {lines}", ["supply:west"]) == "supply:west flow={west}"
-    expect shown("{twin_tanks}, {lines}", ["pressure:"]) == "pressure:sink ok {pressure}"
+    rows = round_rows("{twin_tanks}, {lines}")
+    expect shown(rows, ["supply:east"]) == "supply:east flow={east}"
+    expect shown(rows, ["supply:west"]) == "supply:west flow={west}"
+    expect shown(rows, ["pressure:"]) == "pressure:sink ok {pressure}"
   }
 }
 
 test "a higher tank fills a lower one" {
-  expect shown("{twin_tanks}, close sink, height east 14", ["supply:", "pressure:"])
+  expect shown(round_rows("{twin_tanks}, close sink, height east 14"), ["supply:", "pressure:"])
     == "supply:east flow=12\nsupply:west flow=-12\npressure:sink closed 11.00"
 }
 
 test "beyond a lower tank, the pressure is that tank's" {
   lines = "tank top 20, tank low 8, pipe a 20mm 20 top low, tap sink 0 6 1, pipe b 20mm 10 low sink"
-  expect shown(lines, ["supply:", "pressure:"])
+  expect shown(round_rows(lines), ["supply:", "pressure:"])
     == "supply:top flow=24\nsupply:low flow=-18\npressure:sink ok 7.50"
 }
 
@@ -263,8 +259,8 @@ test "filling a tank from a higher one doesn't lift its water over a ridge" {
     pipe up 20mm 18 low ridge
     pipe down 20mm 26 ridge sink
     """
-  expect shown(lines, ["pressure:"]) == "pressure:sink dry"
-  expect shown("{lines}, tank top 30, pipe fill 20mm 25 top low", ["pressure:"])
+  expect shown(round_rows(lines), ["pressure:"]) == "pressure:sink dry"
+  expect shown(round_rows("{lines}, tank top 30, pipe fill 20mm 25 top low"), ["pressure:"])
     == "pressure:sink dry"
 }
 
@@ -278,32 +274,32 @@ test "a tap above its own tank takes no water from the others, though a higher t
     pipe kitchen 20mm 5 low sink
     pipe up 20mm 10 sink attic
     """
-  expect shown(lines, ["pressure:"]) == "pressure:sink ok 1.75\npressure:attic dry"
+  expect shown(round_rows(lines), ["pressure:"]) == "pressure:sink ok 1.75\npressure:attic dry"
 }
 
 // The head at the ridge is 10 m, so the water has to siphon.
 test "water is taken to cross a ridge that only friction would keep it from, with a warning" {
   lines = "tank roof 12, tap sink 0 12 1, pipe p 20mm 22 roof sink, branch ridge 11.9 p 10"
-  expect shown(lines, ["pressure:", "siphon:"])
+  expect shown(round_rows(lines), ["pressure:", "siphon:"])
     == "pressure:sink ok 7.60\nsiphon:sink ridge pressure=-1.90"
 }
 
 test "tanks at different levels with no pipe between them are marked" {
-  expect shown("{house}, tank other 11, connect other riser 0", ["supply:other"])
+  expect shown(round_rows("{house}, tank other 11, connect other riser 0"), ["supply:other"])
     .ends_with(" unsettled")
-  expect shown("{house}, tank other 12, connect other riser 0", ["pressure:"])
-    == shown(house, ["pressure:"])
+  expect shown(round_rows("{house}, tank other 12, connect other riser 0"), ["pressure:"])
+    == shown(round_rows(house), ["pressure:"])
 }
 
 test "tanks with no pipe between them are marked even if their levels are a millimetre apart" {
   level = each("11.99", "11.995", "11.999")
-  expect shown("{house}, tank other {level}, connect other riser 0", ["supply:other"])
+  expect shown(round_rows("{house}, tank other {level}, connect other riser 0"), ["supply:other"])
     .ends_with(" unsettled")
 }
 
 test "the parts list adds up each size, whether or not it's connected" {
   lines = "bend a riser 1, bend b bath 1, bend c kitchen 1, valve d riser 0, disconnect lower riser"
-  expect shown("{house}, {lines}", ["parts:"]) == """
+  expect shown(round_rows("{house}, {lines}"), ["parts:"]) == """
     parts:pipe:25mm length=10
     parts:pipe:20mm length=9
     parts:bend:25mm count=1
@@ -313,7 +309,7 @@ test "the parts list adds up each size, whether or not it's connected" {
     parts:tap count=3
     parts:tank count=1
     """
-  expect shown("", ["parts:"]) == ""
+  expect shown(round_rows(""), ["parts:"]) == ""
 }
 
 test "the parts list follows a removal, a new size and a new length" {
@@ -331,7 +327,9 @@ test "the parts list follows a removal, a new size and a new length" {
     ),
     (shortened, "pipe:25mm 6, pipe:20mm 9, bend:20mm 1, valve:20mm 1, tee 1"),
   ] {
-    listed = shown("{fitted}, {line}", ["parts:pipe", "parts:bend", "parts:valve", "parts:tee"])
+    listed = shown(round_rows("{fitted}, {line}"), [
+      "parts:pipe", "parts:bend", "parts:valve", "parts:tee",
+    ])
     expect listed.replace("parts:", "").replace("length=", "").replace("count=", "")
       == rows.replace(", ", "\n")
   }
@@ -346,11 +344,11 @@ test "a tee is listed wherever the water divides" {
     ("tap t 3 6 1, pipe p 20mm 1 yard t", 3),
     ("tap t 3 6 1, branch b 12 riser 0, pipe p 20mm 1 b t", 3),
   ] {
-    expect shown("{house}, {lines}", ["parts:tee"]) == "parts:tee count={tees}"
+    expect shown(round_rows("{house}, {lines}"), ["parts:tee"]) == "parts:tee count={tees}"
   }
 }
 
 test "a tank that sits right on a junction adds no loss of its own, even to a torrent" {
   lines = "tank top 15, junction j 0, pipe p 20mm 1 top j, tank low 0, connect low p 1"
-  expect shown(lines, ["supply:"]) == "supply:top flow=120\nsupply:low flow=-120"
+  expect shown(round_rows(lines), ["supply:"]) == "supply:top flow=120\nsupply:low flow=-120"
 }
