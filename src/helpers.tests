@@ -1,5 +1,4 @@
 // What several modules' tests share.
-import random
 import ./edits
 import ./friction { LossTable }
 import ./plan { Plan }
@@ -87,39 +86,6 @@ pub fn shown(rows: Rows, prefixes: [Str]) -> Text {
     .filter(key => prefixes.any(prefix => key.starts_with(prefix)))
     .map(key => "{key} {rows[key]}")
     .join("\n")
-}
-
-// ## Random edits
-
-// Two tanks are often level, or just a millimetre apart.
-pub fn random_level(edit rng: random.Rng) -> Text { "{9 + rng.below(4)}.00{rng.below(2)}" }
-
-// Points sit at whole metres, so they often share a spot with each other or with a fitting.
-pub fn random_line(edit rng: random.Rng) -> Text {
-  (a, b, pipe, fitting) =
-    ("n{rng.below(14)}", "n{rng.below(14)}", "p{rng.below(10)}", "f{rng.below(6)}")
-  (height, at, length) = (rng.below(12), rng.below(6), 1 + rng.below(12))
-  (size, half) = (["20mm", "25mm"][rng.below(2)], [".0", ".5"][rng.below(2)])
-  demand = "{1 + rng.below(12)}.{rng.below(1000).zero_pad(3)} {rng.below(5)}"
-  match rng.below(28) {
-    0..=1 => "tank {a} {random_level(edit rng)}"
-    2..=4 => "tap {a} {height} {demand}"
-    5 => "junction {a} {height}"
-    6..=7 => "branch {a} {height} {pipe} {at}"
-    8..=13 => "pipe {pipe} {size} {length} {a} {b}"
-    14..=15 => "connect {a} {pipe} {at}"
-    16 => "bend {fitting} {pipe} {at}{half}"
-    17 => "valve {fitting} {pipe} {at}{half}"
-    18 => "close {[a, fitting][rng.below(2)]}"
-    19 => "open {[a, fitting][rng.below(2)]}"
-    20 => "remove {[a, pipe, fitting][rng.below(3)]}"
-    21 => "disconnect {a} {pipe}"
-    22 => "height {a} {height}"
-    23 => "demand {a} {demand}"
-    24 => "size {pipe} {size}"
-    25..=26 => "merge {a} {b}"
-    else => "length {pipe} {length}"
-  }
 }
 
 // ## A phone

@@ -5,7 +5,8 @@ import tasks
 import server/scenarios {
   checkpoint, power_loss, send_sigterm, set_disk_fault, start, wait, write_bytes, write_bytes_until,
 }
-import ./helpers { apply_lines, random_line, round_csv, round_table, sample_csv, shown, try_line }
+import ./generators { random_line }
+import ./helpers { apply_lines, round_csv, round_table, sample_csv, shown, try_line }
 import ./plan { Plan }
 import ./view
 

@@ -1,7 +1,8 @@
 // Plays random sessions, and after each edit checks the rows against a slow, plain model. The model
 // reads the plan's parts and links, and calls none of the code that works out the rows.
 import random
-import ./helpers { apply_lines, random_level, random_line, round_table, shown, try_line }
+import ./generators { random_level, random_line }
+import ./helpers { apply_lines, round_table, shown, try_line }
 import ./mirror { Mirror }
 import ./plan { Plan }
 import ./view { Rows }

@@ -1,35 +1,9 @@
 import random
 import ./friction { LossTable }
+import ./generators { random_tree }
 import ./helpers { awkward_table, flattest_table, sample_table, steepest_table }
-import ./plan { Pipe, Tap }
 import ./units { Draw, Flow, Head, Height, Length, Metres }
 import ./view
-
-// Each point hangs from one of the `reach` before it, and about one in `tank_odds` is a tank. Many
-// taps are on one floor, which leaves them all just at zero pressure once the water runs out.
-fn building(seed: u32, losses: LossTable, points: Int, reach: Int, tank_odds: Int) -> Plan {
-  var rng = random.new(seed), plan = Plan.new()
-  (street, floors) = (900_000 * rng.below(2), 1 + rng.below(4))
-  sizes = losses.columns.keys()
-  for i in 0..points {
-    level = Height(Metres.units(street + 12_000 + 500 * rng.below(4)))
-    tap = Tap {
-      height: Height(Metres.units(street + 3_000 * rng.below(floors))),
-      flow: Draw(Flow.units(1 + rng.below(30_000))),
-      need: Head(Metres.units(rng.below(2) * rng.below(10_000))),
-    }
-
-    plan.add("n{i}", if i == 0 or rng.below(tank_odds) == 0 { :tank(level) } else { :tap(tap) })
-    if i == 0 { continue }
-
-    length = Length(Metres.units(100 + rng.below(20_000)))
-    plan.add("p{i}", :pipe(Pipe { size: sizes[rng.below(sizes.size)], length }))
-    plan.connect("n{i - 1 - rng.below(min(i, reach))}", "p{i}", 0)
-    plan.connect("n{i}", "p{i}", if rng.below(10) == 0 { 0 } else { length })
-  }
-
-  plan
-}
 
 fn real_draws(plan: Plan, losses: LossTable, rounds: Int = max_rounds) -> Map<Name, RealDraw> {
   stretches = network.stretches_of(plan, losses)
@@ -50,7 +24,7 @@ fn walk_chain(plan: Plan, stretches: [Stretch], supply: F64) -> List<F64> {
 }
 
 test "a chain's taps give what a plain search for its tank's flow finds" (seed: u32) {
-  plan = building(seed, sample_table, points: 6, reach: 1, tank_odds: 1 << 60)
+  plan = random_tree(seed, sample_table, :flats, points: 6, reach: 1, tank_odds: 1 << 60)
   stretches = network.stretches_of(plan, sample_table)
   var low = 0.0, high = 150.0
   for _ in 0..70 {
@@ -70,7 +44,7 @@ test "an overloaded building settles, whatever its shape, its tanks and its tabl
   set_time_limit(120s)
   for losses in [sample_table, awkward_table] {
     for (reach, tank_odds) in [(1, 1_000), (3, 4), (60, 30)] {
-      expect real_draws(building(seed, losses, 60, reach, tank_odds), losses)
+      expect real_draws(random_tree(seed, losses, :flats, 60, reach, tank_odds), losses)
         .all((_, tap) => tap.is_settled)
     }
   }
@@ -79,13 +53,13 @@ test "an overloaded building settles, whatever its shape, its tanks and its tabl
 test "so does the largest" {
   set_time_limit(120s)
   losses = if each(false, true) { sample_table } else { awkward_table }
-  plan = building(0, losses, 1_000, reach: each(1, 5, 1_000), tank_odds: each(4, 1_000))
+  plan = random_tree(0, losses, :flats, 1_000, reach: each(1, 5, 1_000), tank_odds: each(4, 1_000))
   expect real_draws(plan, losses).all((_, tap) => tap.is_settled)
 }
 
 test "a search that's cut short calls no tap settled that's still off" (seed: u32) {
   set_time_limit(120s)
-  plan = building(seed, sample_table, points: 20, reach: 3, tank_odds: 10)
+  plan = random_tree(seed, sample_table, :flats, points: 20, reach: 3, tank_odds: 10)
   exact = real_draws(plan, sample_table)
   for rounds in 0..30 {
     for name, tap in real_draws(plan, sample_table, rounds) {
@@ -102,7 +76,7 @@ test "the most extreme plans and tables that are allowed still give numbers" (se
   shortest_table = friction.parse("size,thin\nbend,0\nvalve,0\n0.001,10000")
   var rng = random.new(seed)
   for losses in [steepest_table, flattest_table, shortest_table, awkward_table] {
-    var plan = building(seed, losses, points: 10, reach: 3, tank_odds: 5)
+    var plan = random_tree(seed, losses, :flats, points: 10, reach: 3, tank_odds: 5)
     plan.set_flows(:real)
     plan.set_height("n0", 10_000)
     for name, part in copy plan.parts {

@@ -1,28 +1,11 @@
 import random
 import ./friction
+import ./generators { farm_level, random_tree }
 import ./helpers { awkward_table, flattest_table, steepest_table }
 import ./hydraulics
 import ./plan { Pipe, Plan, Tap }
-import ./units { Draw, Flow, Height, Length, Metres }
+import ./units { Height, Metres }
 import ./view
-
-// A random tree in which about every fourth point is a tank, and the others are taps.
-fn tank_farm(seed: u32, points: Int) -> Plan {
-  var rng = random.new(seed), plan = Plan.new()
-  for i in 0..points {
-    level = Height(Metres.units(20_000 + rng.below(2_000)))
-    tap = Tap { height: 0, flow: Draw(Flow.units(1 + rng.below(12_000))), need: 1 }
-    plan.add("n{i}", if i == 0 or rng.below(4) == 0 { :tank(level) } else { :tap(tap) })
-    if i == 0 { continue }
-
-    length = Length(Metres.units(100 + rng.below(20_000)))
-    plan.add("p{i}", :pipe(Pipe { size: ["thin", "wide"][rng.below(2)], length }))
-    plan.connect("n{i - 1 - rng.below(min(i, 5))}", "p{i}", 0)
-    plan.connect("n{i}", "p{i}", length)
-  }
-
-  plan
-}
 
 fn unsettled_tanks(plan: Plan) -> List<Text> {
   view.rows_of(plan, awkward_table)
@@ -31,16 +14,20 @@ fn unsettled_tanks(plan: Plan) -> List<Text> {
 
 test "many tanks settle, even with an awkward table" (seed: u32) {
   set_time_limit(120s)
-  expect unsettled_tanks(tank_farm(seed, 60)) == []
+  expect unsettled_tanks(random_tree(seed, awkward_table, :tank_farm, points: 60)) == []
 }
 
 test "tanks settle where rounding their flows would put them a centimetre out" {
-  expect unsettled_tanks(tank_farm(each(25, 103, 351), 60)) == []
-  expect unsettled_tanks(tank_farm(0, 1_000)) == []
+  expect unsettled_tanks(random_tree(each(25, 103, 351), awkward_table, :tank_farm, points: 60))
+    == []
+  expect unsettled_tanks(random_tree(0, awkward_table, :tank_farm, points: 1_000)) == []
 }
 
 test "the steepest and flattest table that's allowed still gives numbers" {
-  rows = view.rows_of(tank_farm(u32(each(0..20)), 10), steepest_table)
+  rows = view.rows_of(
+    random_tree(u32(each(0..20)), steepest_table, :tank_farm, points: 10),
+    steepest_table,
+  )
   expect rows.all((_, row) => not row.contains("NaN") and not row.contains("inf"))
 }
 
@@ -74,7 +61,7 @@ test "tanks share the flow in the same way when heights are measured from the se
 // Puts a tank right beside some of the taps, with no length of pipe between them.
 fn add_tanks_at_taps(edit plan: Plan, edit rng: random.Rng) {
   for link in plan.links.filter(link => link.at > 0 and plan.parts[link.part] is :tap(_)) {
-    level = Height(Metres.units(20_000 + rng.below(2_000)))
+    level = farm_level(edit rng)
     if rng.below(3) == 0 {
       plan.add_on_pipe("by-{link.part}", :tank(level), link.pipe, link.at)
     }
@@ -83,7 +70,7 @@ fn add_tanks_at_taps(edit plan: Plan, edit rng: random.Rng) {
 
 test "raising or lowering a whole building changes no flow and no pressure" (seed: u32) {
   set_time_limit(120s)
-  var rng = random.new(seed), plan = tank_farm(seed, 20)
+  var rng = random.new(seed), plan = random_tree(seed, awkward_table, :tank_farm, points: 20)
   add_tanks_at_taps(edit plan, edit rng)
 
   rise = Metres.units(rng.below(19_000_000) - 9_500_000)
