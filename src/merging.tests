@@ -27,7 +27,7 @@ test "merging a floor's junction into the riser's tee feeds the floor, and frees
   expect refusal_of(plan_of(merged), "junction floor3 0") == "accepted"
 }
 
-test "either of two junctions may be kept, with its own height" {
+test "a merge may keep either of two junctions, with its own height" {
   rows = rows_after("{house}, Merge FLOOR3 tee3")
   expect not mentions(rows, "tee3")
   expect rows["junction:floor3"] == "height=9.2" and rows["on:riser:floor3"] == "at=3"
@@ -47,7 +47,7 @@ test "a tank and a tap take the places of a pipe's ends, and the tap then moves 
   expect rows_after("{merged}, length p 120")["on:p:t"] == "at=120"
 }
 
-test "two points at the same spot on a pipe become one" {
+test "a merge makes one of two points at the same spot on a pipe" {
   lines = "{riser}, branch x 9 r 3, branch y 9 r 3, tap s 8 6 1, pipe b 20mm 4 y s, valve v b 1"
   (before, rows) = (rows_after(lines), rows_after("{lines}, merge x y"))
   expect not mentions(rows, "y")
@@ -64,18 +64,18 @@ fn stretches_after(lines: Str) -> Text {
   rows.map(row => row.trim_prefix("stretch:").cut_text(" flow").0).join(", ")
 }
 
-test "the kept point takes the other's place in the order at a spot" {
+test "in a merge, the kept point takes the other's place in the order at a spot" {
   expect stretches_after("branch x 9 r 3, branch y 9 r 3, junction z 9, merge z x")
     == "r:a:z length=3, r:z:y length=0, r:y:g length=9"
 }
 
-test "where both are at a spot, the kept point stays in its own place in the order" {
+test "where both merged points are at a spot, the kept one stays in its own place in the order" {
   three = "branch x 9 r 3, branch y 9 r 3, branch z 9 r 3"
   expect stretches_after("{three}, merge x z") == "r:a:x length=3, r:x:y length=0, r:y:g length=9"
   expect stretches_after("{three}, merge z x") == "r:a:y length=3, r:y:z length=0, r:z:g length=9"
 }
 
-test "either point may be on no pipe, and a closed tap stays as it was" {
+test "either merged point may be on no pipe, and a closed tap stays as it was" {
   start = "{riser}, tap t 1 6 2, close t"
   expect rows_after("{start}, junction loose 5, merge {each("t", "g", "a")} loose")
     == rows_after(start)

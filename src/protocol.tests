@@ -96,7 +96,7 @@ test "a line means the same with direction marks anywhere in it" (seed: u32) {
   expect parse_edit(with_marks(edit rng, "tnak a 1")) fails Refusal.unknown
 }
 
-test "no other character is ignored" {
+test "direction marks are the only characters that are ignored in a word" {
   for code in 0..0x1_0000 {
     c = Char.of(u32(code)) else continue
     is_ignored = (parse_edit("re{c}move a") == :remove("a")) catch _ { false }

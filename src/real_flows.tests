@@ -16,7 +16,7 @@ test "a tap gives what its pressure allows, and stated brings the old rows back"
   expect rows_after("{long_pipe}, flows real, flows stated").entry_list() == stated.entry_list()
 }
 
-test "the top floor gets nothing until the low tap is closed" {
+test "a high tap may really get nothing until a low one is closed" {
   building = """
     flows real, tank a 12, tap low 0 12 1, pipe m 20mm 20 a low
     branch b 8 m 10, tap top 11 6 1, pipe up 20mm 4 b top

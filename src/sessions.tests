@@ -21,6 +21,8 @@ fn spread(start: Text, pairs: [(Text, Text)]) -> Set<Text> {
   }
 }
 
+fn is_point(plan: Plan, name: Str) -> Bool { plan.parts[name] is :tank(_) | :junction(_) | :tap(_) }
+
 fn linked_pairs(plan: Plan) -> List<(Text, Text)> {
   plan.links.map(link => (Text(link.part), Text(link.pipe)))
 }
@@ -50,7 +52,7 @@ fn runs_of(plan: Plan, rows: Rows) -> List<Run> {
   for name, part in plan.parts {
     :pipe(pipe) = part else continue
     on_pipe = plan.links.filter(link => link.pipe == name)
-    points = on_pipe.filter(link => link.part.starts_with("n")).sorted_by(link => link.at)
+    points = on_pipe.filter(link => is_point(plan, link.part)).sorted_by(link => link.at)
     scale = if pipe.size == "20mm" { 1.0 } else { 2.0 }
     for i in 1..points.size {
       (from, to) = (points[i - 1], points[i])
@@ -58,7 +60,7 @@ fn runs_of(plan: Plan, rows: Rows) -> List<Run> {
       expect field(row, "length") == (to.at - from.at).units
 
       var metres = F64(to.at - from.at), is_open = true
-      for link in on_pipe.filter(link => link.part.starts_with("f")) {
+      for link in on_pipe.filter(link => plan.parts[link.part] is :bend | :valve(_)) {
         // One at the pipe's very start counts as just inside it.
         if not (from.at.units < max(link.at.units, 1) <= to.at.units) { continue }
         metres += scale * if plan.parts[link.part] is :bend { 0.5 } else { 0.2 }
@@ -93,7 +95,7 @@ fn wet_points(plan: Plan, runs: [Run]) -> Set<Text> {
   var wet = Set<Text>()
   for tank in tanks_of(plan) {
     barriers = plan.parts.keys().filter(name => {
-      name.starts_with("n")
+      is_point(plan, name)
         and name != tank
         and (plan.parts[name] is :tank(_) or height_of(plan, name) > height_of(plan, tank))
     })
@@ -364,7 +366,7 @@ fn ways_of(plan: Plan, point: Text) -> Int {
     if link.part != point { continue }
     :pipe(pipe) = plan.parts[link.pipe] else panic("not a pipe")
     is_spot_shared = plan.links[..i].any(
-      other => other.pipe == link.pipe and other.at == link.at and other.part.starts_with("n")
+      other => other.pipe == link.pipe and other.at == link.at and is_point(plan, other.part)
     )
     if link.at > 0 or is_spot_shared { ways += 1 }
     if link.at < pipe.length or is_spot_shared { ways += 1 }
@@ -379,7 +381,7 @@ fn purchases(plan: Plan) -> List<(Text, Int)> {
   for name, part in plan.parts {
     if part is :tap(_) { items.push(("parts:tap", 1)) }
     if part is :tank(_) { items.push(("parts:tank", 1)) }
-    if name.starts_with("n") {
+    if is_point(plan, name) {
       for _ in 2..ways_of(plan, name) { items.push(("parts:tee", 1)) }
     }
 
@@ -496,14 +498,14 @@ fn crowded_building(edit rng: random.Rng) -> List<Text> {
   lines
 }
 
-test "the rows agree with the model in a crowded building too" (seed: u32) {
+test "in a crowded building, the rows agree with the plain model" (seed: u32) {
   set_time_limit(120s)
   var rng = random.new(seed)
   lines = crowded_building(edit rng) + List.filled_by(40, _ => random_line(edit rng))
   play(edit rng, lines)
 }
 
-test "they agree under real flows too" (seed: u32) {
+test "under real flows, the rows agree with the plain model" (seed: u32) {
   set_time_limit(120s)
   var rng = random.new(seed), lines: List<Text> = ["flows real"]
   lines += crowded_building(edit rng) + List.filled_by(60, _ => random_line(edit rng))

@@ -50,7 +50,7 @@ test "an overloaded building settles, whatever its shape, its tanks and its tabl
   }
 }
 
-test "so does the largest" {
+test "an overloaded building of 1,000 points settles" {
   set_time_limit(120s)
   losses = if each(false, true) { sample_table } else { awkward_table }
   plan = random_tree(0, losses, :flats, 1_000, reach: each(1, 5, 1_000), tank_odds: each(4, 1_000))

@@ -15,7 +15,7 @@ test "a tap is warned of a pressure below zero on its way, whether it's ok or we
   expect shown(rows_after(lines), ["siphon:"]) == "siphon:t edge pressure=-1.90"
 }
 
-test "a point's pressure is rounded before it's judged" {
+test "a point's pressure is rounded before it's judged to be a siphon" {
   for height in ["10", "10.004"] {
     expect shown(rows_after("{flat_roof}, height edge {height}"), ["siphon:"]) == ""
   }
@@ -26,14 +26,14 @@ test "a point's pressure is rounded before it's judged" {
   }
 }
 
-test "it makes no difference which way the pipes were drawn" {
+test "a siphon is found whichever way the pipes were drawn" {
   lines = flat_roof
     .replace("a edge", each("a edge", "edge a"))
     .replace("edge t", each("edge t", "t edge"))
   expect shown(rows_after(lines), ["siphon:"]) == "siphon:t edge pressure=-1.90"
 }
 
-test "a tap that's closed, dry or unfed has no warning" {
+test "a tap that's closed, dry or unfed has no siphon row" {
   lines = each("close t", "valve v down 1, close v", "height t 13", "disconnect t down")
   expect shown(rows_after("{flat_roof}, height edge 10.01, {lines}"), ["siphon:"]) == ""
 
