@@ -32,24 +32,6 @@ spec fn is_too_short(name: Text, plan: Plan, stretches: [Stretch]) -> Bool {
   }
 }
 
-spec fn keeps_siphons(rows: Rows, before: Rows) -> Bool {
-  every tap: Name { has_siphon(rows, tap) == has_siphon(before, tap) }
-}
-
-spec fn keeps_too_short(rows: Rows, before: Rows) -> Bool {
-  every stretch: Text {
-    has_too_short(rows, stretch) == has_too_short(before, stretch)
-  }
-}
-
-spec fn keeps_costliest(rows: Rows, before: Rows) -> Bool {
-  rows.has("costliest") == before.has("costliest")
-}
-
-spec fn keeps_findings(rows: Rows, before: Rows) -> Bool {
-  keeps_siphons(rows, before) and keeps_too_short(rows, before) and keeps_costliest(rows, before)
-}
-
 pub fn rows_of(plan: Plan, losses: LossTable) -> Rows {
   claim shows_unfed_taps(result, plan)
 
@@ -85,8 +67,22 @@ pub fn rows_of(plan: Plan, losses: LossTable) -> Rows {
   rows
 }
 
+// ## Each kind of row
+//
+// Every function here claims which keys it may change. That's how `rows_of` knows that none of them
+// spoils another's rows, so to prove something of a row, only its own function needs a new claim.
+
+// Whether each row is as it was, unless its key begins with one of the prefixes.
+spec fn only_changes(rows: Rows, before: Rows, prefixes: [Str]) -> Bool {
+  every key: Text {
+    rows.get(key) == before.get(key) or any prefix in prefixes { key.starts_with(prefix) }
+  }
+}
+
 fn add_plan(edit rows: Rows, plan: Plan) {
-  claim keeps_findings(rows, old rows)
+  claim only_changes(rows, old rows, [
+    "flows", "tank:", "junction:", "tap:", "pipe:", "bend:", "valve:", "on:",
+  ])
 
   if plan.flows is :real { rows["flows"] = "real" }
 
@@ -112,7 +108,7 @@ fn position(is_open: Bool) -> Str {
 }
 
 fn add_too_short(edit rows: Rows, plan: Plan, stretches: [Stretch]) {
-  claim keeps_siphons(rows, old rows) and keeps_costliest(rows, old rows)
+  claim only_changes(rows, old rows, ["too_short:"])
   claim every name: Text {
     has_too_short(rows, name)
       == (has_too_short(old rows, name) or is_too_short(name, plan, stretches))
@@ -125,7 +121,7 @@ fn add_too_short(edit rows: Rows, plan: Plan, stretches: [Stretch]) {
 }
 
 fn add_flows(edit rows: Rows, stretches: [Stretch], solution: Solution) {
-  claim keeps_findings(rows, old rows)
+  claim only_changes(rows, old rows, ["supply:", "gives:", "stretch:"])
 
   for tank, flow in solution.supplies {
     warning = if solution.unsettled.has(tank) { " unsettled" } else { "" }
@@ -148,7 +144,7 @@ fn add_flows(edit rows: Rows, stretches: [Stretch], solution: Solution) {
 
 fn add_costliest(edit rows: Rows, stretches: [Stretch], flows: [Flow]) {
   proved require flows.size == stretches.size
-  claim keeps_siphons(rows, old rows) and keeps_too_short(rows, old rows)
+  claim only_changes(rows, old rows, ["costliest"])
   claim rows.has("costliest") == ((old rows).has("costliest") or any flow in flows { flow != 0 })
 
   if costliest_pipe(stretches, flows) is some((pipe, loss)) {
@@ -157,8 +153,8 @@ fn add_costliest(edit rows: Rows, stretches: [Stretch], flows: [Flow]) {
 }
 
 fn add_pressures(edit rows: Rows, plan: Plan, solution: Solution) {
+  claim only_changes(rows, old rows, ["pressure:", "weak:"])
   claim shows_unfed_taps(rows, plan)
-  claim keeps_findings(rows, old rows)
 
   services = taps.services(plan, solution.heads)
   for name, service in services {
@@ -180,13 +176,9 @@ fn add_pressures(edit rows: Rows, plan: Plan, solution: Solution) {
 }
 
 fn add_siphons(edit rows: Rows, warnings: Map<Name, Siphon>) {
+  claim only_changes(rows, old rows, ["siphon:"])
   claim every tap: Name {
     has_siphon(rows, tap) == (has_siphon(old rows, tap) or warnings.has(tap))
-  }
-
-  claim keeps_too_short(rows, old rows) and keeps_costliest(rows, old rows)
-  claim every name: Name {
-    rows.get("pressure:{name}") == (old rows).get("pressure:{name}")
   }
 
   for tap, siphon in warnings {
@@ -195,10 +187,7 @@ fn add_siphons(edit rows: Rows, warnings: Map<Name, Siphon>) {
 }
 
 fn add_parts_list(edit rows: Rows, list: PartsList) {
-  claim keeps_findings(rows, old rows)
-  claim every name: Name {
-    rows.get("pressure:{name}") == (old rows).get("pressure:{name}")
-  }
+  claim only_changes(rows, old rows, ["parts:"])
 
   for size, length in list.pipes { rows["parts:pipe:{size}"] = "length={show(length)}" }
   for size, count in list.bends { rows["parts:bend:{size}"] = "count={count}" }
