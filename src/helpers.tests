@@ -91,7 +91,7 @@ pub fn shown(rows: Rows, prefixes: [Str]) -> Text {
 // ## A phone
 
 // Applies the server's lines to a phone's rows, as README.md tells a client to.
-pub fn apply_lines(edit rows: Map<Text, Text>, lines: Str) {
+pub fn apply_lines(edit rows: Rows, lines: Str) {
   for line in lines.lines() {
     match line.cut(' ') {
       ("set", some(row)) => {

@@ -8,9 +8,11 @@ import server/scenarios {
 import ./generators { random_line }
 import ./helpers { apply_lines, round_csv, round_table, sample_csv, shown, try_line }
 import ./plan { Plan }
-import ./view
+import ./view { Rows }
 
 with scenarios
+
+const unknown_reply = "refused unknown there is no such command\n"
 
 fn with_server(autostart: Bool = true, losses: Str = round_csv, scenario: fn()) {
   scenarios.run(
@@ -54,6 +56,13 @@ fn join(connection: Str, member: Str, plan: Str = "house") -> Text {
 fn ask(connection: Str, line: Str) -> Text { last_line(send(connection, "{line}\n")) }
 
 fn last_line(text: Str) -> Text { text.lines().last() else "" }
+
+// Returns the rows that a phone shows, given all that it has been sent.
+fn phone_rows(received: Str) -> Rows {
+  var rows = Rows()
+  apply_lines(edit rows, received)
+  rows
+}
 
 test "a phone is sent the plan when it joins, and then each change" {
   with_server(() => {
@@ -161,18 +170,14 @@ test "every phone is warned of a height that can't be right, until it's correcte
 
     power_loss()
     start([])
-    var rows = view.Rows()
-    apply_lines(edit rows, join("after", "huda"))
+    reopened = join("after", "huda")
+    rows = phone_rows(reopened)
     expect rows["pressure:shower"] == "ok 10.72"
     expect shown(rows, ["too_short:"]) == "too_short:bath:floor3:shower by=4"
-    for received in [roof, indoors] {
-      var earlier = view.Rows()
-      apply_lines(edit earlier, received)
-      expect earlier == rows
-    }
+    expect phone_rows(roof) == rows and phone_rows(indoors) == rows
 
-    apply_lines(edit rows, send("after", "height shower 11\n"))
-    expect rows["pressure:shower"] == "weak 0.72" and shown(rows, ["too_short:"]) == ""
+    corrected = phone_rows(reopened + send("after", "height shower 11\n"))
+    expect corrected["pressure:shower"] == "weak 0.72" and shown(corrected, ["too_short:"]) == ""
   })
 }
 
@@ -207,8 +212,7 @@ fn survey_a_tee_twice() {
 test "a merge is saved, and reaches every phone as one update" {
   with_server(losses: sample_csv, () => {
     survey_a_tee_twice()
-    var rows = view.Rows()
-    apply_lines(edit rows, join("before", "huda"))
+    before = join("before", "huda")
 
     received = send("rana", "merge tee3 floor3\n")
     update = send("huda", "")
@@ -217,16 +221,14 @@ test "a merge is saved, and reaches every phone as one update" {
     expect update.lines().filter_map(line => line.strip_prefix("drop "))
       == ["junction:floor3", "on:bath:floor3", "stretch:bath:floor3:shower"]
 
-    apply_lines(edit rows, update)
+    rows = phone_rows(before + update)
     expect rows["junction:tee3"] == "height=9" and rows["on:bath:tee3"] == "at=0"
     expect rows["stretch:bath:tee3:shower"] == "length=4 flow=6 loss=0.22"
     expect rows["pressure:shower"] == "weak 0.72" and rows["parts:tee"] == "count=1"
 
     power_loss()
     start([])
-    var reopened = view.Rows()
-    apply_lines(edit reopened, join("after", "huda"))
-    expect reopened == rows
+    expect phone_rows(join("after", "huda")) == rows
     expect ask("after", "junction floor3 0") == "ok 9"
   })
 }
@@ -312,14 +314,10 @@ test "phones that edit at once all end up with what a newcomer is sent" {
       tasks.map_index(3, i => send_edits("phone {i}", "tank a{i} 1\ntank b {i}\ntank c{i} 3\n"))
     })
 
-    var expected = Map<Text, Text>()
     snapshot = join("newcomer", "huda")
-    apply_lines(edit expected, snapshot)
     expect last_line(snapshot) == "ok 7"
     for i in 0..3 {
-      var rows = Map<Text, Text>()
-      apply_lines(edit rows, joined[i] + edited[i] + send("phone {i}", ""))
-      expect rows == expected
+      expect phone_rows(joined[i] + edited[i] + send("phone {i}", "")) == phone_rows(snapshot)
     }
   })
 }
@@ -338,8 +336,8 @@ fn confirmed_lines(lines: [Text], received: Str) -> List<(Int, Text)> {
 }
 
 // Checks each of a phone's updates against the rows of its version, and returns the last version.
-fn check_updates(received: Str, history: [view.Rows]) -> Int {
-  var rows = view.Rows(), shown = -1
+fn check_updates(received: Str, history: [Rows]) -> Int {
+  var rows = Rows(), shown = -1
   for line in received.lines() {
     apply_lines(edit rows, line)
     words = line.words().list()
@@ -368,7 +366,7 @@ test "whatever phones send at once, each shows just the confirmed edits, in orde
 
     received = List.filled_by(3, i => edited[i] + send("phone {i}", ""))
     confirmed = List.filled_by(3, i => confirmed_lines(scripts[i], received[i])).flat_map(it => it)
-    var replayed = Plan.new(), history: List<view.Rows> = [view.rows_of(Plan.new(), round_table)]
+    var replayed = Plan.new(), history: List<Rows> = [view.rows_of(Plan.new(), round_table)]
     for (version, line) in confirmed.sorted() {
       expect version == history.size and try_line(edit replayed, line) == "accepted"
       history.push(view.rows_of(replayed, round_table))
@@ -389,7 +387,7 @@ test "a stranger is turned away, and her later lines aren't run" {
     for (line, refusal) in [
       ("join house guess", "refused token that isn't a member's token\n"),
       ("join house", "refused arguments the command takes other arguments\n"),
-      ("tank west 1", "refused unknown there is no such command\n"),
+      ("tank west 1", unknown_reply),
     ] {
       reply = write_bytes(line, "{line}\ntank east 12\n", 1s)
       expect reply.bytes() == refusal
@@ -457,7 +455,7 @@ test "a line that isn't UTF-8 closes the connection" {
   with_server(() => {
     if each(false, true) { _ = join("roof", "rana") }
     reply = write_bytes("roof", concat(["tank ", [0xff], " 1\n"]), 1s)
-    expect reply.bytes() == "refused unknown there is no such command\n"
+    expect reply.bytes() == unknown_reply
     expect reply.is_closed()
   })
 }
@@ -465,7 +463,7 @@ test "a line that isn't UTF-8 closes the connection" {
 test "a line that isn't a command, or is too long, closes the connection" {
   with_server(() => {
     for (name, line, answer) in [
-      ("a", "hello", "refused unknown there is no such command\n"),
+      ("a", "hello", unknown_reply),
       ("b", "tank {"x".repeat(2_000)} 1", "bye too_long\n"),
     ] {
       _ = join(name, "rana")
@@ -475,8 +473,6 @@ test "a line that isn't a command, or is too long, closes the connection" {
     }
   })
 }
-
-const unknown_reply = "refused unknown there is no such command\n"
 
 test "a blank line or a direction mark doesn't cut a member off" {
   with_server(() => {
@@ -605,8 +601,7 @@ test "two members who branch off the same pipe at once both succeed, and it keep
       expect reply.lines().count(line => line.starts_with("ok ")) == 3
     }
 
-    var rows = Map<Text, Text>()
-    apply_lines(edit rows, join("newcomer", "huda"))
+    rows = phone_rows(join("newcomer", "huda"))
     expect rows["pipe:riser"] == "size=25mm length=12"
     for i in 0..2 { expect rows["on:riser:j{i}"] == "at={spots[i]}" }
   })
@@ -753,8 +748,7 @@ test "whatever fails, a pipe is laid whole or not at all, and one that a phone s
     expect ask("rana", "tank roof 9\ntap sink 1 6 1") == "ok 2"
     seen = simulate(() => send("rana", "pipe drop 20mm 10 roof sink\n") + send("huda", ""))
 
-    var rows = Map<Text, Text>()
-    apply_lines(edit rows, join("newcomer", "huda"))
+    rows = phone_rows(join("newcomer", "huda"))
     was_saved = rows["pressure:sink"] == "ok 7.50"
     was_dropped = not rows.any((key, _) => key.contains("drop"))
     expect was_saved or (was_dropped and not seen.contains("drop") and not seen.contains("ok 3"))
@@ -775,10 +769,7 @@ test "a phone that stops reading holds nobody up, and catches up later" {
 
     received.add(send("asleep", ""))
     expect received.count("\nversion ") < 100
-    var rows = Map<Text, Text>(), expected = Map<Text, Text>()
-    apply_lines(edit rows, received)
-    apply_lines(edit expected, join("newcomer", "huda"))
-    expect rows == expected
+    expect phone_rows(received) == phone_rows(join("newcomer", "huda"))
   })
 }
 
