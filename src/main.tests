@@ -1,5 +1,4 @@
 // These tests run the real main on a simulated network, disk and clock.
-import json
 import random
 import tasks
 import server/scenarios {
@@ -7,6 +6,7 @@ import server/scenarios {
 }
 import ./generators { random_line }
 import ./helpers { apply_lines, round_csv, round_table, sample_csv, shown, try_line }
+import ./phones { ask, is_reply, join, last_line, phone_rows, send, send_edits }
 import ./plan { Plan }
 import ./view { Rows }
 
@@ -14,7 +14,7 @@ with scenarios
 
 const unknown_reply = "refused unknown there is no such command\n"
 
-fn with_server(autostart: Bool = true, losses: Str = round_csv, scenario: fn()) {
+pub fn with_server(autostart: Bool = true, losses: Str = round_csv, scenario: fn()) {
   scenarios.run(
     main,
     autostart,
@@ -28,40 +28,6 @@ fn with_server(autostart: Bool = true, losses: Str = round_csv, scenario: fn()) 
     files: [("friction.csv", losses), ("small.csv", "size,20mm\nbend,1\nvalve,1\n6,5")],
     scenario,
   )
-}
-
-// Sends text on the named connection, which stays open, and returns what arrives.
-fn send(connection: Str, text: Str) -> Text {
-  write_bytes(connection, text, 10s).bytes().utf8_lossy()
-}
-
-fn is_reply(line: Str) -> Bool { line.cut(' ').0 is "ok" | "refused" }
-
-// Reads until each line has its reply. `send` stops at a pause of 100 ms, which a simulation's
-// delays can add up to.
-fn send_edits(connection: Str, text: Str) -> Text {
-  write_bytes_until(connection, text, 10s, reply => {
-    received = reply.bytes().utf8_lossy()
-    received.ends_with("\n") and received.lines().count(line => is_reply(line)) >= text.count("\n")
-  })
-    .bytes()
-    .utf8_lossy()
-}
-
-fn join(connection: Str, member: Str, plan: Str = "house") -> Text {
-  send(connection, "join {plan} {member}-0123456789abcdef\n")
-}
-
-// Returns the last line that arrives, which is the reply if there's nothing to push after it.
-fn ask(connection: Str, line: Str) -> Text { last_line(send(connection, "{line}\n")) }
-
-fn last_line(text: Str) -> Text { text.lines().last() else "" }
-
-// Returns the rows that a phone shows, given all that it has been sent.
-fn phone_rows(received: Str) -> Rows {
-  var rows = Rows()
-  apply_lines(edit rows, received)
-  rows
 }
 
 test "a phone is sent the plan when it joins, and then each change" {
@@ -616,100 +582,6 @@ test "the server won't start with a bad table, or one that lacks a size that's i
     since = checkpoint()
     start(["--listen", "127.0.0.1:8090", "--table", each("small.csv", "absent.csv")])
     expect since.exit_codes() == [2]
-  })
-}
-
-fn expect_no_start(tokens: Str, error: Str) {
-  since = checkpoint()
-  start([
-    "--listen",
-    "127.0.0.1:8090",
-    "--table",
-    "friction.csv",
-    "--data",
-    "plans",
-    "TOKENS={tokens}",
-  ])
-  expect since.exit_codes() == [2]
-  expect since.output() == ""
-  expect scenarios.main_host().edit_disk(disk => not disk.folders.has("plans"))
-  expect since.was_logged(error)
-  expect not since.was_logged("rana") and not since.was_logged("huda")
-}
-
-test "the server won't start if any token is under 16 bytes, and prints none of them" {
-  with_server(autostart: false, () => {
-    tokens = each(
-      "rana:rana-0123456789abcdef,huda:huda-0123456789",
-      "huda:huda-0123456789,huda:huda-0123456789abcdef",
-      "huda-0123456789abcdef:huda",
-      `{"rana-0123456789abcdef":"rana","huda-0123456789":"huda"}`,
-      ` {"huda": "huda-0123456789abcdef"}`,
-      `{"huda-012345678\u0039":"huda"}`,
-    )
-    expect_no_start(tokens, "TOKENS: a token is under 16 bytes, so it could be guessed")
-  })
-}
-
-test "a token of 16 bytes is enough" {
-  with_server(autostart: false, () => {
-    token = each("huda-0123456789a", "huda:0123456789:", "ب".repeat(8))
-    start(["TOKENS={each("rana:rana-0123456789abcdef,huda:{token}", "\{\"{token}\":\"huda\"}")}"])
-    expect ask("roof", "join house {token}") == "ok 0"
-  })
-}
-
-// Rana's token is a good one.
-fn tokens_with(hudas: Str, is_json: Bool) -> Text {
-  if is_json {
-    "\{\"rana-0123456789abcdef\":\"rana\",{json.encode(Text(hudas))}:\"huda\"}"
-  } else {
-    "rana:rana-0123456789abcdef,huda:{hudas}"
-  }
-}
-
-test "the server won't start with a token that can't be sent, and doesn't print it" {
-  with_server(autostart: false, () => {
-    (token, error) = each(
-      ("water runs down the hill", "TOKENS: a token has a space"),
-      (" water-runs-down-the-hill", "have spaces around it"),
-      ("huda-0123\u{200f}456789abcdef", "TOKENS: a token has a direction mark"),
-      ("x".repeat(901), "TOKENS: a token is over 900 bytes"),
-      ("ب".repeat(451), "TOKENS: a token is over 900 bytes"),
-    )
-    since = checkpoint()
-    expect_no_start(tokens_with(token, each(false, true)), error)
-    expect not since.was_logged(token)
-  })
-}
-
-test "a token of 900 bytes can join a plan with the longest name" {
-  with_server(autostart: false, () => {
-    token = "x".repeat(900)
-    start(["TOKENS={tokens_with(token, each(false, true))}"])
-    expect ask("roof", "join {"p".repeat(64)} {token}") == "ok 0"
-  })
-}
-
-// Each has one character from ASCII, from Arabic, or from among Unicode's spaces and marks.
-fn random_token(edit rng: random.Rng) -> Text {
-  (first, count) =
-    [(0x20, 1), (0x1, 0x7f), (0x618, 8), (0x2008, 8), (0x2028, 8), (0x2064, 8)][rng.below(6)]
-  odd = Char.of(u32(first + rng.below(count))) else panic("these are all characters")
-  var token = "x".repeat([16, 890, 1_000][rng.below(3)] + rng.below(16))
-  token.insert(rng.below(token.size + 1), "{odd}")
-  token
-}
-
-test "if the server starts with a token, its member can join any plan" (seed: u32) {
-  var rng = random.new(seed)
-  (token, is_json) = (random_token(edit rng), rng.below(2) == 0)
-  with_server(autostart: false, () => {
-    since = checkpoint()
-    start(["TOKENS={tokens_with(token, is_json)}"])
-    if since.exit_codes() != [2] {
-      expect ask("roof", "join {"p".repeat(64)} {token}") == "ok 0"
-    }
   })
 }
 
