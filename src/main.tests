@@ -29,6 +29,8 @@ pub fn with_server(autostart: Bool = true, losses: Str = round_csv, scenario: fn
   )
 }
 
+// ## Mirroring
+
 test "a phone is sent the plan when it joins, and then each change" {
   with_server(() => {
     expect join("roof", "rana") == "set sizes 20mm 25mm\nversion 0\nok 0\n"
@@ -164,6 +166,44 @@ test "how flows are worked out is an edit like any other, to just one plan" {
   })
 }
 
+test "each building has its own plan" {
+  with_server(() => {
+    _ = join("roof", "rana")
+    expect ask("roof", "tank east 12") == "ok 1"
+    expect not join("next door", "huda", "school").contains("east")
+    expect ask("next door", "tank east 9") == "ok 1"
+    expect send("roof", "") == ""
+  })
+}
+
+test "two plans that have the same version aren't taken for each other" {
+  with_server(() => {
+    for plan in ["house", "school"] { _ = join(plan, "rana", plan) }
+    expect send("house", "junction a 1\n") == "set junction:a height=1\nversion 1 rana\nok 1\n"
+    expect send("school", "junction b 2\n") == "set junction:b height=2\nversion 1 rana\nok 1\n"
+  })
+}
+
+test "a phone that stops reading holds nobody up, and catches up later" {
+  with_server(() => {
+    var received = join("asleep", "huda")
+    _ = join("busy", "rana")
+    expect ask("busy", "tank roof 9\njunction end 0\npipe riser 25mm 9 roof end") == "ok 3"
+    for i in 0..20 {
+      tap = "{i}".pad_end(64, 'x')
+      expect ask("busy", "tap {tap} 1 1 1\nconnect {tap} riser 1") == "ok {5 + 2 * i}"
+    }
+
+    for i in 0..100 { expect ask("busy", "height roof {10 + i}") == "ok {44 + i}" }
+
+    received.add(send("asleep", ""))
+    expect received.count("\nversion ") < 100
+    expect phone_rows(received) == phone_rows(join("newcomer", "huda"))
+  })
+}
+
+// ## Merges
+
 // Both members join, and survey the third floor's tee under different names.
 fn survey_a_tee_twice() {
   for member in ["rana", "huda"] { _ = join(member, member) }
@@ -232,45 +272,7 @@ test "a merge that's refused as a loop uses up no version, and can be sent again
   })
 }
 
-test "when two members merge at once, and only one merge can stand, the other is refused" {
-  with_server(() => {
-    survey_a_tee_twice()
-    (rival, refusal) = each(
-      ("merge tee3 floor3", "missing"),
-      ("merge floor3 tee3", "missing"),
-      ("merge shower ground", "loop"),
-    )
-    lines = ["merge tee3 floor3", rival]
-    replies = simulate(only: [], () => {
-      tasks.map_index(2, i => send_edits(["rana", "huda"][i], "{lines[i]}\n"))
-    })
-
-    expect replies.count(reply => reply.ends_with("ok 8\n")) == 1
-    expect replies.count(reply => reply.contains("refused {refusal} ")) == 1
-
-    snapshot = join("newcomer", "rana")
-    expect last_line(snapshot) == "ok 8"
-    expect snapshot.count("set junction:") == 2 and snapshot.count("set on:") == 5
-  })
-}
-
-test "each building has its own plan" {
-  with_server(() => {
-    _ = join("roof", "rana")
-    expect ask("roof", "tank east 12") == "ok 1"
-    expect not join("next door", "huda", "school").contains("east")
-    expect ask("next door", "tank east 9") == "ok 1"
-    expect send("roof", "") == ""
-  })
-}
-
-test "two plans that have the same version aren't taken for each other" {
-  with_server(() => {
-    for plan in ["house", "school"] { _ = join(plan, "rana", plan) }
-    expect send("house", "junction a 1\n") == "set junction:a height=1\nversion 1 rana\nok 1\n"
-    expect send("school", "junction b 2\n") == "set junction:b height=2\nversion 1 rana\nok 1\n"
-  })
-}
+// ## Races
 
 test "phones that edit at once all end up with what a newcomer is sent" {
   with_server(() => {
@@ -392,6 +394,30 @@ test "two members who branch off the same pipe at once both succeed, and it keep
   })
 }
 
+test "when two members merge at once, and only one merge can stand, the other is refused" {
+  with_server(() => {
+    survey_a_tee_twice()
+    (rival, refusal) = each(
+      ("merge tee3 floor3", "missing"),
+      ("merge floor3 tee3", "missing"),
+      ("merge shower ground", "loop"),
+    )
+    lines = ["merge tee3 floor3", rival]
+    replies = simulate(only: [], () => {
+      tasks.map_index(2, i => send_edits(["rana", "huda"][i], "{lines[i]}\n"))
+    })
+
+    expect replies.count(reply => reply.ends_with("ok 8\n")) == 1
+    expect replies.count(reply => reply.contains("refused {refusal} ")) == 1
+
+    snapshot = join("newcomer", "rana")
+    expect last_line(snapshot) == "ok 8"
+    expect snapshot.count("set junction:") == 2 and snapshot.count("set on:") == 5
+  })
+}
+
+// ## Starting and stopping
+
 test "the server won't start with a bad table, or one that lacks a size that's in use" {
   with_server(() => {
     _ = join("roof", "rana")
@@ -403,6 +429,19 @@ test "the server won't start with a bad table, or one that lacks a size that's i
     expect since.exit_codes() == [2]
   })
 }
+
+test "a shutdown says goodbye to an idle phone, and doesn't wait for it" {
+  with_server(() => {
+    _ = join("roof", "rana")
+    since = checkpoint()
+    send_sigterm()
+    expect since.exit_codes() == [0]
+    expect checkpoint().at - since.at < 3_000
+    expect send("roof", "") == "bye stopping\n"
+  })
+}
+
+// ## Crashes and disk faults
 
 test "a confirmed edit survives a power failure, and one that can't be saved isn't confirmed" {
   with_server(() => {
@@ -443,34 +482,5 @@ test "whatever fails, a pipe is laid whole or not at all, and one that a phone s
     was_saved = rows["pressure:sink"] == "ok 7.50"
     was_dropped = not rows.any((key, _) => key.contains("drop"))
     expect was_saved or (was_dropped and not seen.contains("drop") and not seen.contains("ok 3"))
-  })
-}
-
-test "a phone that stops reading holds nobody up, and catches up later" {
-  with_server(() => {
-    var received = join("asleep", "huda")
-    _ = join("busy", "rana")
-    expect ask("busy", "tank roof 9\njunction end 0\npipe riser 25mm 9 roof end") == "ok 3"
-    for i in 0..20 {
-      tap = "{i}".pad_end(64, 'x')
-      expect ask("busy", "tap {tap} 1 1 1\nconnect {tap} riser 1") == "ok {5 + 2 * i}"
-    }
-
-    for i in 0..100 { expect ask("busy", "height roof {10 + i}") == "ok {44 + i}" }
-
-    received.add(send("asleep", ""))
-    expect received.count("\nversion ") < 100
-    expect phone_rows(received) == phone_rows(join("newcomer", "huda"))
-  })
-}
-
-test "a shutdown says goodbye to an idle phone, and doesn't wait for it" {
-  with_server(() => {
-    _ = join("roof", "rana")
-    since = checkpoint()
-    send_sigterm()
-    expect since.exit_codes() == [0]
-    expect checkpoint().at - since.at < 3_000
-    expect send("roof", "") == "bye stopping\n"
   })
 }
