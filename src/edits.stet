@@ -31,14 +31,14 @@ pub spec fn Edit.fits(self, plan: Plan, losses: LossTable) -> Bool {
       and plan.has_point(to)
     :connect(point, pipe, at) => plan.has_point(point) and plan.has_spot(pipe, at)
     :disconnect(point, pipe) => plan.has_point(point)
-      and plan.has_spot(pipe, 0)
+      and plan.has_pipe(pipe)
       and any link in plan.links { link.part == point and link.pipe == pipe }
     :remove(name) => plan.parts.has(name)
     :merge(keep, other) => plan.can_merge(keep, other)
     :set_open(name, _) => plan.parts.get(name) is some(:tap(_) | :valve(_))
     :set_height(point, _) => plan.has_point(point)
     :set_demand(tap, _, _) => plan.parts.get(tap) is some(:tap(_))
-    :set_size(pipe, size) => plan.has_spot(pipe, 0) and losses.columns.has(size)
+    :set_size(pipe, size) => plan.has_pipe(pipe) and losses.columns.has(size)
     :set_length(name, length) => plan.parts.get(name) is some(:pipe(pipe))
       and not any link in plan.links { link.pipe == name and length <= link.at < pipe.length }
     :set_flows(_) => true

@@ -164,7 +164,7 @@ pub fn stretches_of(plan: Plan, losses: LossTable) -> List<Stretch> {
 // A fitting comes before a point at the same spot, except at the pipe's start. So a valve at either
 // end is inside the pipe, where it can shut it off.
 fn rank_at_same_spot(plan: Plan, link: Link) -> Int {
-  if plan.parts[link.part].height() is none { 1 } else if link.at == 0 { 0 } else { 2 }
+  if not plan.parts[link.part].is_point() { 1 } else if link.at == 0 { 0 } else { 2 }
 }
 
 // ## Where water gets to

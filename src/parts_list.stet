@@ -91,7 +91,7 @@ fn count_tees(plan: Plan) -> Int {
   var ways = Map<Name, Int>(), taken_ends = Set<(Name, Metres)>()
   for link in plan.links {
     part = plan.parts[link.part]
-    if part.height() is none { continue }
+    if not part.is_point() { continue }
 
     // A pipe runs through a point, unless that's the first to be put at one of its ends.
     is_at_end = link.at == 0 or link.at == plan.pipe_of(link).length

@@ -22,6 +22,8 @@ pub type Part =
 
 // Tanks, junctions and taps are *points*, which have a height and can join several pipes. Bends
 // and valves are *fittings*, which sit on one pipe.
+pub fn Part.is_point(self) -> Bool { self is :tank(_) | :junction(_) | :tap(_) }
+
 pub fn Part.height(self) -> Height? {
   match self {
     :tank(height) | :junction(height) => height
@@ -57,6 +59,8 @@ pub fn Plan.new() -> Plan {
 
   Plan {}
 }
+
+pub spec fn Plan.has_pipe(self, name: Name) -> Bool { @parts.get(name) is some(:pipe(_)) }
 
 // Whether there's such a pipe, and it's long enough to have a spot that far along.
 pub spec fn Plan.has_spot(self, pipe: Name, at: Distance) -> Bool {
@@ -156,7 +160,7 @@ pub fn Plan.connect(edit self, point: Name, pipe: Name, at: Distance) {
   claim @links == if succeeds { old @links + [Link { part: point, pipe, at }] } else { old @links }
   claim identical(@parts, old @parts)
 
-  if @part(point).height() is none { fail Refusal.kind }
+  if not @part(point).is_point() { fail Refusal.kind }
   if at > @pipe(pipe).length { fail Refusal.beyond }
   if joined_to(@links, [point]).has(pipe) { fail Refusal.loop }
   @links.push(Link { part: point, pipe, at })
@@ -165,7 +169,7 @@ pub fn Plan.connect(edit self, point: Name, pipe: Name, at: Distance) {
 // ## Removing
 
 pub fn Plan.disconnect(edit self, point: Name, pipe: Name) {
-  if @part(point).height() is none { fail Refusal.kind }
+  if not @part(point).is_point() { fail Refusal.kind }
   _ = @pipe(pipe)
   index =
     @links.find_where(link => link.part == point and link.pipe == pipe) else fail Refusal.apart
@@ -205,7 +209,7 @@ pub fn Plan.remove(edit self, name: Name) {
             and any done in @links[..at] { done.part == other and done.pipe == name }))
     }
 
-    if link.pipe == name and @parts[link.part].height() is none { removed.add(link.part) }
+    if link.pipe == name and not @parts[link.part].is_point() { removed.add(link.part) }
   }
 
   proof links.filter_is_loop_free(
@@ -272,7 +276,7 @@ pub fn Plan.merge(edit self, keep: Name, other: Name) {
   }
 
   if keep == other { fail Refusal.arguments }
-  if @part(keep).height() is none { fail Refusal.kind }
+  if not @part(keep).is_point() { fail Refusal.kind }
   if @part(other) is not :junction(_) { fail Refusal.kind }
 
   // A spot that the two share shrinks to a point. Any other way between them would become a loop.
