@@ -7,6 +7,10 @@ import ./units { Distance, Name }
 // `part` is on `pipe`, `at` metres from the pipe's start.
 pub data Link { part: Name, pipe: Name, at: Distance }
 
+pub inline fn Link.avoids(self, names: Set<Name>) -> Bool {
+  not names.has(@part) and not names.has(@pipe)
+}
+
 // Names the piece of pipework that a part is in. Each part starts as a piece by itself, and each
 // link makes one piece of those at its two ends.
 pub spec fn piece(links: [Link], name: Name) -> Name {

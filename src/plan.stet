@@ -1,5 +1,7 @@
 // One building's pipework. Other modules can't write a plan's fields, and each method makes its own
 // checks.
+part proofs/plan
+
 import server/store
 import ./links { Link, are_joined, is_loop_free, joined_to }
 import ./refusal { Refusal }
@@ -181,16 +183,19 @@ spec fn Plan.is_fitting_on(self, fitting: Name, pipe: Name) -> Bool {
   not @has_point(fitting) and any link in @links { link.part == fitting and link.pipe == pipe }
 }
 
+spec fn Plan.has_parts_of(self, link: Link) -> Bool {
+  @parts.has(link.part) and @parts.has(link.pipe)
+}
+
 // Whether this is `before` less one part, any fittings on it, and the links that those had.
 pub spec fn Plan.is_without(self, before: Plan, name: Name) -> Bool {
-  @links == before.links.filter(link => @parts.has(link.part) and @parts.has(link.pipe))
-    and every other: Name {
-      if other == name or before.is_fitting_on(other, name) {
-        not @parts.has(other)
-      } else {
-        @parts.get(other) == before.parts.get(other)
-      }
+  @links == before.links.filter(link => @has_parts_of(link)) and every other: Name {
+    if other == name or before.is_fitting_on(other, name) {
+      not @parts.has(other)
+    } else {
+      @parts.get(other) == before.parts.get(other)
     }
+  }
 }
 
 // A pipe's fittings go with it. Its points stay, since other people's pipes may be on them.
@@ -200,36 +205,42 @@ pub fn Plan.remove(edit self, name: Name) {
 
   if not @parts.has(name) { fail Refusal.missing }
 
-  var removed = Set.of([name])
+  removed = @with_fittings(name)
+  @parts.retain((other, _) => not removed.has(other))
+  @links.retain(link => link.avoids(removed))
+  proof removal_keeps_rules(old self, self, removed)
+}
+
+// Returns a part's name, and those of any fittings on it.
+fn Plan.with_fittings(self, name: Name) -> Set<Name> {
+  claim every other: Name {
+    result.has(other) == (other == name or @is_fitting_on(other, name))
+  }
+
+  var names = Set.of([name])
   for at, link in @links {
     invariant every other: Name {
-      removed.has(other)
+      names.has(other)
         == (other == name
           or (not @has_point(other)
             and any done in @links[..at] { done.part == other and done.pipe == name }))
     }
 
-    if link.pipe == name and not @parts[link.part].is_point() { removed.add(link.part) }
+    if link.pipe == name and not @parts[link.part].is_point() { names.add(link.part) }
   }
 
-  proof links.filter_is_loop_free(
-    @links,
-    link => not removed.has(link.part) and not removed.has(link.pipe),
-  )
-  @links.retain(link => not removed.has(link.part) and not removed.has(link.pipe))
-  @parts.retain((other, _) => not removed.has(other))
-  proof filter_same(
-    old @links,
-    link => not removed.has(link.part) and not removed.has(link.pipe),
-    link => @parts.has(link.part) and @parts.has(link.pipe),
-  )
+  names
 }
 
 // ## Merging
 
-// The links, less any that has `other` at a spot where `keep` is too.
+// A merge keeps every link, except one that has `other` at a spot where `keep` is too.
+spec fn Plan.survives_merge(self, link: Link, keep: Name, other: Name) -> Bool {
+  link.part != other or not @links.has(Link { ..link, part: keep })
+}
+
 pub spec fn Plan.links_to_merge(self, keep: Name, other: Name) -> [Link] {
-  @links.filter(link => link.part != other or not @links.has(Link { ..link, part: keep }))
+  @links.filter(link => @survives_merge(link, keep, other))
 }
 
 pub spec fn Plan.can_merge(self, keep: Name, other: Name) -> Bool {
@@ -280,38 +291,26 @@ pub fn Plan.merge(edit self, keep: Name, other: Name) {
   if @part(other) is not :junction(_) { fail Refusal.kind }
 
   // A spot that the two share shrinks to a point. Any other way between them would become a loop.
-  own_links = Set.of(@links.filter(link => link.part == keep))
-  remaining =
-    @links.filter(link => link.part != other or not own_links.has(Link { ..link, part: keep }))
-  proof filter_same(
-    @links,
-    link => link.part != other or not own_links.has(Link { ..link, part: keep }),
-    link => link.part != other or not @links.has(Link { ..link, part: keep }),
-  )
-  prove remaining == merging
-  proof links.filter_is_loop_free(
-    @links,
-    link => link.part != other or not own_links.has(Link { ..link, part: keep }),
-  )
-  proof links.renamed_is_loop_free(remaining, other, keep)
+  remaining = @links_less_doubles(keep, other)
+  proof merge_keeps_rules(self, keep, other)
   if joined_to(remaining, [keep]).has(other) { fail Refusal.loop }
 
   // The links keep their order, since that's the order of the points at a spot.
   @links =
     remaining.map(link => if link.part == other { Link { ..link, part: keep } } else { link })
   remove_part(edit @parts, other)
-  prove every link in remaining { (old @links).has(link) }
+}
+
+// Leaves out the links that have `other` at a spot where `keep` is too.
+fn Plan.links_less_doubles(self, keep: Name, other: Name) -> List<Link> {
+  claim result == @links_to_merge(keep, other)
+
+  own_links = Set.of(@links.filter(link => link.part == keep))
   prove every link in @links {
-    link.part != other and (link.part == keep or (old @parts).has(link.part))
+    own_links.has(Link { ..link, part: keep }) == @links.has(Link { ..link, part: keep })
   }
 
-  prove every link in @links { old @has_spot(link.pipe, link.at) }
-  proof links.renaming_leaves_others(
-    old @links,
-    other,
-    keep,
-    link => link.part != other or not (old @links).has(Link { ..link, part: keep }),
-  )
+  @links.filter(link => link.part != other or not own_links.has(Link { ..link, part: keep }))
 }
 
 // The other parts keep their order, which `swap_remove` would change.
