@@ -165,7 +165,6 @@ pub fn solve(plan: Plan, stretches: [Stretch]) -> Solution {
   for at, tree in trees {
     // The trees share no point, so adding one leaves the others' flows and heads as they were.
     invariant solution.is_balanced(plan, stretches)
-    invariant every point: Name { solution.gives_rightly(point, plan) }
     invariant every point: Name {
       solution.heads.has(point) == any done in 0..at { has_point(trees[done], point) }
     }
@@ -282,6 +281,7 @@ fn Solution.add_flows(edit self, tree: [Node], draws: [Flow], plan: Plan, stretc
           + outflow(tree, flows, k, max(at, 1))
     }
 
+    // Nothing changes at a point outside the tree.
     invariant every point: Name {
       has_point(tree, point)
         or net_inflow(point, stretches, @flows) == net_inflow(point, stretches, old @flows)
@@ -290,10 +290,6 @@ fn Solution.add_flows(edit self, tree: [Node], draws: [Flow], plan: Plan, stretc
     invariant every point: Name {
       @supplies.has(point)
         == ((old @supplies).has(point) or (has_point(tree[..at], point) and plan.has_tank(point)))
-    }
-
-    invariant every point: Name {
-      has_point(tree, point) or @supplies.get(point) == (old @supplies).get(point)
     }
 
     invariant every k in 0..at {

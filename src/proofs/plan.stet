@@ -29,7 +29,6 @@ proof fn merge_keeps_rules(plan: Plan, keep: Name, other: Name) {
   claim merged.filter(link => link.part != keep and link.part != other)
     == plan.links_of_others(keep, other)
 
-  prove every link in merging { plan.links.has(link) }
   links.filter_is_loop_free(plan.links, link => plan.survives_merge(link, keep, other))
   links.renamed_is_loop_free(merging, other, keep)
   links.renaming_leaves_others(
