@@ -83,5 +83,4 @@ None.
   second. A tap or a tank is itself one of those ways. If several points are at one end of a pipe,
   it ends at the one that was put there first, and runs through the others.
 - Wrong tokens are only limited, with `refused busy`, if they come from a public address.
-- A phone that has joined may stay silent for as long as it likes. It has a minute to join, and to
-  go on with a line that it has begun.
+- A phone that has joined may stay silent for as long as it likes.
