@@ -36,12 +36,10 @@ None.
 - A member is whoever has one of the tokens that the server was started with. Any member may change
   any part of any plan.
 - Plans are never deleted, and an emptied one counts toward the 10,000.
-- The points on a tap's way are found by walking from it against the flows that the stretches show,
-  up every stretch that brings water in. The walk stops at any tank, and doesn't follow a stretch
-  whose flow is 0. Other taps on the way count, open or closed, and the tap itself doesn't.
+- For a `siphon` row, a tap's way goes up every stretch that's shown to bring water in, and no
+  stretch whose flow is 0. Other taps on the way count, open or closed, and the tap itself doesn't.
 - A point's pressure is its head less its height, rounded to the centimetre as a tap's is. So -0.004
   isn't below zero, and -1.001 ties with -1.004.
-- A siphon is only a warning, and changes no other row, however low its pressure is.
 - A token that isn't allowed stops the server before it listens or touches the data. The error says
   what's wrong, but not whose token it is, since one may have been written in a name's place. A
   no-break or zero-width space is allowed in a token, since a member can join with it.
@@ -51,30 +49,22 @@ None.
   token is exact.
 - Arabic digits are only taken as 0 to 9 in the numbers that a phone sends. So `t١` and `t1` are
   different names, `٢٠mm` isn't `20mm`, and the friction table's numbers need plain digits.
-- A pressure can be negative. The tap can't give its flow then, and under `flows stated` the other
-  taps would really do better than is shown.
-- Under `flows real`, a tap that's `ok` may give a little less than its FLOW, since its NEED is only
-  rounded for `weak` and `short`.
+- Under `flows stated`, if a tap is below zero, the other taps would really do better than is shown.
 - Between two rows of the table, the loss follows a straight line, as it does from zero to the first
   row. Past the last row, it grows with the square of the flow.
 - A junction loses nothing. To allow for a tee's loss, add a bend beside it.
 - A pipe's cost is all that it loses from end to end, with its bends and valves. It's rounded
   once, so it may differ from the sum of what its stretches show.
 - Tanks may be joined, and that isn't a loop. Each holds its level, so they share the flow, and a
-  higher one fills a lower one. There are no float valves or non-return valves.
-- Water stops at a point that's above the water in the last tank on its way, even if a higher tank
-  fills that one.
+  higher one fills a lower one.
 - A pipe's loose end counts as capped.
-- A bend or a valve at the same spot as a point is on the side toward the pipe's start. At the start
-  itself, it comes after the point.
+- A bend at the same spot as a point is on the side toward the pipe's start, as a valve is. At the
+  start itself, either comes after the point.
 - Two points at one spot on a pipe have a stretch of no length between them, which can be
   `too_short` like any other.
-- When a pipe's length is corrected, whatever is at its far end moves with that end. The new length
-  has to be more than the spot of everything else on the pipe, or it's `refused beyond`.
+- When a pipe's length is corrected, whatever is at its far end moves with that end.
 - Removing a pipe removes its bends and valves, and leaves its points. Removing a point leaves its
   pipes.
-- In a merge, KEEP takes OTHER's place in the order of the points at a spot, as if it had been put
-  there when OTHER was. Where both are at the same spot, KEEP is there once, in its own place.
 - A merge is first checked for `name`. A merge of a name with itself is then `refused arguments`,
   whether or not a part has it. Then KEEP is checked for `missing` and `kind`, then OTHER is, and
   `loop` comes last.

@@ -1,5 +1,5 @@
-// Answers that follow the rules but could mislead a plumber, so README.md warns of each. These are
-// the owner's examples, with the sample table.
+// Answers that follow the rules but could mislead a plumber, so README.md warns of each. They use
+// the sample table.
 import ./helpers { plan_of, refusal_of, rows_after }
 
 test "a valve right at a tee is on the side toward the pipe's start" {
@@ -63,4 +63,12 @@ test "a tee that was entered at two spots can be merged once one is taken off th
 
   rows = rows_after("{lines}, disconnect y r, merge x y")
   expect rows["pressure:s"] == "ok 3.72" and rows["parts:tee"] == "count=1"
+}
+
+test "of two tanks at one spot just the lower is unsettled, unless a third is above both" {
+  riser = "tap t 0 6 1, pipe r 25mm 22 top t"
+  pair = "tank low 11, connect low r 10, tank high 12, connect high r 10"
+  (top, marked) = each(("junction", "low"), ("tank", "high"))
+  rows = rows_after("{top} top 20, {riser}, {pair}")
+  expect rows.keys().filter(key => rows[key].ends_with(" unsettled")) == ["supply:{marked}"]
 }
